@@ -1,0 +1,29 @@
+# Notes
+
+## Open questions about the spec
+The spec is a brief, so these were decided here. An engineer should confirm them.
+
+- **Which method?** Free earth support, with Rankine pressures and one safety factor, which divides
+  the passive earth pressure. The anchor force has no factor of its own.
+- **Which anchor is best?** The one that needs the least steel: pile length times section mass.
+- **What does "checked again" cover, and what if it fails?** The moment balance, the anchor force
+  and the bending. If the rounded pile reaches a weak layer and no longer balances, it grows by
+  whole increments until it does. The larger force and bending of the two lengths are used.
+- **Does water seep under the wall?** No. Each side is hydrostatic from its own level.
+- **Can a surface load be absent?** No, all of them act together. Pressure above the anchor helps
+  the balance, so a wall whose loads come and go has to be run without them too.
+- **Where are anchor heights measured from?** They're entered as depths below the top of the wall,
+  like every other level. The result gives the height above the excavation floor too.
+
+## Rules that must always hold
+1. The pile that I order is a whole number of increments, and is never shorter than the depth that
+   balances the moments.
+2. The wall doesn't kick out at the length that I order: the moments are checked at that length.
+3. No design relies on soil that I haven't described, and no wall is refused for lack of soil when
+   a length within that soil would do.
+4. The section is never overstressed anywhere on the pile, and no lighter one of mine would do.
+5. The anchor is at a level that I permitted, and no other permitted level needs less steel.
+6. Every layer boundary along the wall is in the pressure table.
+7. A mistake in my file, such as a misspelled name, is refused and never silently ignored.
+
+## Other rules
