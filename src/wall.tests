@@ -1,0 +1,61 @@
+const quay: Str = embed "../examples/quay.json"
+
+// Returns the complaint about the example, once a piece of it has been replaced.
+fn complaint(piece: Str, replacement: Str) -> Text {
+  expect quay.contains(piece)
+  _ = parse(quay.replace(piece, replacement)) catch e { return e.message }
+  "accepted"
+}
+
+test "the example is read, with its defaults" {
+  wall = parse(quay)
+  expect wall.soil_depth() == 20
+  expect wall.layers[0].cohesion == 0.0
+  expect wall.layers[1].weight_when_wet() == 19.0
+  expect wall.water?.unit_weight == 9.81
+}
+
+test "a misspelled, missing or repeated name is refused" {
+  expect complaint(`"cohesion"`, `"cohesoin"`)
+    == `"layers[1]": line 5: cohesoin isn't allowed here. Did you mean cohesion?`
+  expect complaint(`"water"`, `"Water"`) == `line 8: Water isn't allowed here. Did you mean water?`
+  expect complaint(`, "front": 3.0`, "") == `"water.front": is needed`
+  expect complaint(`"passive_factor": 1.5,`, "") == `"passive_factor": is needed`
+  expect complaint(`"cohesion": 5`, `"cohesion": 5, "cohesion": 50`)
+    == `"layers[1].cohesion": appears twice`
+}
+
+test "a number out of range is refused" {
+  expect complaint(`"length_increment": 0.5`, `"length_increment": 0`)
+    == `"length_increment": must be more than 0 and at most 1000 m`
+  expect complaint(`"bottom": 20`, `"bottom": 1000.001`)
+    == `"layers[2].bottom": must be more than 0 and at most 1000 m`
+  expect complaint(`"bottom": 5.4`, `"bottom": 5.4001`)
+    == `"layers[1].bottom": must have at most 3 digits after the point`
+  expect complaint(`"friction_angle": 36`, `"friction_angle": 90`)
+    == `"layers[2].friction_angle": must be at least 0 and under 90 degrees`
+  expect complaint(`"cohesion": 5`, `"cohesion": -5`) == `"layers[1].cohesion": can't be negative`
+  expect complaint(`"cohesion": 5`, `"cohesion": 1e999`) == `"layers[1].cohesion": is out of range`
+  expect complaint(`"passive_factor": 1.5`, `"passive_factor": 0.9`)
+    == `"passive_factor": must be at least 1`
+  expect complaint(`"behind": 2.0`, `"behind": -1`) == `"water.behind": must be from 0 to 1000 m`
+}
+
+test "parts that contradict each other are refused" {
+  expect complaint(`"bottom": 5.4`, `"bottom": 2.5`)
+    == `"layers": each layer's bottom must be deeper than the one before`
+  expect complaint("1.5, 2.0]", "7]") == `every anchor depth must be less than the excavation depth`
+  expect complaint("[0.5, 1.0, 1.5, 2.0]", "[]") == `"anchor_depths": needs at least one depth`
+  expect complaint("Heavy", "Light") == `"sections": two sections have the same name`
+  expect complaint("Heavy", `He\u001bavy`)
+    == `"sections[2].name": can't be blank or hold control characters`
+}
+
+test "soil that's lighter than water is refused only where it's wet" {
+  light_fill = quay.replace(`"unit_weight": 18, "saturated_unit_weight": 20`, `"unit_weight": 4`)
+  expect parse(light_fill) fails InvalidWall {
+    message: `layer "Fill" is under water, and is lighter than water`,
+  }
+
+  expect parse(light_fill.replace(`"behind": 2.0`, `"behind": 2.5`)).layers.size == 3
+}
