@@ -26,7 +26,7 @@ fn main() -> u8 {
   }
 
   described = wall.parse(source) catch e { return complain(exit_bad_input, e.message) }
-  io.with_stdout(add => add(report.conditions(described))) catch e {
+  io.with_stdout(add => add(report.text(described))) catch e {
     return complain(exit_lost_output, "the output is incomplete: {e}")
   }
 

@@ -1,8 +1,12 @@
 // The text that the engineer reads.
+import unicode
+import ./pressure
 import ./wall { Wall }
 
+pub fn text(wall: Wall) -> Text { [conditions(wall), soil_table(wall)].join("\n") }
+
 // Repeats the conditions, so that one that was left out of the file is noticed.
-pub fn conditions(wall: Wall) -> Text {
+fn conditions(wall: Wall) -> Text {
   water = if wall.water is some(levels) {
     "at {levels.behind} m behind and {levels.front} m in front, {levels.unit_weight} kN/m3"
   } else {
@@ -12,9 +16,19 @@ pub fn conditions(wall: Wall) -> Text {
   """
     CONDITIONS (depths are below the top of the wall)
     Excavation floor  {wall.excavation_depth} m
-    Soil described    to {wall.soil_depth()} m
     Water             {water}
     Passive factor    {wall.passive_factor}
 
     """
+}
+
+fn soil_table(wall: Wall) -> Text {
+  var rows: List<List<Text>> = [["Layer", "Bottom (m)", "Ka", "Kp"]]
+  for layer in wall.layers {
+    ka = pressure.active_coefficient(layer)
+    kp = pressure.passive_coefficient(layer)
+    rows.push([layer.name, "{layer.bottom}", ka.to_fixed(3), kp.to_fixed(3)])
+  }
+
+  "SOIL\n" + unicode.format_table(rows, [:left, :right, :right, :right])
 }

@@ -1,0 +1,47 @@
+// The expected values here were worked out by hand.
+import ./samples { clay, dry_sand_wall, is_near, sand }
+import ./wall { Water }
+
+fn above(wall: Wall, depth_mm: Int) -> Pressures { Ground(wall).pressures(depth_mm - 1, 1.0) }
+fn below(wall: Wall, depth_mm: Int) -> Pressures { Ground(wall).pressures(depth_mm, 0.0) }
+
+test "dry sand pushes from the top, and resists from the floor" {
+  wall = Wall { ..dry_sand_wall(), passive_factor: 1.5 }
+  expect is_near(below(wall, 3000).active, 18.0)
+  expect below(wall, 3000).passive == 0.0
+  expect is_near(below(wall, 8000).pushing(), 48.0)
+  expect is_near(below(wall, 8000).passive, 72.0)
+}
+
+test "each side has its own water level, and wet soil is buoyant" {
+  wall = Wall { ..dry_sand_wall(), water: Water { behind: 2, front: 7, unit_weight: 10.0 } }
+  at_9_m = below(wall, 9000)
+  expect is_near(at_9_m.active, (2.0 * 18.0 + 7.0 * 10.0) / 3.0)
+  expect is_near(at_9_m.water_behind, 70.0) and is_near(at_9_m.water_front, 20.0)
+  expect is_near(at_9_m.passive, (18.0 + 2.0 * 10.0) * 3.0)
+}
+
+test "free water in front presses on the wall, but adds no effective stress" {
+  wall = Wall { ..dry_sand_wall(), water: Water { behind: 2, front: 1, unit_weight: 10.0 } }
+  expect is_near(below(wall, 1500).pushing(), 9.0 - 5.0)
+  expect is_near(below(wall, 8000).passive, 60.0)
+}
+
+test "pressure jumps at a boundary, and each layer carries those above it" {
+  wall = Wall { ..dry_sand_wall(), layers: [sand(8), clay(20, 25.0)] }
+  expect is_near(above(wall, 8000).active, 48.0) and is_near(below(wall, 8000).active, 94.0)
+  expect is_near(above(wall, 8000).passive, 108.0) and is_near(below(wall, 8000).passive, 86.0)
+  expect is_near(above(wall, 20_000).active, 310.0)
+}
+
+test "clay doesn't pull on the wall, and resists right from the floor" {
+  wall = Wall { ..dry_sand_wall(), layers: [clay(20, 25.0)] }
+  expect below(wall, 2000).active == 0.0
+  expect above(wall, 6000).passive == 0.0 and is_near(below(wall, 6000).passive, 50.0)
+}
+
+test "given coefficients replace Rankine's, for cohesion too" {
+  layer = Layer { ..sand(20), ka: 0.25, kp: 4.0, cohesion: 3.0 }
+  at_8_m = below(Wall { ..dry_sand_wall(), layers: [layer] }, 8000)
+  expect is_near(at_8_m.active, 36.0 - 3.0) and is_near(at_8_m.passive, 144.0 + 12.0)
+}

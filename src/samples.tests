@@ -1,0 +1,33 @@
+// Walls for other tests to start from.
+import ./wall { Layer, Length, Section, Wall }
+
+// Ka is 1/3 and Kp is 3.
+pub fn sand(bottom: Length) -> Layer {
+  Layer {
+    name: "Sand",
+    bottom,
+    unit_weight: 18.0,
+    saturated_unit_weight: 20.0,
+    friction_angle: 30.0,
+  }
+}
+
+// Ka and Kp are both 1.
+pub fn clay(bottom: Length, cohesion: F64) -> Layer {
+  Layer { name: "Clay", bottom, unit_weight: 18.0, friction_angle: 0.0, cohesion }
+}
+
+pub fn dry_sand_wall() -> Wall {
+  Wall {
+    excavation_depth: 6,
+    layers: [sand(20)],
+    anchor_depths: [1],
+    passive_factor: 1.0,
+    length_increment: 0.5,
+    sections: [Section { name: "Only", mass: 100, modulus: 1200, allowable_stress: 160 }],
+  }
+}
+
+pub fn is_near(actual: F64, expected: F64, tolerance: F64 = 1e-9) -> Bool {
+  (actual - expected).abs() <= tolerance
+}
