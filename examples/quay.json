@@ -6,6 +6,10 @@
     {"name": "Dense sand", "bottom": 20, "unit_weight": 19, "saturated_unit_weight": 21, "friction_angle": 36}
   ],
   "water": {"behind": 2.0, "front": 3.0},
+  "loads": [
+    {"type": "uniform", "pressure": 10},
+    {"type": "strip", "pressure": 25, "distance": 3, "width": 2}
+  ],
   "anchor_depths": [0.5, 1.0, 1.5, 2.0],
   "passive_factor": 1.5,
   "length_increment": 0.5,

@@ -5,14 +5,15 @@
 import ./wall { Layer, Wall }
 
 pub data Pressures {
-  active: F64,
+  active: F64,       // This includes the effect of uniform loads.
+  local_loads: F64,  // This is from strip and line loads.
   water_behind: F64,
   water_front: F64,
   passive: F64,  // This is already divided by the passive factor.
 }
 
 // What the wall carries whether or not it moves. It's positive toward the excavation.
-pub fn Pressures.pushing(self) -> F64 { @active + @water_behind - @water_front }
+pub fn Pressures.pushing(self) -> F64 { @active + @local_loads + @water_behind - @water_front }
 
 fn rankine_active(layer: Layer) -> F64 {
   (45.0 - layer.friction_angle / 2.0).to_radians().tan().powi(2)
@@ -50,7 +51,8 @@ pub fn Ground.new(wall: Wall) -> Ground {
 
   behind = Side { surface: 0.0, water_level: level_behind, water_weight }
   front = Side { surface: F64(wall.excavation_depth), water_level: level_front, water_weight }
-  var strata = List<Stratum>(), top = 0.0, stress_behind = 0.0, stress_front = 0.0
+  var strata = List<Stratum>(), top = 0.0, stress_front = 0.0
+  var stress_behind = wall.loads.sum(load => load.surcharge())
   for layer in wall.layers {
     (ka, kp) = (active_coefficient(layer), passive_coefficient(layer))
     strata.push(Stratum { layer, top, ka, kp, stress_behind, stress_front })
@@ -77,6 +79,7 @@ pub fn Ground.pressures(self, slice: Int, fraction: F64) -> Pressures {
 
   Pressures {
     active: @active(stratum, depth),
+    local_loads: @wall.loads.sum(load => load.side_pressure(depth, F64(@wall.excavation_depth))),
     water_behind: @behind.water_pressure(depth),
     water_front: @front.water_pressure(depth),
     passive: if is_buried { @passive(stratum, depth) / @wall.passive_factor } else { 0.0 },

@@ -1,4 +1,5 @@
 // The expected values here were worked out by hand.
+import ./loads { Line, Load, Uniform }
 import ./samples { clay, dry_sand_wall, is_near, sand }
 import ./wall { Water }
 
@@ -44,4 +45,16 @@ test "given coefficients replace Rankine's, for cohesion too" {
   layer = Layer { ..sand(20), ka: 0.25, kp: 4.0, cohesion: 3.0 }
   at_8_m = below(Wall { ..dry_sand_wall(), layers: [layer] }, 8000)
   expect is_near(at_8_m.active, 36.0 - 3.0) and is_near(at_8_m.passive, 144.0 + 12.0)
+}
+
+test "uniform loads add up, and bear only on the soil behind" {
+  loads: List<Load> = [:uniform(Uniform { pressure: 10.0 }), :uniform(Uniform { pressure: 5.0 })]
+  at_8_m = below(Wall { ..dry_sand_wall(), layers: [sand(3), sand(20)], loads }, 8000)
+  expect is_near(at_8_m.pushing(), 53.0) and is_near(at_8_m.passive, 108.0)
+}
+
+test "a line load pushes even where the clay has cracked" {
+  line = Line { force: 100.0, distance: 3.0 }
+  wall = Wall { ..dry_sand_wall(), layers: [clay(20, 50.0)], loads: [:line(line)] }
+  expect is_near(below(wall, 3000).pushing(), 10.6103, 1e-4)
 }

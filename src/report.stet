@@ -1,5 +1,6 @@
 // The text that the engineer reads.
 import unicode
+import ./loads { Load }
 import ./pressure
 import ./wall { Wall }
 
@@ -13,13 +14,24 @@ fn conditions(wall: Wall) -> Text {
     "none"
   }
 
+  loads = if wall.loads.is_empty() { "none" } else { wall.loads.map(describe_load).join("; ") }
+
   """
     CONDITIONS (depths are below the top of the wall)
     Excavation floor  {wall.excavation_depth} m
     Water             {water}
+    Surface loads     {loads}
     Passive factor    {wall.passive_factor}
 
     """
+}
+
+fn describe_load(load: Load) -> Text {
+  match load {
+    :uniform(uniform) => "{uniform.pressure} kPa everywhere"
+    :strip(strip) => "{strip.pressure} kPa on a {strip.width} m strip {strip.distance} m back"
+    :line(line) => "{line.force} kN/m on a line {line.distance} m back"
+  }
 }
 
 fn soil_table(wall: Wall) -> Text {

@@ -1,6 +1,7 @@
 // What the engineer enters. Every level is a depth in metres below the top of the wall, which is
 // also the retained ground surface.
 import json { Json }
+import ./loads { Load }
 
 // The calculation visits every millimetre of soil, so depths need a limit.
 pub const max_depth_mm = 1_000_000
@@ -66,6 +67,7 @@ pub data Wall {
   excavation_depth: Length,
   layers: Layers,
   water: Water? = none,
+  loads: List<Load> = [],
   anchor_depths: AnchorDepths,
   passive_factor: AtLeastOne,
   length_increment: Length,

@@ -18,6 +18,10 @@ test "the example is read, with its defaults" {
 test "a misspelled, missing or repeated name is refused" {
   expect complaint(`"cohesion"`, `"cohesoin"`)
     == `"layers[1]": line 5: cohesoin isn't allowed here. Did you mean cohesion?`
+  expect complaint(`"width"`, `"wdith"`)
+    == `"loads[1]": line 11: wdith isn't allowed here. Did you mean width?`
+  expect complaint(`"pressure": 10`, `"pressure": 10, "width": 2`)
+    == `"loads[0]": line 10: the name at column 41 isn't allowed here`
   expect complaint(`"water"`, `"Water"`) == `line 8: Water isn't allowed here. Did you mean water?`
   expect complaint(`, "front": 3.0`, "") == `"water.front": is needed`
   expect complaint(`"passive_factor": 1.5,`, "") == `"passive_factor": is needed`
