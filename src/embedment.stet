@@ -1,0 +1,88 @@
+// How deep the pile has to go, by free earth support: the wall turns about its anchor, and the soil
+// in front has to keep its toe from kicking out.
+import ./diagram { Diagrams, Level, moment_of }
+import ./rejection { Rejection }
+
+// The toe holds if the resisting moment about the anchor is at least the pushing one.
+pub spec fn is_held(diagrams: Diagrams, anchor: Int, toe: Int) -> Bool {
+  moment_of(diagrams.resisting.pressures, anchor, toe)
+    >= moment_of(diagrams.pushing.pressures, anchor, toe)
+}
+
+fn holds(diagrams: Diagrams, anchor: Level, toe: Level) -> Bool {
+  require toe <= diagrams.soil_depth()
+  claim result == is_held(diagrams, anchor, toe)
+
+  diagrams.resisting.moment(anchor, toe) >= diagrams.pushing.moment(anchor, toe)
+}
+
+// Returns the first depth below the floor at which the moments balance. A weak layer can undo the
+// balance further down, so bisection could miss it.
+pub fn balance_depth(diagrams: Diagrams, anchor: Level, floor: Level) -> Level {
+  claim if succeeds {
+    floor < result <= diagrams.soil_depth() and is_held(diagrams, anchor, result)
+  }
+
+  claim if succeeds {
+    every toe in floor..result { not is_held(diagrams, anchor, toe) }
+  }
+
+  claim if fails Rejection.needs_deeper_soil {
+    every toe in floor + 1..=diagrams.soil_depth() { not is_held(diagrams, anchor, toe) }
+  }
+
+  if floor >= diagrams.soil_depth() { fail Rejection.needs_deeper_soil }
+
+  // A toe that seems to hold with no embedment is moving back into the retained soil, or not at
+  // all, and these diagrams don't describe that.
+  if holds(diagrams, anchor, floor) {
+    if diagrams.pushing.force(floor) <= 0 { fail Rejection.nothing_to_hold }
+    fail Rejection.anchor_too_low
+  }
+
+  for toe in floor + 1..diagrams.soil_depth() + 1 {
+    if holds(diagrams, anchor, toe) { return toe }
+  }
+
+  fail Rejection.needs_deeper_soil
+}
+
+// Rounds the balance depth up to a whole increment, and checks the moments again. If the extra
+// length reaches a layer that pushes more than it resists, the pile grows until it holds again.
+pub fn ordered_length(
+  diagrams: Diagrams,
+  anchor: Level,
+  balance: Level,
+  increment: Level,
+) -> Level {
+  require increment > 0
+  claim if succeeds {
+    balance <= result <= diagrams.soil_depth() and result % increment == 0
+  }
+
+  claim if succeeds { is_held(diagrams, anchor, result) }
+  claim if succeeds {
+    every toe in balance..result {
+      if toe % increment == 0 { not is_held(diagrams, anchor, toe) }
+    }
+  }
+
+  claim if fails {
+    fails Rejection.needs_deeper_soil and every toe in balance..=diagrams.soil_depth() {
+      if toe % increment == 0 { not is_held(diagrams, anchor, toe) }
+    }
+  }
+
+  var length: Int = balance.round_up(increment)
+  while length <= diagrams.soil_depth() {
+    invariant length >= balance and length % increment == 0
+    invariant every toe in balance..length {
+      if toe % increment == 0 { not is_held(diagrams, anchor, toe) }
+    }
+
+    if holds(diagrams, anchor, length) { return length }
+    length += increment
+  }
+
+  fail Rejection.needs_deeper_soil
+}

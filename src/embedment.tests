@@ -1,0 +1,44 @@
+import ./diagram
+import ./samples { clay, dry_sand_wall, sand }
+import ./wall { Layers, Wall }
+
+fn diagrams_of(layers: Layers) -> Diagrams { diagram.build(Wall { ..dry_sand_wall(), layers }) }
+
+test "dry sand balances at the root of the textbook cubic" {
+  // 3 L² (2L/3 - 1) = 27 (L - 6)² (5 + 2(L - 6)/3) at L = 8.3069.
+  expect balance_depth(diagrams_of([sand(20)]), 1000, 6000) == 8307
+}
+
+test "a length is rounded up, unless it's whole already" {
+  diagrams = diagrams_of([sand(20)])
+  expect ordered_length(diagrams, 1000, 8307, 500) == 8500
+  expect ordered_length(diagrams, 1000, 8307, 3000) == 9000
+  expect ordered_length(diagrams, 1000, 8307, 8307) == 8307
+}
+
+test "a toe may reach the bottom of the soil, but not pass it" {
+  expect balance_depth(diagrams_of([sand(8.307)]), 1000, 6000) == 8307
+  expect balance_depth(diagrams_of([sand(each(8.306, 6, 5))]), 1000, 6000) fails :needs_deeper_soil
+  expect ordered_length(diagrams_of([sand(8.5)]), 1000, 8307, 500) == 8500
+  expect ordered_length(diagrams_of([sand(8.499)]), 1000, 8307, 500) fails :needs_deeper_soil
+}
+
+test "rounding up into soft clay fails the second check" {
+  // The clay pushes with a net 88 kPa, which the sand below it has to make up.
+  diagrams = diagrams_of([sand(8.32), clay(8.9, 5.0), sand(20)])
+  expect balance_depth(diagrams, 1000, 6000) == 8307
+  expect not holds(diagrams, 1000, 8500) and not holds(diagrams, 1000, 9000)
+  expect ordered_length(diagrams, 1000, 8307, 500) == 9500
+
+  bottomless = diagrams_of([sand(8.32), clay(20, 5.0)])
+  expect ordered_length(bottomless, 1000, 8307, 500) fails :needs_deeper_soil
+}
+
+test "an anchor below the resultant is rejected" {
+  expect balance_depth(diagrams_of([sand(20)]), 3999, 6000) > 6000
+  expect balance_depth(diagrams_of([sand(20)]), 4001, 6000) fails :anchor_too_low
+}
+
+test "clay that stands by itself gives the anchor nothing to hold" {
+  expect balance_depth(diagrams_of([clay(20, 60.0)]), 1000, 6000) fails :nothing_to_hold
+}
