@@ -35,7 +35,7 @@ pub spec fn moment_of(pressures: [Pascals], pivot: Int, toe: Int) -> Int {
   moment_of(pressures, pivot, toe - 1) + pressures[toe - 1] * (2 * (toe - pivot) - 1)
 }
 
-proof fn moving_the_pivot(pressures: [Pascals], pivot: Int, toe: Int) {
+pub proof fn moving_the_pivot(pressures: [Pascals], pivot: Int, toe: Int) {
   claim moment_of(pressures, pivot, toe)
     == moment_of(pressures, 0, toe) - 2 * pivot * force_of(pressures, toe)
 

@@ -3,4 +3,5 @@ pub table Rejection | reason: Str {
   needs_deeper_soil | "needs soil below the deepest described layer"
   nothing_to_hold   | "no net push toward the excavation above its floor"
   anchor_too_low    | "anchor too low: the wall would tip over it"
+  pushed_back       | "the water in front pushes the wall back"
 }
