@@ -1,0 +1,151 @@
+// Tries each permitted anchor level, and chooses among them.
+import ./diagram { Diagrams, Level }
+import ./embedment { is_held }
+import ./forces { Forces }
+import ./rejection { Rejection }
+import ./sections
+import ./wall { Section, Wall }
+
+// The forces for one anchor level. Either length can give the larger ones, so both count.
+pub data Analysis { at_balance: Forces, as_ordered: Forces }
+
+pub fn Analysis.anchor(self) -> Level { @as_ordered.pile.anchor }
+pub fn Analysis.balance_depth(self) -> Level { @at_balance.pile.toe }
+pub fn Analysis.length(self) -> Level { @as_ordered.pile.toe }
+
+pub fn Analysis.anchor_force(self) -> Int {
+  max(@at_balance.anchor_force, @as_ordered.anchor_force)
+}
+
+pub fn Analysis.peak_bending(self) -> Int {
+  max(@at_balance.peak_bending, @as_ordered.peak_bending)
+}
+
+pub data Design { analysis: Analysis, section: Section }
+
+// In milligrams for each metre of wall.
+pub fn Design.steel(self) -> i128 { i128(@section.mass.units) * @analysis.length() }
+
+pub type Outcome = designed(Design) | no_section(Analysis) | rejected(Rejection)
+
+pub data Trial { anchor: Level, outcome: Outcome }
+
+// True if the toe would hold at a length that can be ordered.
+spec fn would_do(wall: Wall, diagrams: Diagrams, anchor: Int, length: Int) -> Bool {
+  wall.excavation_depth.units < length <= diagrams.soil_depth()
+    and length % wall.length_increment.units == 0
+    and is_held(diagrams, anchor, length)
+}
+
+spec fn is_right(wall: Wall, diagrams: Diagrams, anchor: Int, analysis: Analysis) -> Bool {
+  balance = analysis.at_balance.pile.toe
+  length = analysis.as_ordered.pile.toe
+
+  analysis.at_balance.pile.anchor == anchor == analysis.as_ordered.pile.anchor
+    and wall.excavation_depth.units < balance <= length
+    and is_held(diagrams, anchor, balance)
+    and (every toe in wall.excavation_depth.units..balance { not is_held(diagrams, anchor, toe) })
+    and would_do(wall, diagrams, anchor, length)
+    and (every shorter in 0..length { not would_do(wall, diagrams, anchor, shorter) })
+    and forces.are_right(diagrams, analysis.at_balance)
+    and forces.are_right(diagrams, analysis.as_ordered)
+}
+
+spec fn is_fair(wall: Wall, diagrams: Diagrams, trial: Trial) -> Bool {
+  match trial.outcome {
+    :designed(design) => is_right(wall, diagrams, trial.anchor, design.analysis)
+      and sections.is_lightest(design.section, wall.sections, design.analysis.peak_bending())
+    :no_section(analysis) => is_right(wall, diagrams, trial.anchor, analysis)
+      and every section in wall.sections {
+        not sections.can_carry(section, analysis.peak_bending())
+      }
+    :rejected(:needs_deeper_soil) => every length in 0..=diagrams.soil_depth() {
+      not would_do(wall, diagrams, trial.anchor, length)
+    }
+    :rejected(:nothing_to_hold | :anchor_too_low | :pushed_back) => true
+  }
+}
+
+fn analyse(wall: Wall, diagrams: Diagrams, anchor: Level) -> Analysis {
+  claim if succeeds { is_right(wall, diagrams, anchor, result) }
+  claim if fails Rejection.needs_deeper_soil {
+    every length in 0..=diagrams.soil_depth() { not would_do(wall, diagrams, anchor, length) }
+  }
+
+  balance = embedment.balance_depth(diagrams, anchor, wall.excavation_depth.units)
+  length = embedment.ordered_length(diagrams, anchor, balance, wall.length_increment.units)
+  Analysis {
+    at_balance: forces.analyse(diagrams, anchor, balance),
+    as_ordered: forces.analyse(diagrams, anchor, length),
+  }
+}
+
+fn try_anchor(wall: Wall, diagrams: Diagrams, anchor: Level) -> Trial {
+  claim result.anchor == anchor and is_fair(wall, diagrams, result)
+
+  analysis = analyse(wall, diagrams, anchor) catch why {
+    return Trial { anchor, outcome: :rejected(why) }
+  }
+
+  outcome: Outcome = match sections.lightest_adequate(wall.sections, analysis.peak_bending()) {
+    some(section) => :designed(Design { analysis, section })
+    none => :no_section(analysis)
+  }
+
+  Trial { anchor, outcome }
+}
+
+// A tie in steel goes to the smaller anchor force, and then to the level that's listed first.
+fn least_steel(trials: [Trial]) -> Design? {
+  claim if result is some(best) {
+    any trial in trials { trial.outcome == :designed(best) }
+  }
+
+  claim every trial in trials {
+    if trial.outcome is :designed(other) { result is some(best) and best.steel() <= other.steel() }
+  }
+
+  designs =
+    trials.filter_map(trial => if trial.outcome is :designed(design) { design } else { none })
+  designs.min_by(design => (design.steel(), design.analysis.anchor_force()))
+}
+
+// With no best design, the wall is refused.
+pub data Solution { trials: List<Trial>, best: Design? }
+
+pub fn solve(wall: Wall, diagrams: Diagrams) -> Solution {
+  require diagrams.soil_depth() == wall.soil_depth().units
+
+  // Every permitted level is tried, and no other.
+  claim result.trials.size == wall.anchor_depths.size
+  claim every i, trial in result.trials {
+    trial.anchor == wall.anchor_depths[i].units and is_fair(wall, diagrams, trial)
+  }
+
+  // The best design is one of those, and none of them uses less steel.
+  claim if result.best is some(best) {
+    any trial in result.trials { trial.outcome == :designed(best) }
+  }
+
+  claim every trial in result.trials {
+    if trial.outcome is :designed(other) {
+      result.best is some(best)
+        and best.section.mass.units * best.analysis.as_ordered.pile.toe
+          <= other.section.mass.units * other.analysis.as_ordered.pile.toe
+    }
+  }
+
+  // The pile stays in described soil, its toe doesn't kick out, and its steel isn't overstressed.
+  claim if result.best is some(best) {
+    pile = best.analysis.as_ordered.pile
+    strength = best.section.modulus.units * best.section.allowable_stress.units / 1_000_000
+
+    pile.toe <= wall.layers[wall.layers.size - 1].bottom.units
+      and is_held(diagrams, pile.anchor, pile.toe)
+      and forces.bends_at_most(diagrams, pile, strength)
+      and forces.bends_at_most(diagrams, best.analysis.at_balance.pile, strength)
+  }
+
+  trials = wall.anchor_depths.map(depth => try_anchor(wall, diagrams, depth.units))
+  Solution { best: least_steel(trials), trials }
+}

@@ -1,0 +1,46 @@
+import ./samples { dry_sand_wall, sand }
+
+fn solved(wall: Wall) -> Solution { solve(wall, diagram.build(wall)) }
+
+fn best_of(wall: Wall) -> Design { solved(wall).best else panic("the wall was refused") }
+
+const light = Section { name: "Light", mass: 80, modulus: 600, allowable_stress: 160 }
+const heavy = Section { name: "Heavy", mass: 100, modulus: 1200, allowable_stress: 160 }
+
+test "a lower anchor wins by allowing a lighter section" {
+  wall = Wall { ..dry_sand_wall(), anchor_depths: [1, 2.5, 0], sections: [heavy, light] }
+  best = best_of(wall)
+  expect (best.analysis.anchor(), best.analysis.length(), best.section) == (2500, 8500, light)
+}
+
+test "with equal steel, the smaller anchor force wins" {
+  best = best_of(Wall { ..dry_sand_wall(), anchor_depths: [2, 1, 1.5] })
+  expect best.analysis.anchor() == 1000
+}
+
+test "a section that does at the balance depth has to do at the ordered length too" {
+  // The bending is 130.6 kN·m at the balance depth, and 136.8 at 8.5 m.
+  marginal = Section { name: "Marginal", mass: 90, modulus: 1000, allowable_stress: 135 }
+  wall = Wall { ..dry_sand_wall(), sections: [marginal, heavy] }
+  expect best_of(wall).section == heavy
+  expect best_of(Wall { ..wall, length_increment: 0.001 }).section == marginal
+}
+
+test "levels that don't work leave the one that does" {
+  wall = Wall {
+    ..dry_sand_wall(),
+    layers: [sand(8.2)],
+    anchor_depths: [0, 2.5, 5],
+    length_increment: 0.1,
+  }
+
+  solution = solved(wall)
+  expect solution.trials[0].outcome == :rejected(:needs_deeper_soil)
+  expect solution.trials[2].outcome == :rejected(:anchor_too_low)
+  expect solution.best?.analysis.anchor() == 2500
+}
+
+test "a wall with no adequate section is refused" {
+  solution = solved(Wall { ..dry_sand_wall(), sections: [light] })
+  expect solution.best is none and solution.trials[0].outcome is :no_section(_)
+}
