@@ -4,6 +4,8 @@
 import cli
 import io
 import system
+import ./design
+import ./diagram
 import ./report
 import ./wall
 
@@ -12,6 +14,7 @@ data Options { file: cli.FileOrDash? }
 
 Options is cli.Cli { file as "FILE" }
 
+const exit_refused: u8 = 1
 const exit_bad_input: u8 = 2
 const exit_lost_output: u8 = 3
 
@@ -26,8 +29,23 @@ fn main() -> u8 {
   }
 
   described = wall.parse(source) catch e { return complain(exit_bad_input, e.message) }
-  io.with_stdout(add => add(report.text(described))) catch e {
+  diagrams = diagram.build(described) catch e {
+    depth = report.metres(e.slice)
+    return complain(exit_bad_input, "the pressure at {depth} m is too great to calculate with")
+  }
+
+  solution = design.solve(described, diagrams)
+  text = match solution.best {
+    some(best) => report.design_text(described, diagrams, solution.trials, best)
+    none => report.refusal_text(described, solution.trials)
+  }
+
+  io.with_stdout(add => add(text)) catch e {
     return complain(exit_lost_output, "the output is incomplete: {e}")
+  }
+
+  if solution.best is none {
+    return complain(exit_refused, "the wall is refused: {report.refusal_reason(solution.trials)}")
   }
 
   0

@@ -26,3 +26,72 @@ test "input that can't be used exits with 2" with scenarios {
     }
   })
 }
+
+// The dry sand wall of the other tests, whose figures were worked out by hand.
+fn sand_wall(layers: Str, anchors: Str = "1", modulus: Int = 1200) -> Text {
+  """
+    \{"excavation_depth": 6, "layers": [{layers}], "anchor_depths": [{anchors}],
+    "passive_factor": 1, "length_increment": 0.5,
+    "sections": [\{"name": "S1", "mass": 100, "modulus": {modulus}, "allowable_stress": 160}]}
+    """
+}
+
+fn layer(name: Str, bottom: F64, friction_angle: Int) -> Text {
+  `{"unit_weight": 18, `
+    + "\"name\": \"{name}\", \"bottom\": {bottom}, \"friction_angle\": {friction_angle}}"
+}
+
+test "the design comes first, with its demands rounded up" with scenarios {
+  summary = """
+    DESIGN (for each metre of wall)
+    Pile length   8.500 m, of which 2.500 m is below the floor
+    Anchor        1.000 m below the top, 5.000 m above the floor
+    Anchor force  65.1 kN
+    Peak bending  136.8 kNm
+    Section       S1, 100 kg/m2, stressed to 114.0 of 160 MPa
+    """
+
+  with_tool(() => {
+    output = run_command("", input: sand_wall(layer("Sand", 20.0, 30))).stdout
+    expect output.starts_with(summary)
+    expect not output.contains("made longer")
+  })
+}
+
+test "a failed second check is reported" with scenarios {
+  layers = [layer("Sand", 8.32, 30), layer("Mud", 8.9, 0), layer("Sand", 20.0, 30)].join(",")
+  with_tool(() => {
+    output = run_command("", input: sand_wall(layers)).stdout
+    expect output.contains("Pile length   9.500 m")
+    expect output.contains(
+      "Rounded up to 8.500 m, the toe didn't hold, so the pile was made longer."
+    )
+  })
+}
+
+test "a refused wall exits with 1, and gets no design" with scenarios {
+  (input, reason) = each(
+    (sand_wall(layer("Sand", 8.4, 30), "0, 1"), "needs soil below the deepest described layer"),
+    (sand_wall(layer("Sand", 5.0, 30)), "needs soil below the deepest described layer"),
+    (
+      sand_wall(layer("Sand", 20.0, 30), "1, 5", 100),
+      "no section is strong enough; anchor too low: the wall would tip over it",
+    ),
+  )
+
+  with_tool(() => {
+    run = run_command("", input: input)
+    expect (run.exit_code, run.stderr) == (1, "sheetpile: the wall is refused: {reason}\n")
+    expect run.stdout.contains("ANCHOR LEVELS TRIED") and not run.stdout.contains("DESIGN")
+  })
+}
+
+test "an absurd pressure exits with 2" with scenarios {
+  with_tool(() => {
+    expect run_command("", input: quay.replace(`"pressure": 10`, `"pressure": 1e300`))
+      == CommandResult {
+        exit_code: 2,
+        stderr: "sheetpile: the pressure at 0.000 m is too great to calculate with\n",
+      }
+  })
+}

@@ -1,10 +1,72 @@
 // The text that the engineer reads.
 import unicode
+import ./design { Analysis, Design, Trial }
+import ./diagram { Diagrams }
+import ./forces { Forces, whole_share }
 import ./loads { Load }
 import ./pressure
-import ./wall { Wall }
+import ./wall { Metres, Wall }
 
-pub fn text(wall: Wall) -> Text { [conditions(wall), soil_table(wall)].join("\n") }
+pub fn design_text(wall: Wall, diagrams: Diagrams, trials: [Trial], best: Design) -> Text {
+  [
+    summary(wall, best),
+    conditions(wall),
+    soil_table(wall),
+    trial_table(trials),
+    check_table(wall, diagrams, best.analysis),
+  ].join("\n")
+}
+
+// Shows what was tried, so that the engineer can see what to change.
+pub fn refusal_text(wall: Wall, trials: [Trial]) -> Text {
+  [conditions(wall), soil_table(wall), trial_table(trials)].join("\n")
+}
+
+// Gives each different reason once.
+pub fn refusal_reason(trials: [Trial]) -> Text {
+  var reasons = List<Text>()
+  for trial in trials {
+    match trial.outcome {
+      :designed(_) => {}
+      :no_section(_) => reasons.push_unique(no_section)
+      :rejected(why) => reasons.push_unique(why.reason)
+    }
+  }
+
+  reasons.join("; ")
+}
+
+const no_section = "no section is strong enough"
+
+pub fn metres(millimetres: Int) -> Text { Metres.units(millimetres).text() }
+
+// Shows N as kN, or N·m as kN·m. It rounds up, so that a demand is never understated.
+fn kilo(amount: Int) -> Text { tenths(amount.ceil_div(100)) }
+
+type Tenths = Decimal(1)
+
+fn tenths(count: Int) -> Text { Tenths.units(count).text() }
+
+fn summary(wall: Wall, best: Design) -> Text {
+  analysis = best.analysis
+  floor = wall.excavation_depth.units
+  section = best.section
+  stress = Int(
+    (i128(analysis.peak_bending()) * 10_000 + section.modulus.units - 1) / section.modulus.units
+  )
+  allowed = section.allowable_stress.text().without_trailing_zeros()
+  mass = section.mass.text().without_trailing_zeros()
+
+  """
+    DESIGN (for each metre of wall)
+    Pile length   {metres(analysis.length())} m, of which {metres(analysis.length() - floor)} m is below the floor
+    Anchor        {metres(analysis.anchor())} m below the top, {metres(floor - analysis.anchor())} m above the floor
+    Anchor force  {kilo(analysis.anchor_force())} kN
+    Peak bending  {kilo(analysis.peak_bending())} kNm
+    Section       {section.name}, {mass} kg/m2, stressed to {tenths(stress)} of {allowed} MPa
+
+    """
+}
 
 // Repeats the conditions, so that one that was left out of the file is noticed.
 fn conditions(wall: Wall) -> Text {
@@ -43,4 +105,64 @@ fn soil_table(wall: Wall) -> Text {
   }
 
   "SOIL\n" + unicode.format_table(rows, [:left, :right, :right, :right])
+}
+
+fn trial_table(trials: [Trial]) -> Text {
+  var rows: List<List<Text>> = [
+    ["Depth (m)", "Length (m)", "Force (kN)", "Bending (kNm)", "Steel (kg)", "Section"],
+  ]
+
+  for trial in trials {
+    cells: List<Text> = match trial.outcome {
+      :designed(design) => demand_cells(design.analysis) + [kilograms(design), design.section.name]
+      :no_section(analysis) => demand_cells(analysis) + ["-", no_section]
+      :rejected(why) => ["-", "-", "-", "-", why.reason]
+    }
+
+    rows.push([metres(trial.anchor)] + cells)
+  }
+
+  "ANCHOR LEVELS TRIED\n" + unicode.format_table(rows, [:right, :right, :right, :right, :right])
+}
+
+fn demand_cells(analysis: Analysis) -> List<Text> {
+  [metres(analysis.length()), kilo(analysis.anchor_force()), kilo(analysis.peak_bending())]
+}
+
+fn kilograms(design: Design) -> Text { (F64(design.steel()) / 1e6).to_fixed(1) }
+
+fn check_table(wall: Wall, diagrams: Diagrams, analysis: Analysis) -> Text {
+  at_balance = check_lines(diagrams, analysis.at_balance)
+  as_ordered = check_lines(diagrams, analysis.as_ordered)
+  var rows: List<List<Text>> = [["", "At balance", "As ordered"]]
+  for i, (label, figure) in at_balance { rows.push([label, figure, as_ordered[i].1]) }
+
+  var text = "CHECKS (pushing and resisting moments are about the anchor)\n"
+  text.add(unicode.format_table(rows, [:left, :right, :right]))
+
+  rounded = analysis.balance_depth().round_up(wall.length_increment.units)
+  if analysis.length() > rounded {
+    text.add(
+      "Rounded up to {metres(rounded)} m, the toe didn't hold, so the pile was made longer.\n"
+    )
+  }
+
+  text
+}
+
+fn check_lines(diagrams: Diagrams, forces: Forces) -> List<(Text, Text)> {
+  pile = forces.pile
+  [
+    ("Length (m)", metres(pile.toe)),
+    ("Pushing moment (kNm)", moment_text(diagrams.pushing.moment(pile.anchor, pile.toe))),
+    ("Resisting moment (kNm)", moment_text(diagrams.resisting.moment(pile.anchor, pile.toe))),
+    ("Resistance used (%)", (100.0 * F64(pile.share) / F64(whole_share)).to_fixed(1)),
+    ("Anchor force (kN)", kilo(forces.anchor_force)),
+    ("Peak bending (kNm)", kilo(forces.peak_bending)),
+    ("Depth of peak (m)", metres(forces.peak_depth)),
+  ]
+}
+
+fn moment_text(moment: i128) -> Text {
+  (F64(moment) / F64(diagram.moment_units_per_newton_metre) / 1000.0).to_fixed(1)
 }
