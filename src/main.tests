@@ -95,3 +95,40 @@ test "an absurd pressure exits with 2" with scenarios {
       }
   })
 }
+
+// Returns the rows of the pressure table, with one space between words.
+fn pressure_rows(input: Str) -> List<Text> {
+  (_, table_text) = run_command("", input: input).stdout.cut_text("PRESSURES")
+  lines = (table_text else panic("there's no pressure table")).lines()
+  lines[3..].map(line => line.words().list().join(" "))
+}
+
+test "the pressure table shows each boundary from both sides, down to the toe" with scenarios {
+  layers = [
+    layer("A", 2.345, 30),
+    layer("B", 2.346, 0),
+    layer("C", 6.0, 30),
+    layer("D", 8.5, 30),
+    layer("E", 20.0, 0),
+  ]
+  with_tool(() => {
+    expect pressure_rows(sand_wall(layers.join(","))) == [
+      "0.000 0.0 0.0 0.0 0.0 0.0 0.0 0.0 A",
+      "1.000 6.0 0.0 0.0 0.0 6.0 0.0 6.0 A anchor",
+      "2.000 12.0 0.0 0.0 0.0 12.0 0.0 12.0 A",
+      "2.345 14.1 0.0 0.0 0.0 14.1 0.0 14.1 A layer bottom",
+      "2.345 42.2 0.0 0.0 0.0 42.2 0.0 42.2 B",
+      "2.346 42.2 0.0 0.0 0.0 42.2 0.0 42.2 B layer bottom",
+      "2.346 14.1 0.0 0.0 0.0 14.1 0.0 14.1 C",
+      "3.000 18.0 0.0 0.0 0.0 18.0 0.0 18.0 C",
+      "4.000 24.0 0.0 0.0 0.0 24.0 0.0 24.0 C",
+      "5.000 30.0 0.0 0.0 0.0 30.0 0.0 30.0 C",
+      "6.000 36.0 0.0 0.0 0.0 36.0 0.0 36.0 C layer bottom, floor",
+      "6.000 36.0 0.0 0.0 0.0 36.0 0.0 36.0 D floor",
+      "7.000 42.0 0.0 0.0 0.0 42.0 54.0 -12.0 D",
+      "8.000 48.0 0.0 0.0 0.0 48.0 108.0 -60.0 D",
+      "8.307 49.8 0.0 0.0 0.0 49.8 124.6 -74.7 D balance",
+      "8.500 51.0 0.0 0.0 0.0 51.0 135.0 -84.0 D layer bottom, toe",
+    ]
+  })
+}

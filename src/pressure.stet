@@ -70,6 +70,8 @@ fn Ground.stratum_of(self, slice: Int) -> read Stratum {
   @strata[@strata.partition_point(stratum => stratum.layer.bottom.units <= slice)]
 }
 
+pub fn Ground.layer_of(self, slice: Int) -> read Layer { @stratum_of(slice).layer }
+
 // The pressures in a slice of the described soil, at `fraction` of the way from its top (0) to its
 // bottom (1).
 pub fn Ground.pressures(self, slice: Int, fraction: F64) -> Pressures {

@@ -4,7 +4,8 @@ import ./design { Analysis, Design, Trial }
 import ./diagram { Diagrams }
 import ./forces { Forces, whole_share }
 import ./loads { Load }
-import ./pressure
+import ./pressure { Ground }
+import ./stations { Station }
 import ./wall { Metres, Wall }
 
 pub fn design_text(wall: Wall, diagrams: Diagrams, trials: [Trial], best: Design) -> Text {
@@ -14,6 +15,7 @@ pub fn design_text(wall: Wall, diagrams: Diagrams, trials: [Trial], best: Design
     soil_table(wall),
     trial_table(trials),
     check_table(wall, diagrams, best.analysis),
+    pressure_table(wall, best.analysis),
   ].join("\n")
 }
 
@@ -165,4 +167,48 @@ fn check_lines(diagrams: Diagrams, forces: Forces) -> List<(Text, Text)> {
 
 fn moment_text(moment: i128) -> Text {
   (F64(moment) / F64(diagram.moment_units_per_newton_metre) / 1000.0).to_fixed(1)
+}
+
+fn pressure_table(wall: Wall, analysis: Analysis) -> Text {
+  ground = Ground(wall)
+  var rows: List<List<Text>> = [
+    ["Depth", "Active", "Strip,", "Water", "Water", "Pushing", "Resisting", "Net", "Layer", "At"],
+    ["(m)", "earth", "line", "behind", "in front"],
+  ]
+
+  for station in stations.along(wall, analysis) {
+    notes = stations.landmarks(wall, analysis, station.depth)
+    rows.push(pressure_row(ground, station, notes))
+  }
+
+  "PRESSURES (kPa; resisting is passive earth divided by the passive factor)\n"
+    + unicode.format_table(rows, List.filled(8, unicode.Align.right))
+}
+
+fn pressure_row(ground: Ground, station: Station, take notes: List<Text>) -> List<Text> {
+  (slice, fraction) = match station.side {
+    :above => (station.depth - 1, 1.0)
+    :below => (Int(station.depth), 0.0)
+  }
+
+  layer = ground.layer_of(slice)
+  if layer.bottom.units == station.depth { notes.insert(0, "layer bottom") }
+
+  here = ground.pressures(slice, fraction)
+  figures = [
+    here.active,
+    here.local_loads,
+    here.water_behind,
+    here.water_front,
+    here.pushing(),
+    here.passive,
+    here.pushing() - here.passive,
+  ]
+
+  [metres(station.depth)] + figures.map(kilopascals) + [Text(layer.name), notes.join(", ")]
+}
+
+fn kilopascals(pressure: F64) -> Text {
+  text = pressure.to_fixed(1)
+  if text == "-0.0" { "0.0" } else { text }
 }
