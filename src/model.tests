@@ -1,0 +1,209 @@
+// Compares the design with a plain model, on random walls. The model calls none of the program's
+// code. It works down the wall in floats, from total stresses, and gets the bending from the shear.
+import math { pi }
+import random
+import ./design { Outcome }
+import ./diagram
+import ./forces { Forces }
+import ./loads { Line, Load, Strip, Uniform }
+import ./report
+import ./samples { dry_sand_wall, is_near }
+import ./wall { Layer, Metres, Wall, Water }
+
+const step = 0.001
+
+// The pressures at the middle of one step, in kPa.
+data Point { depth: F64, pushing: F64, resisting: F64 }
+
+fn load_pressure(load: Load, z: F64, height: F64) -> F64 {
+  match load {
+    :uniform(_) => 0.0
+    :strip(strip) => {
+      (near, far) = (strip.distance, strip.distance + strip.width)
+      2.0 * strip.pressure / pi * (strip_integral(far, z) - strip_integral(near, z))
+    }
+    :line(line) => {
+      (m, n) = (max(line.distance / height, 0.4), z / height)
+      4.0 / pi * line.force / height * m * m * n / (m * m + n * n).powi(2)
+    }
+  }
+}
+
+fn strip_integral(x: F64, z: F64) -> F64 { (x / z).atan() - x * z / (x * x + z * z) }
+
+fn model_points(wall: Wall) -> List<Point> {
+  height = F64(wall.excavation_depth)
+  water = wall.water else Water { behind: 1000, front: 1000 }
+  var total_behind = 0.0
+  var total_front = water.unit_weight * max(height - F64(water.front), 0.0)
+  for load in wall.loads {
+    if load is :uniform(uniform) { total_behind += uniform.pressure }
+  }
+
+  var points = List<Point>()
+  loop {
+    z = (F64(points.size) + 0.5) * step
+    layer = wall.layers.first_where(each => z < F64(each.bottom)) else return points
+    pore_behind = water.unit_weight * max(z - F64(water.behind), 0.0)
+    pore_front = water.unit_weight * max(z - F64(water.front), 0.0)
+    wet = layer.saturated_unit_weight else layer.unit_weight
+    weight_behind = step * (if pore_behind > 0.0 { wet } else { layer.unit_weight })
+    weight_front = step * (if pore_front > 0.0 { wet } else { layer.unit_weight })
+    sine = layer.friction_angle.to_radians().sin()
+    (ka, kp) = ((1.0 - sine) / (1.0 + sine), (1.0 + sine) / (1.0 - sine))
+
+    earth =
+      ka * (total_behind + weight_behind / 2.0 - pore_behind) - 2.0 * layer.cohesion * ka.sqrt()
+    pushing = max(earth, 0.0)
+      + pore_behind
+      - pore_front
+      + wall.loads.sum(load => load_pressure(load, z, height))
+    total_behind += weight_behind
+
+    var passive = 0.0
+    if z > height {
+      passive =
+        kp * (total_front + weight_front / 2.0 - pore_front) + 2.0 * layer.cohesion * kp.sqrt()
+      total_front += weight_front
+    }
+
+    points.push(Point { depth: z, pushing, resisting: passive / wall.passive_factor })
+  }
+}
+
+// The moment about the anchor that the soil in front has to spare, in kN·m.
+fn spare_moment(points: [Point], anchor: F64) -> F64 {
+  points.sum(point => (point.resisting - point.pushing) * (point.depth - anchor) * step)
+}
+
+// The program rounds two pressures by up to 0.5 Pa each. This is the most that can do to a moment.
+fn moment_slack(points: [Point]) -> F64 { 0.001 * (F64(points.size) * step).powi(2) / 2.0 }
+
+fn expect_same_forces(points: [Point], anchor: F64, height: F64, forces: Forces) {
+  share = points.sum(point => point.pushing * (point.depth - anchor))
+    / points.sum(point => point.resisting * (point.depth - anchor))
+  pull = points.sum(point => (point.pushing - share * point.resisting) * step)
+
+  var shear = 0.0, bending = 0.0, peak = 0.0
+  for point in points {
+    if anchor < point.depth < anchor + step { shear += pull }
+    change = (share * point.resisting - point.pushing) * step
+    bending += (shear + change / 2.0) * step
+    shear += change
+    peak = max(peak, bending.abs())
+  }
+
+  length = F64(points.size) * step
+  slack = 0.001 + 0.001 * length + moment_slack(points) / (height - anchor)
+  expect is_near(F64(forces.anchor_force) / 1000.0, pull, slack)
+  expect is_near(F64(forces.peak_bending) / 1000.0, peak, 0.001 + slack * length)
+}
+
+fn expect_no_length_holds(wall: Wall, points: [Point], anchor: F64) {
+  for toe in 0..=points.size by wall.length_increment.units {
+    if toe <= wall.excavation_depth.units { continue }
+    expect spare_moment(points[..toe], anchor) <= moment_slack(points[..toe])
+  }
+}
+
+fn expect_same_analysis(wall: Wall, points: [Point], anchor: F64, analysis: design.Analysis) {
+  for forces in [analysis.at_balance, analysis.as_ordered] {
+    pile = points[..forces.pile.toe]
+    expect spare_moment(pile, anchor) >= -moment_slack(pile)
+    expect_same_forces(pile, anchor, F64(wall.excavation_depth), forces)
+  }
+
+  too_short = points[..analysis.balance_depth() - 1]
+  expect spare_moment(too_short, anchor) <= moment_slack(too_short)
+  expect_no_length_holds(wall, points[..analysis.length() - 1], anchor)
+}
+
+fn expect_same_outcome(wall: Wall, points: [Point], anchor: F64, outcome: Outcome) {
+  match outcome {
+    :designed(design) => expect_same_analysis(wall, points, anchor, design.analysis)
+    :no_section(analysis) => expect_same_analysis(wall, points, anchor, analysis)
+    :rejected(:needs_deeper_soil) => expect_no_length_holds(wall, points, anchor)
+    :rejected(:anchor_too_low | :nothing_to_hold) => {
+      exposed = points[..wall.excavation_depth.units]
+      expect spare_moment(exposed, anchor) >= -moment_slack(exposed)
+    }
+    :rejected(:pushed_back) => expect wall.water is some(water) and water.front < water.behind
+  }
+}
+
+fn between(edit rng: random.Rng, low: F64, high: F64) -> F64 { low + (high - low) * rng.float() }
+
+fn random_wall(seed: Int) -> Wall {
+  var rng = random.new(seed), layers = List<Layer>(), bottom = 0
+  for i in 0..1 + rng.below(6) {
+    bottom += 1 + rng.below(8000)
+    layers.push(Layer {
+      name: "L{i}",
+      bottom: Metres.units(bottom),
+      unit_weight: between(edit rng, 14.0, 19.0),
+      saturated_unit_weight: between(edit rng, 19.0, 22.0),
+      friction_angle: max(between(edit rng, -8.0, 45.0), 0.0),
+      cohesion: max(between(edit rng, -40.0, 40.0), 0.0),
+    })
+  }
+
+  var loads = List<Load>()
+  for _ in 0..rng.below(4) {
+    (size, distance) = (between(edit rng, 0.0, 50.0), max(between(edit rng, -1.0, 6.0), 0.0))
+    loads.push(match rng.below(3) {
+      0 => :uniform(Uniform { pressure: size })
+      1 => :strip(Strip { pressure: size, distance, width: between(edit rng, 0.1, 5.0) })
+      else => :line(Line { force: size, distance })
+    })
+  }
+
+  height = 1000 + rng.below(7000)
+  water = Water { behind: Metres.units(rng.below(9000)), front: Metres.units(rng.below(9000)) }
+  Wall {
+    ..dry_sand_wall(),
+    excavation_depth: Metres.units(height),
+    layers,
+    water: if rng.below(4) == 0 { none } else { water },
+    loads,
+    anchor_depths: [0, Metres.units(rng.below(height / 2)), Metres.units(rng.below(height))],
+    passive_factor: between(edit rng, 1.0, 2.0),
+    length_increment: Metres.units(100 + rng.below(1500)),
+  }
+}
+
+fn kind_of(outcome: Outcome) -> Text {
+  match outcome {
+    :designed(_) => "designed"
+    :no_section(_) => "no_section"
+    :rejected(why) => why.name
+  }
+}
+
+test "random walls match the model, and every outcome comes up" {
+  set_time_limit(120s)
+  var counts = Map<Text, Int>()
+  for seed in 0..400 {
+    wall = random_wall(seed)
+    points = model_points(wall)
+    for trial in design.solve(wall, diagram.build(wall)).trials {
+      expect_same_outcome(wall, points, F64(trial.anchor) / 1000.0, trial.outcome)
+      counts.increment(kind_of(trial.outcome))
+    }
+  }
+
+  expect counts.size == 6 and counts["designed"] >= 300
+}
+
+test "the printed table has each boundary of a random wall" {
+  for seed in 0..100 {
+    wall = random_wall(seed)
+    diagrams = diagram.build(wall)
+    solution = design.solve(wall, diagrams)
+    best = solution.best else continue
+    lines = report.design_text(wall, diagrams, solution.trials, best).lines()
+    printed =
+      lines.filter(line => line.contains("layer bottom")).filter_map(line => line.words().first())
+    reached = wall.layers.filter(layer => layer.bottom.units <= best.analysis.length())
+    expect printed.join(" ") == reached.map(layer => layer.bottom.text()).join(" ")
+  }
+}
