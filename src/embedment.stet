@@ -37,6 +37,7 @@ pub fn balance_depth(diagrams: Diagrams, anchor: Level, floor: Level) -> Level {
   // all, and these diagrams don't describe that.
   if holds(diagrams, anchor, floor) {
     if diagrams.pushing.force(floor) <= 0 { fail Rejection.nothing_to_hold }
+    if diagrams.pushing.moment(0, floor) <= 0 { fail Rejection.pushed_back }
     fail Rejection.anchor_too_low
   }
 

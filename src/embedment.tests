@@ -1,6 +1,6 @@
 import ./diagram
 import ./samples { clay, dry_sand_wall, sand }
-import ./wall { Layers, Wall }
+import ./wall { Layers, Wall, Water }
 
 fn diagrams_of(layers: Layers) -> Diagrams { diagram.build(Wall { ..dry_sand_wall(), layers }) }
 
@@ -41,4 +41,11 @@ test "an anchor below the resultant is rejected" {
 
 test "clay that stands by itself gives the anchor nothing to hold" {
   expect balance_depth(diagrams_of([clay(20, 60.0)]), 1000, 6000) fails :nothing_to_hold
+}
+
+test "the anchor isn't blamed if even one at the top would do no better" {
+  // The sand pushes 27 kN out at 2 m, and the water pushes 19.6 kN back at 5.3 m.
+  layers = [sand(3), clay(20, 200.0)]
+  wall = Wall { ..dry_sand_wall(), layers, water: Water { behind: 6, front: 4 } }
+  expect balance_depth(diagram.build(wall), each(0, 1000), 6000) fails :pushed_back
 }
