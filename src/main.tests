@@ -132,3 +132,31 @@ test "the pressure table shows each boundary from both sides, down to the toe" w
     ]
   })
 }
+
+test "extreme numbers get a design or a complaint, and never a crash" with scenarios {
+  field = each(
+    `"excavation_depth": 7.0`,
+    `"bottom": 2.5`,
+    `"unit_weight": 18`,
+    `"saturated_unit_weight": 21`,
+    `"friction_angle": 36`,
+    `"cohesion": 5`,
+    `"front": 3.0`,
+    `"pressure": 25`,
+    `"distance": 3`,
+    `"width": 2`,
+    `"passive_factor": 1.5`,
+    `"length_increment": 0.5`,
+    `"mass": 128`,
+    `"modulus": 1800`,
+    `"allowable_stress": 160`,
+  )
+
+  number = each("0", "1e-320", "0.001", "89.9999999", "1000", "1e8", "9000000000000000", "1.7e308")
+  expect quay.contains(field)
+  with_tool(() => {
+    run = run_command("", input: quay.replace(field, "{field.cut(':').0}: {number}"))
+    expect run.exit_code <= 2 and (run.exit_code == 0) == run.stderr.is_empty()
+    expect not run.stdout.contains("NaN") and not run.stdout.contains("inf")
+  })
+}

@@ -4,6 +4,12 @@ set -eu
 examples=$(dirname "$0")/../examples
 
 "$PROGRAM" "$examples/quay.json" > out
-grep -q 'Excavation floor  7.000 m' out
+diff "$examples/quay.txt" out
+
+# The quay needs 11 m of soil.
+code=0
+sed 's/"bottom": 20/"bottom": 10.9/' "$examples/quay.json" | "$PROGRAM" > out 2> err || code=$?
+test "$code" = 1
+grep -q 'refused: needs soil below the deepest described layer' err
 
 "$PROGRAM" --help | grep -q usage
