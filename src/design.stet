@@ -37,6 +37,18 @@ spec fn would_do(wall: Wall, diagrams: Diagrams, anchor: Int, length: Int) -> Bo
     and is_held(diagrams, anchor, length)
 }
 
+// The report and the choice of section go through these methods, so the claims can't just trust
+// them.
+spec fn reports_the_worse(analysis: Analysis) -> Bool {
+  (first, second) = (analysis.at_balance, analysis.as_ordered)
+
+  analysis.anchor() == second.pile.anchor
+    and analysis.balance_depth() == first.pile.toe
+    and analysis.length() == second.pile.toe
+    and analysis.anchor_force() == max(first.anchor_force, second.anchor_force)
+    and analysis.peak_bending() == max(first.peak_bending, second.peak_bending)
+}
+
 spec fn is_right(wall: Wall, diagrams: Diagrams, anchor: Int, analysis: Analysis) -> Bool {
   balance = analysis.at_balance.pile.toe
   length = analysis.as_ordered.pile.toe
@@ -49,6 +61,7 @@ spec fn is_right(wall: Wall, diagrams: Diagrams, anchor: Int, analysis: Analysis
     and (every shorter in 0..length { not would_do(wall, diagrams, anchor, shorter) })
     and forces.are_right(diagrams, analysis.at_balance)
     and forces.are_right(diagrams, analysis.as_ordered)
+    and reports_the_worse(analysis)
 }
 
 spec fn is_fair(wall: Wall, diagrams: Diagrams, trial: Trial) -> Bool {
