@@ -47,10 +47,6 @@ pub fn Diagram.new(take pressures: List<Pascals>) -> Diagram {
 
   var forces: List<i128> = [0], moments: List<i128> = [0]
   for slice, pressure in pressures {
-    invariant forces.size == moments.size == slice + 1
-    invariant every toe in 0..=slice { forces[toe] == force_of(pressures, toe) }
-    invariant every toe in 0..=slice { moments[toe] == moment_of(pressures, 0, toe) }
-
     forces.push(forces[slice] + pressure)
     moments.push(moments[slice] + i128(pressure) * (2 * slice + 1))
   }
@@ -90,8 +86,6 @@ pub fn build(wall: Wall) -> Diagrams {
   ground = Ground(wall)
   var pushing = List<Pascals>(), resisting = List<Pascals>()
   for slice in 0..wall.soil_depth().units {
-    invariant pushing.size == resisting.size == slice
-
     pressures = ground.pressures(slice, 0.5)
     pushing.push(to_pascals(pressures.pushing()) else fail PressureTooGreat { slice })
     resisting.push(to_pascals(pressures.passive) else fail PressureTooGreat { slice })

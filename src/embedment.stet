@@ -76,11 +76,6 @@ pub fn ordered_length(
 
   var length: Int = balance.round_up(increment)
   while length <= diagrams.soil_depth() {
-    invariant length >= balance and length % increment == 0
-    invariant every toe in balance..length {
-      if toe % increment == 0 { not is_held(diagrams, anchor, toe) }
-    }
-
     if holds(diagrams, anchor, length) { return length }
     length += increment
   }

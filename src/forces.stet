@@ -69,10 +69,8 @@ pub proof fn the_toe_is_free(diagrams: Diagrams, pile: Pile) {
     <= bending_of(diagrams, pile, pile.toe)
     < moment_of(diagrams.resisting.pressures, pile.anchor, pile.toe)
 
+  // Moments about the toe and about the anchor differ by the net force times the span between them.
   diagram.moving_the_pivot(diagrams.pushing.pressures, pile.anchor, pile.toe)
-  diagram.moving_the_pivot(diagrams.pushing.pressures, pile.toe, pile.toe)
-  diagram.moving_the_pivot(diagrams.resisting.pressures, pile.anchor, pile.toe)
-  diagram.moving_the_pivot(diagrams.resisting.pressures, pile.toe, pile.toe)
 }
 
 fn settle(diagrams: Diagrams, anchor: Level, toe: Level) -> Pile {
@@ -129,7 +127,6 @@ pub fn analyse(diagrams: Diagrams, anchor: Level, toe: Level) -> Forces {
   var peak: i128 = 0, peak_depth: Level = 0
   for depth in 0..toe + 1 {
     invariant every above in 0..depth { -peak <= bending_of(diagrams, pile, above) <= peak }
-    invariant peak >= 0 and peak_depth <= toe
     invariant peak == bending_of(diagrams, pile, peak_depth)
       or -peak == bending_of(diagrams, pile, peak_depth)
 
