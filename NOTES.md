@@ -27,3 +27,20 @@ The spec is a brief, so these were decided here. An engineer should confirm them
 7. A mistake in my file, such as a misspelled name, is refused and never silently ignored.
 
 ## Other rules
+- A level is rejected if the pressures above the floor don't turn the toe outward about the anchor,
+  whatever lies deeper. The reason is "no net push" if they add up to no outward force, as in clay
+  that stands by itself, and "anchor too low" if a higher anchor would cure it.
+- Otherwise that's "the water in front pushes the wall back", which is also the reason if, at either
+  length, the anchor would have to push, or the pushing moment isn't positive.
+- A refused wall still prints its conditions and the levels tried, but no design or pressure table.
+- The toe may rest exactly on the bottom of the deepest layer.
+- A tie in steel goes to the smaller anchor force, and then to the level that's listed first. A tie
+  in section mass goes to the section that's listed first.
+- A line load that's nearer than 0.4 of the excavation depth acts as if it were that far away.
+- A crack in cohesive soil holds water only up to the water level behind the wall.
+- The pressure table has the top, the toe, each whole metre, the anchor, the water levels and the
+  balance depth. A layer boundary or the floor has two rows, for just above and just below it.
+- The anchor force, the bending and the stress are rounded up when they're printed.
+- The file is refused for an unknown or repeated name, two sections with one name, a wet layer that's
+  lighter than water, or a water level on only one side.
+- The spec has no limits, but the arithmetic needs two: depths of 1000 m, and pressures of 10⁹ kPa.

@@ -1,3 +1,72 @@
 # Anchored sheet pile wall
 
-Designs an anchored sheet pile wall from a JSON file such as examples/quay.json.
+`sheetpile` balances layered earth and water pressures to find how deep a sheet pile wall must go
+and where its anchor belongs. It prints the pile length, the anchor force, the peak bending and the
+lightest adequate section, then each anchor level that it tried, its checks and a pressure table.
+
+    stet build
+    tmp/main examples/quay.json
+
+That prints [examples/quay.txt](examples/quay.txt), which begins:
+
+    DESIGN (for each metre of wall)
+    Pile length   11.000 m, of which 4.000 m is below the floor
+    Anchor        1.500 m below the top, 5.500 m above the floor
+    Anchor force  140.2 kN
+    Peak bending  268.5 kNm
+    Section       Heavy, 128 kg/m2, stressed to 149.2 of 160 MPa
+
+With no file, or `-`, it reads standard input. It exits with 0 for a design, 1 for a refused wall,
+2 for input that it can't use, and 3 if the output couldn't be written.
+
+## The input
+Start from [examples/quay.json](examples/quay.json). Every level is a depth in metres below the top
+of the wall, with at most three decimal places, down to 1000 m. The ground behind is level with the top.
+
+| Name | Holds |
+|-|-|
+| `excavation_depth` | The depth of the floor in front of the wall |
+| `layers` | From the top down: `name`, `bottom` (a depth), `unit_weight` (kN/m³) and `friction_angle` (degrees). Optional: `saturated_unit_weight` (else the same), `cohesion` (kPa, else 0), and `ka` and `kp` (horizontal coefficients, else Rankine's) |
+| `water` | Optional: the depths `behind` and `front`, and optionally `unit_weight` (else 9.81) |
+| `loads` | Optional. Each has a `type`: `uniform` with `pressure` (kPa); `strip` with `pressure`, `distance` from the wall to its near edge and `width` (m); or `line` with `force` (kN/m) and `distance` |
+| `anchor_depths` | The permitted anchor levels, all above the floor |
+| `passive_factor` | The safety factor that divides the passive earth pressure, 1 or more |
+| `length_increment` | Piles are ordered in multiples of this (m) |
+| `sections` | `name`, `mass` (kg/m² of wall), `modulus` (cm³/m) and `allowable_stress` (MPa) |
+
+For undrained clay, give a friction angle of 0 and its shear strength as `cohesion`.
+
+## The method
+It uses free earth support, with one row of horizontal anchors.
+
+1. Each millimetre of wall gets a pushing pressure and a resisting one. Pushing is active earth
+   (never negative), plus strip and line loads, plus water behind, less water in front. Resisting is
+   passive earth over the passive factor. Strip and line loads are elastic, doubled for a stiff wall.
+2. For each anchor level, the balance depth is the first one below the floor where the resisting
+   moment about the anchor reaches the pushing one.
+3. That's rounded up to a whole increment and checked again. If the toe no longer holds, the pile
+   grows by increments until it does. A level whose pile would leave the described soil is rejected.
+4. The anchor force and bending are worked out at both lengths, with the resistance scaled down to
+   just balance, and the larger of each is used.
+5. The level that needs the least steel wins. If no level works, the wall is refused.
+
+It doesn't check seepage, piping, base heave, overall stability, deflection, corrosion, driving or
+the anchorage itself.
+
+## What's proved, and what's tested
+The proofs start from the two pressure diagrams, in whole pascals for each millimetre, and end at the
+figures that go to the report. For every input that gets an answer:
+
+- The pile is a whole number of increments, at least as long as the balance depth, and within the
+  described soil. Its moments balance at that length, and at no shorter one that can be ordered.
+- A level is rejected for lack of soil only if no length that can be ordered within the soil holds.
+- The anchor force and peak bending are those of a pile in equilibrium, rounded up.
+- At both lengths, the section isn't overstressed at any millimetre, and no lighter one would do.
+  "No section is strong enough" is only said when that's so.
+- Just the permitted anchor levels are tried, and none that gave a design needs less steel.
+- The list of depths for the pressure table has every layer boundary that the pile reaches.
+
+These are only tested: the pressures themselves, the other three reasons for rejecting a level (see
+NOTES.md), how ties are broken, reading the file, and the printed text. The tests use hand
+calculations, and compare 400 random walls with a separately written model, which shares the
+method's assumptions. The input's ranges, and overflow, are checked at run time.
