@@ -9,6 +9,9 @@ The spec is a brief, so these were decided here. An engineer should confirm them
 - **What does "checked again" cover, and what if it fails?** The moment balance, the anchor force
   and the bending. If the rounded pile reaches a weak layer and no longer balances, it grows by
   whole increments until it does. The larger force and bending of the two lengths are used.
+- **What if the anchor would have to push?** The level is rejected, since a tie rod can't. That's so
+  even if it only happens once the pile is rounded up, and no longer pile is tried. Such a wall may
+  well stand with no anchor, but this method can't show that.
 - **Does water seep under the wall?** No. Each side is hydrostatic from its own level.
 - **Can a surface load be absent?** No, all of them act together. Pressure above the anchor helps
   the balance, so a wall whose loads come and go has to be run without them too.
@@ -31,7 +34,9 @@ The spec is a brief, so these were decided here. An engineer should confirm them
   whatever lies deeper. The reason is "no net push" if they add up to no outward force, as in clay
   that stands by itself, and "anchor too low" if a higher anchor would cure it.
 - Otherwise that's "the water in front pushes the wall back", which is also the reason if, at either
-  length, the anchor would have to push, or the pushing moment isn't positive.
+  length, the pushing moment isn't positive.
+- A level is also rejected if, at either length, "the anchor would have to push". That can happen
+  with no water, as in clay that almost stands by itself.
 - A refused wall still prints its conditions and the levels tried, but no design or pressure table.
 - The toe may rest exactly on the bottom of the deepest layer.
 - A tie in steel goes to the smaller anchor force, and then to the level that's listed first. A tie

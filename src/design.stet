@@ -75,7 +75,7 @@ spec fn is_fair(wall: Wall, diagrams: Diagrams, trial: Trial) -> Bool {
     :rejected(:needs_deeper_soil) => every length in 0..=diagrams.soil_depth() {
       not would_do(wall, diagrams, trial.anchor, length)
     }
-    :rejected(:nothing_to_hold | :anchor_too_low | :pushed_back) => true
+    :rejected(:nothing_to_hold | :anchor_too_low | :pushed_back | :anchor_would_push) => true
   }
 }
 

@@ -117,11 +117,13 @@ pub fn analyse(diagrams: Diagrams, anchor: Level, toe: Level) -> Forces {
 
   // A tie rod can't push.
   claim if succeeds { anchor_force_of(diagrams, result.pile) >= 0 }
-  claim if fails { fails Rejection.pushed_back }
+  claim if fails {
+    fails Rejection.pushed_back or fails Rejection.anchor_would_push
+  }
 
   pile = settle(diagrams, anchor, toe)
   pull = anchor_force(diagrams, pile)
-  if pull < 0 { fail Rejection.pushed_back }
+  if pull < 0 { fail Rejection.anchor_would_push }
 
   // The peak may be in the span, at the anchor or below the floor, so every depth is tried.
   var peak: i128 = 0, peak_depth: Level = 0

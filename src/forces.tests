@@ -28,7 +28,11 @@ test "an anchor that would have to push is rejected" {
   layers = [clay(4.5, 200.0), clay(6, 0.0), sand(20)]
   wall = Wall { ..dry_sand_wall(), layers, water: Water { behind: 6, front: 0 } }
   diagrams = diagram.build(wall)
-  expect analyse(diagrams, 1000, embedment.balance_depth(diagrams, 1000, 6000)) fails :pushed_back
+  expect analyse(
+    diagrams,
+    1000,
+    embedment.balance_depth(diagrams, 1000, 6000),
+  ) fails :anchor_would_push
 }
 
 test "a toe that the water alone pushes back is rejected" {

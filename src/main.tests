@@ -86,6 +86,16 @@ test "a refused wall exits with 1, and gets no design" with scenarios {
   })
 }
 
+test "the water isn't blamed on a wall that has none" with scenarios {
+  // The clay cracks down to 5.889 m. On a 6.5 m pile it pushes at 6.296 m and resists at 6.251 m,
+  // so it takes more resistance than push to balance the moments.
+  clay = `{"name": "Clay", "bottom": 20, "unit_weight": 18, "friction_angle": 0, "cohesion": 53}`
+  with_tool(() => {
+    expect run_command("", input: sand_wall(clay)).stderr
+      == "sheetpile: the wall is refused: the anchor would have to push on the wall\n"
+  })
+}
+
 test "an absurd pressure exits with 2" with scenarios {
   with_tool(() => {
     expect run_command("", input: quay.replace(`"pressure": 10`, `"pressure": 1e300`))

@@ -127,7 +127,8 @@ fn expect_same_outcome(wall: Wall, points: [Point], anchor: F64, outcome: Outcom
       exposed = points[..wall.excavation_depth.units]
       expect spare_moment(exposed, anchor) >= -moment_slack(exposed)
     }
-    :rejected(:pushed_back) => expect wall.water is some(water) and water.front < water.behind
+    :rejected(:pushed_back | :anchor_would_push) =>
+      expect wall.water is some(water) and water.front < water.behind
   }
 }
 
@@ -191,7 +192,7 @@ test "random walls match the model, and every outcome comes up" {
     }
   }
 
-  expect counts.size == 6 and counts["designed"] >= 300
+  expect counts.size == 7 and counts["designed"] >= 300
 }
 
 test "the printed table has each boundary of a random wall" {

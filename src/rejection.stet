@@ -4,4 +4,5 @@ pub table Rejection | reason: Str {
   nothing_to_hold   | "no net push toward the excavation above its floor"
   anchor_too_low    | "anchor too low: the wall would tip over it"
   pushed_back       | "the water in front pushes the wall back"
+  anchor_would_push | "the anchor would have to push on the wall"
 }
