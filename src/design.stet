@@ -37,6 +37,17 @@ spec fn would_do(wall: Wall, diagrams: Diagrams, anchor: Int, length: Int) -> Bo
     and is_held(diagrams, anchor, length)
 }
 
+spec fn is_balance_depth(wall: Wall, diagrams: Diagrams, anchor: Int, depth: Int) -> Bool {
+  wall.excavation_depth.units < depth
+    and is_held(diagrams, anchor, depth)
+    and every toe in wall.excavation_depth.units..depth { not is_held(diagrams, anchor, toe) }
+}
+
+spec fn is_ordered_length(wall: Wall, diagrams: Diagrams, anchor: Int, length: Int) -> Bool {
+  would_do(wall, diagrams, anchor, length)
+    and every shorter in 0..length { not would_do(wall, diagrams, anchor, shorter) }
+}
+
 // The report and the choice of section go through these methods, so the claims can't just trust
 // them.
 spec fn reports_the_worse(analysis: Analysis) -> Bool {
@@ -54,14 +65,44 @@ spec fn is_right(wall: Wall, diagrams: Diagrams, anchor: Int, analysis: Analysis
   length = analysis.as_ordered.pile.toe
 
   analysis.at_balance.pile.anchor == anchor == analysis.as_ordered.pile.anchor
-    and wall.excavation_depth.units < balance <= length
-    and is_held(diagrams, anchor, balance)
-    and (every toe in wall.excavation_depth.units..balance { not is_held(diagrams, anchor, toe) })
-    and would_do(wall, diagrams, anchor, length)
-    and (every shorter in 0..length { not would_do(wall, diagrams, anchor, shorter) })
+    and balance <= length
+    and is_balance_depth(wall, diagrams, anchor, balance)
+    and is_ordered_length(wall, diagrams, anchor, length)
+    and forces.suits_the_method(diagrams, analysis.at_balance.pile)
+    and forces.suits_the_method(diagrams, analysis.as_ordered.pile)
     and forces.are_right(diagrams, analysis.at_balance)
     and forces.are_right(diagrams, analysis.as_ordered)
     and reports_the_worse(analysis)
+}
+
+// A level is rejected for `why` if it has no balance depth, if no length that can be ordered holds,
+// or if the pile doesn't suit the method at one of those two lengths.
+spec fn is_justified(wall: Wall, diagrams: Diagrams, anchor: Level, why: Rejection) -> Bool {
+  embedment.cannot_balance(diagrams, anchor, wall.excavation_depth.units, why)
+    or any balance: Level {
+      is_balance_depth(wall, diagrams, anchor, balance)
+        and fails_second_check(wall, diagrams, anchor, balance, why)
+    }
+}
+
+spec fn fails_second_check(
+  wall: Wall,
+  diagrams: Diagrams,
+  anchor: Level,
+  balance: Level,
+  why: Rejection,
+) -> Bool {
+  if why is :needs_deeper_soil {
+    return every length in 0..=diagrams.soil_depth() {
+      not would_do(wall, diagrams, anchor, length)
+    }
+  }
+
+  any length: Level {
+    is_ordered_length(wall, diagrams, anchor, length)
+      and (forces.is_unsuited(diagrams, anchor, balance, why)
+        or forces.is_unsuited(diagrams, anchor, length, why))
+  }
 }
 
 spec fn is_fair(wall: Wall, diagrams: Diagrams, trial: Trial) -> Bool {
@@ -72,18 +113,13 @@ spec fn is_fair(wall: Wall, diagrams: Diagrams, trial: Trial) -> Bool {
       and every section in wall.sections {
         not sections.can_carry(section, analysis.peak_bending())
       }
-    :rejected(:needs_deeper_soil) => every length in 0..=diagrams.soil_depth() {
-      not would_do(wall, diagrams, trial.anchor, length)
-    }
-    :rejected(:nothing_to_hold | :anchor_too_low | :pushed_back | :anchor_would_push) => true
+    :rejected(why) => is_justified(wall, diagrams, trial.anchor, why)
   }
 }
 
 fn analyse(wall: Wall, diagrams: Diagrams, anchor: Level) -> Analysis {
   claim if succeeds { is_right(wall, diagrams, anchor, result) }
-  claim if fails Rejection.needs_deeper_soil {
-    every length in 0..=diagrams.soil_depth() { not would_do(wall, diagrams, anchor, length) }
-  }
+  claim if fails Rejection(why) { is_justified(wall, diagrams, anchor, why) }
 
   balance = embedment.balance_depth(diagrams, anchor, wall.excavation_depth.units)
   length = embedment.ordered_length(diagrams, anchor, balance, wall.length_increment.units)
@@ -133,6 +169,15 @@ pub fn solve(wall: Wall, diagrams: Diagrams) -> Solution {
   claim result.trials.size == wall.anchor_depths.size
   claim every i, trial in result.trials {
     trial.anchor == wall.anchor_depths[i].units and is_fair(wall, diagrams, trial)
+  }
+
+  // No level is rejected for lack of soil when a length within the soil would do.
+  claim every trial in result.trials {
+    if trial.outcome is :rejected(:needs_deeper_soil) {
+      every length in 0..=diagrams.soil_depth() {
+        not would_do(wall, diagrams, trial.anchor, length)
+      }
+    }
   }
 
   // The best design is one of those, and none of them uses less steel.

@@ -1,6 +1,6 @@
 // How deep the pile has to go, by free earth support: the wall turns about its anchor, and the soil
 // in front has to keep its toe from kicking out.
-import ./diagram { Diagrams, Level, moment_of }
+import ./diagram { Diagrams, Level, force_of, moment_of }
 import ./rejection { Rejection }
 
 // The toe holds if the resisting moment about the anchor is at least the pushing one.
@@ -16,6 +16,24 @@ fn holds(diagrams: Diagrams, anchor: Level, toe: Level) -> Bool {
   diagrams.resisting.moment(anchor, toe) >= diagrams.pushing.moment(anchor, toe)
 }
 
+// True if `why` is the reason that there's no balance depth. At most one reason fits.
+pub spec fn cannot_balance(diagrams: Diagrams, anchor: Int, floor: Int, why: Rejection) -> Bool {
+  if floor >= diagrams.soil_depth() { return why is :needs_deeper_soil }
+
+  turns_outward = not is_held(diagrams, anchor, floor)
+  pushes = force_of(diagrams.pushing.pressures, floor) > 0
+  turns_about_the_top = moment_of(diagrams.pushing.pressures, 0, floor) > 0
+  match why {
+    :needs_deeper_soil => every toe in floor..=diagrams.soil_depth() {
+      not is_held(diagrams, anchor, toe)
+    }
+    :nothing_to_hold => not turns_outward and not pushes
+    :anchor_too_low => not turns_outward and pushes and turns_about_the_top
+    :pushed_back => not turns_outward and pushes and not turns_about_the_top
+    :anchor_would_push => false
+  }
+}
+
 // Returns the first depth below the floor at which the moments balance. A weak layer can undo the
 // balance further down, so bisection could miss it.
 pub fn balance_depth(diagrams: Diagrams, anchor: Level, floor: Level) -> Level {
@@ -27,9 +45,7 @@ pub fn balance_depth(diagrams: Diagrams, anchor: Level, floor: Level) -> Level {
     every toe in floor..result { not is_held(diagrams, anchor, toe) }
   }
 
-  claim if fails Rejection.needs_deeper_soil {
-    every toe in floor + 1..=diagrams.soil_depth() { not is_held(diagrams, anchor, toe) }
-  }
+  claim if fails Rejection(why) { cannot_balance(diagrams, anchor, floor, why) }
 
   if floor >= diagrams.soil_depth() { fail Rejection.needs_deeper_soil }
 

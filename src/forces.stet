@@ -61,6 +61,28 @@ pub spec fn are_right(diagrams: Diagrams, forces: Forces) -> Bool {
     and max(peak, -peak) > (forces.peak_bending - 1) * newton_metre
 }
 
+// The method needs a toe that leans on the soil in front, and an anchor that pulls, since a tie rod
+// can't push.
+pub spec fn suits_the_method(diagrams: Diagrams, pile: Pile) -> Bool {
+  moment_of(diagrams.pushing.pressures, pile.anchor, pile.toe) > 0
+    and anchor_force_of(diagrams, pile) >= 0
+}
+
+// True if `why` is the reason that a pile of this length doesn't suit the method.
+pub spec fn is_unsuited(diagrams: Diagrams, anchor: Level, toe: Level, why: Rejection) -> Bool {
+  leans_outward = moment_of(diagrams.pushing.pressures, anchor, toe) > 0
+  match why {
+    :pushed_back => not leans_outward
+    :anchor_would_push => leans_outward and any pile: Pile {
+      pile.anchor == anchor
+        and pile.toe == toe
+        and is_in_equilibrium(diagrams, pile)
+        and anchor_force_of(diagrams, pile) < 0
+    }
+    :needs_deeper_soil | :nothing_to_hold | :anchor_too_low => false
+  }
+}
+
 // Nothing holds the toe, so a pile in equilibrium has no bending left there, apart from what the
 // share's rounding leaves. This would catch a wrong sign or lever arm in the definitions above.
 pub proof fn the_toe_is_free(diagrams: Diagrams, pile: Pile) {
@@ -114,12 +136,8 @@ pub fn analyse(diagrams: Diagrams, anchor: Level, toe: Level) -> Forces {
   proved require is_held(diagrams, anchor, toe)
   claim if succeeds { result.pile.anchor == anchor and result.pile.toe == toe }
   claim if succeeds { are_right(diagrams, result) }
-
-  // A tie rod can't push.
-  claim if succeeds { anchor_force_of(diagrams, result.pile) >= 0 }
-  claim if fails {
-    fails Rejection.pushed_back or fails Rejection.anchor_would_push
-  }
+  claim if succeeds { suits_the_method(diagrams, result.pile) }
+  claim if fails Rejection(why) { is_unsuited(diagrams, anchor, toe, why) }
 
   pile = settle(diagrams, anchor, toe)
   pull = anchor_force(diagrams, pile)
