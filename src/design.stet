@@ -159,6 +159,34 @@ fn least_steel(trials: [Trial]) -> Design? {
   designs.min_by(design => (design.steel(), design.analysis.anchor_force()))
 }
 
+// A design that passes every check, whoever drew it up.
+spec fn is_sound(wall: Wall, diagrams: Diagrams, anchor: Int, design: Design) -> Bool {
+  is_right(wall, diagrams, anchor, design.analysis)
+    and wall.sections.has(design.section)
+    and sections.can_carry(design.section, design.analysis.peak_bending())
+}
+
+spec fn steel_of(design: Design) -> Int {
+  design.section.mass.units * design.analysis.as_ordered.pile.toe
+}
+
+// This doesn't mention the reasons for rejecting a level, so it would catch one that's too wide.
+proof fn no_sound_design_is_missed(wall: Wall, diagrams: Diagrams, trial: Trial, rival: Design) {
+  require is_fair(wall, diagrams, trial), is_sound(wall, diagrams, trial.anchor, rival)
+  claim trial.outcome is :designed(design) and steel_of(design) <= steel_of(rival)
+
+  match trial.outcome {
+    :designed(Design { analysis, .. }) | :no_section(analysis) => {
+      forces.the_peak_is_unique(diagrams, analysis.at_balance, rival.analysis.at_balance)
+      forces.the_peak_is_unique(diagrams, analysis.as_ordered, rival.analysis.as_ordered)
+    }
+    :rejected(why) => {
+      forces.no_reason_to_reject(diagrams, rival.analysis.at_balance.pile, why)
+      forces.no_reason_to_reject(diagrams, rival.analysis.as_ordered.pile, why)
+    }
+  }
+}
+
 // With no best design, the wall is refused.
 pub data Solution { trials: List<Trial>, best: Design? }
 
@@ -187,9 +215,16 @@ pub fn solve(wall: Wall, diagrams: Diagrams) -> Solution {
 
   claim every trial in result.trials {
     if trial.outcome is :designed(other) {
-      result.best is some(best)
-        and best.section.mass.units * best.analysis.as_ordered.pile.toe
-          <= other.section.mass.units * other.analysis.as_ordered.pile.toe
+      result.best is some(best) and steel_of(best) <= steel_of(other)
+    }
+  }
+
+  // If a sound design exists at any permitted level, the wall gets one that's at least as light.
+  claim every depth in wall.anchor_depths {
+    every rival: Design {
+      if is_sound(wall, diagrams, depth.units, rival) {
+        result.best is some(best) and steel_of(best) <= steel_of(rival)
+      }
     }
   }
 
@@ -205,5 +240,15 @@ pub fn solve(wall: Wall, diagrams: Diagrams) -> Solution {
   }
 
   trials = wall.anchor_depths.map(depth => try_anchor(wall, diagrams, depth.units))
+  prove every trial in trials {
+    every rival: Design {
+      if is_sound(wall, diagrams, trial.anchor, rival) {
+        trial.outcome is :designed(design) and steel_of(design) <= steel_of(rival)
+      }
+    }
+  } by {
+    no_sound_design_is_missed(wall, diagrams, trial, rival)
+  }
+
   Solution { best: least_steel(trials), trials }
 }

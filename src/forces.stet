@@ -95,6 +95,35 @@ pub proof fn the_toe_is_free(diagrams: Diagrams, pile: Pile) {
   diagram.moving_the_pivot(diagrams.pushing.pressures, pile.anchor, pile.toe)
 }
 
+pub proof fn equilibrium_is_unique(diagrams: Diagrams, pile: Pile, other: Pile) {
+  require pile.anchor == other.anchor, pile.toe == other.toe
+  require is_in_equilibrium(diagrams, pile), is_in_equilibrium(diagrams, other)
+  claim pile == other
+}
+
+pub proof fn the_peak_is_unique(diagrams: Diagrams, forces: Forces, other: Forces) {
+  require forces.pile.anchor == other.pile.anchor, forces.pile.toe == other.pile.toe
+  require are_right(diagrams, forces), are_right(diagrams, other)
+  claim forces.peak_bending == other.peak_bending
+
+  equilibrium_is_unique(diagrams, forces.pile, other.pile)
+}
+
+pub proof fn no_reason_to_reject(diagrams: Diagrams, pile: Pile, why: Rejection) {
+  require is_in_equilibrium(diagrams, pile), suits_the_method(diagrams, pile)
+  claim not is_unsuited(diagrams, pile.anchor, pile.toe, why)
+
+  prove every other: Pile {
+    if other.anchor == pile.anchor
+        and other.toe == pile.toe
+        and is_in_equilibrium(diagrams, other) {
+      other == pile
+    }
+  } by {
+    equilibrium_is_unique(diagrams, pile, other)
+  }
+}
+
 fn settle(diagrams: Diagrams, anchor: Level, toe: Level) -> Pile {
   require toe <= diagrams.soil_depth()
   proved require is_held(diagrams, anchor, toe)
