@@ -1,5 +1,5 @@
 // Tries each permitted anchor level, and chooses among them.
-import ./diagram { Diagrams, Level }
+import ./diagram { Diagrams, Level, moment_of }
 import ./embedment { is_held }
 import ./forces { Forces }
 import ./rejection { Rejection }
@@ -187,11 +187,29 @@ proof fn no_sound_design_is_missed(wall: Wall, diagrams: Diagrams, trial: Trial,
   }
 }
 
+proof fn something_pushes_back(wall: Wall, diagrams: Diagrams, anchor: Level) {
+  require diagram.resists_only_below(diagrams, wall.excavation_depth.units)
+  require anchor < wall.excavation_depth.units, is_justified(wall, diagrams, anchor, :pushed_back)
+  claim any pressure in diagrams.pushing.pressures { pressure < 0 }
+
+  (pushing, floor) = (diagrams.pushing.pressures, wall.excavation_depth.units)
+  if every pressure in pushing { pressure >= 0 } {
+    diagram.no_pressure_no_moment(diagrams.resisting.pressures, anchor, floor)
+    diagram.the_moment_grows(pushing, 0, 0, floor)
+    prove every toe in floor..=pushing.size {
+      moment_of(pushing, anchor, toe) >= moment_of(pushing, anchor, floor)
+    } by {
+      diagram.the_moment_grows(pushing, anchor, floor, toe)
+    }
+  }
+}
+
 // With no best design, the wall is refused.
 pub data Solution { trials: List<Trial>, best: Design? }
 
 pub fn solve(wall: Wall, diagrams: Diagrams) -> Solution {
   require diagrams.soil_depth() == wall.soil_depth().units
+  proved require diagram.resists_only_below(diagrams, wall.excavation_depth.units)
 
   // Every permitted level is tried, and no other.
   claim result.trials.size == wall.anchor_depths.size
@@ -205,6 +223,13 @@ pub fn solve(wall: Wall, diagrams: Diagrams) -> Solution {
       every length in 0..=diagrams.soil_depth() {
         not would_do(wall, diagrams, trial.anchor, length)
       }
+    }
+  }
+
+  // The water in front is only blamed if the pressure is backward somewhere.
+  claim every trial in result.trials {
+    if trial.outcome is :rejected(:pushed_back) {
+      any pressure in diagrams.pushing.pressures { pressure < 0 }
     }
   }
 
@@ -248,6 +273,14 @@ pub fn solve(wall: Wall, diagrams: Diagrams) -> Solution {
     }
   } by {
     no_sound_design_is_missed(wall, diagrams, trial, rival)
+  }
+
+  prove every trial in trials {
+    if trial.outcome is :rejected(:pushed_back) {
+      any pressure in diagrams.pushing.pressures { pressure < 0 }
+    }
+  } by {
+    something_pushes_back(wall, diagrams, trial.anchor)
   }
 
   Solution { best: least_steel(trials), trials }

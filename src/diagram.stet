@@ -42,6 +42,27 @@ pub proof fn moving_the_pivot(pressures: [Pascals], pivot: Int, toe: Int) {
   if toe > 0 { moving_the_pivot(pressures, pivot, toe - 1) }
 }
 
+pub proof fn no_pressure_no_moment(pressures: [Pascals], pivot: Int, toe: Int) {
+  require every slice, pressure in pressures {
+    if slice < toe { pressure == 0 }
+  }
+
+  claim moment_of(pressures, pivot, toe) == 0
+
+  if toe > 0 { no_pressure_no_moment(pressures, pivot, toe - 1) }
+}
+
+// Below the pivot, each slice has a lever arm of at least one half millimetre.
+pub proof fn the_moment_grows(pressures: [Pascals], pivot: Int, from: Int, toe: Int) {
+  require every pressure in pressures { pressure >= 0 }
+  require 0 <= pivot <= from <= toe <= pressures.size
+  claim moment_of(pressures, pivot, toe) - moment_of(pressures, pivot, from)
+    >= force_of(pressures, toe) - force_of(pressures, from)
+    >= 0
+
+  if toe > from { the_moment_grows(pressures, pivot, from, toe - 1) }
+}
+
 pub fn Diagram.new(take pressures: List<Pascals>) -> Diagram {
   claim result.pressures == old pressures
 
@@ -76,12 +97,21 @@ pub data Diagrams { pushing: Diagram, resisting: Diagram }
 
 pub fn Diagrams.soil_depth(self) -> Level { @pushing.pressures.size }
 
+// The soil that's been dug out doesn't resist.
+pub spec fn resists_only_below(diagrams: Diagrams, floor: Int) -> Bool {
+  every slice, pressure in diagrams.resisting.pressures {
+    if slice < floor { pressure == 0 }
+  }
+}
+
 pub data PressureTooGreat { slice: Int }
 
 pub fn build(wall: Wall) -> Diagrams {
   claim if succeeds {
     result.soil_depth() == wall.layers[wall.layers.size - 1].bottom.units
   }
+
+  claim if succeeds { resists_only_below(result, wall.excavation_depth.units) }
 
   ground = Ground(wall)
   var pushing = List<Pascals>(), resisting = List<Pascals>()
