@@ -109,6 +109,7 @@ spec fn is_fair(wall: Wall, diagrams: Diagrams, trial: Trial) -> Bool {
   match trial.outcome {
     :designed(design) => is_right(wall, diagrams, trial.anchor, design.analysis)
       and sections.is_lightest(design.section, wall.sections, design.analysis.peak_bending())
+      and sections.wins_its_ties(design.section, wall.sections, design.analysis.peak_bending())
     :no_section(analysis) => is_right(wall, diagrams, trial.anchor, analysis)
       and every section in wall.sections {
         not sections.can_carry(section, analysis.peak_bending())
@@ -145,6 +146,16 @@ fn try_anchor(wall: Wall, diagrams: Diagrams, anchor: Level) -> Trial {
 }
 
 // A tie in steel goes to the smaller anchor force, and then to the level that's listed first.
+spec fn wins_its_ties(best: Design, trials: [Trial]) -> Bool {
+  every i, trial in trials {
+    if trial.outcome is :designed(other) and steel_of(other) == steel_of(best) {
+      best.analysis.anchor_force() < other.analysis.anchor_force()
+        or (best.analysis.anchor_force() == other.analysis.anchor_force()
+          and any earlier in 0..=i { trials[earlier].outcome == :designed(best) })
+    }
+  }
+}
+
 fn least_steel(trials: [Trial]) -> Design? {
   claim if result is some(best) {
     any trial in trials { trial.outcome == :designed(best) }
@@ -153,6 +164,8 @@ fn least_steel(trials: [Trial]) -> Design? {
   claim every trial in trials {
     if trial.outcome is :designed(other) { result is some(best) and best.steel() <= other.steel() }
   }
+
+  claim if result is some(best) { wins_its_ties(best, trials) }
 
   designs =
     trials.filter_map(trial => if trial.outcome is :designed(design) { design } else { none })
@@ -243,6 +256,8 @@ pub fn solve(wall: Wall, diagrams: Diagrams) -> Solution {
       result.best is some(best) and steel_of(best) <= steel_of(other)
     }
   }
+
+  claim if result.best is some(best) { wins_its_ties(best, result.trials) }
 
   // If a sound design exists at any permitted level, the wall gets one that's at least as light.
   claim every depth in wall.anchor_depths {

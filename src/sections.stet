@@ -22,10 +22,19 @@ pub spec fn is_lightest(chosen: Section, sections: [Section], newton_metres: Int
   }
 }
 
-// Of two that are equally light, this takes the one that's listed first.
+// Of those that are strong enough and equally light, it's the one that's listed first.
+pub spec fn wins_its_ties(chosen: Section, sections: [Section], newton_metres: Int) -> Bool {
+  every i, other in sections {
+    if other.mass == chosen.mass and can_carry(other, newton_metres) {
+      any earlier in 0..=i { sections[earlier] == chosen }
+    }
+  }
+}
+
 pub fn lightest_adequate(sections: [Section], newton_metres: Int) -> Section? {
   claim match result {
     some(chosen) => is_lightest(chosen, sections, newton_metres)
+      and wins_its_ties(chosen, sections, newton_metres)
     none => every section in sections { not can_carry(section, newton_metres) }
   }
 
