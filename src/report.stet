@@ -6,7 +6,7 @@ import ./forces { Forces, whole_share }
 import ./loads { Load }
 import ./pressure { Ground }
 import ./stations { Station }
-import ./wall { Metres, Wall }
+import ./wall { Metres, Section, Wall }
 
 pub fn design_text(wall: Wall, diagrams: Diagrams, trials: [Trial], best: Design) -> Text {
   [
@@ -40,22 +40,47 @@ pub fn refusal_reason(trials: [Trial]) -> Text {
 
 const no_section = "no section is strong enough"
 
-pub fn metres(millimetres: Int) -> Text { Metres.units(millimetres).text() }
+pub fn metres(millimetres: Int) -> Text {
+  claim Metres.read(result) is some(shown) and shown.units == millimetres
+
+  Metres.units(millimetres).text()
+}
 
 // Shows N as kN, or N·m as kN·m. It rounds up, so that a demand is never understated.
-fn kilo(amount: Int) -> Text { tenths(amount.ceil_div(100)) }
+fn kilo(amount: Int) -> Text {
+  claim Tenths.read(result) is some(shown) and amount <= shown.units * 100 < amount + 100
+
+  tenths(amount.ceil_div(100))
+}
+
+// Shows the stress in a section in MPa, rounded up. That's a N·m for each cm³.
+fn stress(section: Section, newton_metres: Int) -> Text {
+  require newton_metres >= 0
+  claim Tenths.read(result) is some(shown)
+    and (shown.units - 1) * section.modulus.units
+      < newton_metres * 10 * 1000
+      <= shown.units * section.modulus.units
+
+  modulus = section.modulus.units
+  tenths(Int((i128(newton_metres) * 10_000 + modulus - 1) / modulus))
+}
 
 type Tenths = Decimal(1)
 
 fn tenths(count: Int) -> Text { Tenths.units(count).text() }
 
 fn summary(wall: Wall, best: Design) -> Text {
+  // Each figure that the engineer orders from follows its own label.
+  claim result.contains("Pile length   {metres(best.analysis.length())} m,")
+  claim result.contains("Anchor        {metres(best.analysis.anchor())} m below the top")
+  claim result.contains("Anchor force  {kilo(best.analysis.anchor_force())} kN")
+  claim result.contains("Peak bending  {kilo(best.analysis.peak_bending())} kNm")
+  claim result.contains("Section       {best.section.name},")
+  claim result.contains("stressed to {stress(best.section, best.analysis.peak_bending())} of")
+
   analysis = best.analysis
   floor = wall.excavation_depth.units
   section = best.section
-  stress = Int(
-    (i128(analysis.peak_bending()) * 10_000 + section.modulus.units - 1) / section.modulus.units
-  )
   allowed = section.allowable_stress.text().without_trailing_zeros()
   mass = section.mass.text().without_trailing_zeros()
 
@@ -65,7 +90,7 @@ fn summary(wall: Wall, best: Design) -> Text {
     Anchor        {metres(analysis.anchor())} m below the top, {metres(floor - analysis.anchor())} m above the floor
     Anchor force  {kilo(analysis.anchor_force())} kN
     Peak bending  {kilo(analysis.peak_bending())} kNm
-    Section       {section.name}, {mass} kg/m2, stressed to {tenths(stress)} of {allowed} MPa
+    Section       {section.name}, {mass} kg/m2, stressed to {stress(section, analysis.peak_bending())} of {allowed} MPa
 
     """
 }
