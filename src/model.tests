@@ -6,6 +6,7 @@ import ./design { Outcome }
 import ./diagram
 import ./forces { Forces }
 import ./loads { Line, Load, Strip, Uniform }
+import ./rejection { Rejection }
 import ./report
 import ./samples { dry_sand_wall, is_near }
 import ./wall { Layer, Metres, Wall, Water }
@@ -71,6 +72,10 @@ fn model_points(wall: Wall) -> List<Point> {
   }
 }
 
+fn pushing_moment(points: [Point], pivot: F64) -> F64 {
+  points.sum(point => point.pushing * (point.depth - pivot) * step)
+}
+
 // The moment about the anchor that the soil in front has to spare, in kN·m.
 fn spare_moment(points: [Point], anchor: F64) -> F64 {
   points.sum(point => (point.resisting - point.pushing) * (point.depth - anchor) * step)
@@ -79,11 +84,15 @@ fn spare_moment(points: [Point], anchor: F64) -> F64 {
 // The program rounds two pressures by up to 0.5 Pa each. This is the most that can do to a moment.
 fn moment_slack(points: [Point]) -> F64 { 0.001 * (F64(points.size) * step).powi(2) / 2.0 }
 
-fn expect_same_forces(points: [Point], anchor: F64, height: F64, forces: Forces) {
-  share = points.sum(point => point.pushing * (point.depth - anchor))
-    / points.sum(point => point.resisting * (point.depth - anchor))
-  pull = points.sum(point => (point.pushing - share * point.resisting) * step)
+// The share of the resistance that just balances the pile, and the anchor force that's then left.
+fn equilibrium(points: [Point], anchor: F64) -> (F64, F64) {
+  share = pushing_moment(points, anchor)
+    / points.sum(point => point.resisting * (point.depth - anchor) * step)
+  (share, points.sum(point => (point.pushing - share * point.resisting) * step))
+}
 
+fn expect_same_forces(points: [Point], anchor: F64, height: F64, forces: Forces) {
+  (share, pull) = equilibrium(points, anchor)
   var shear = 0.0, bending = 0.0, peak = 0.0
   for point in points {
     if anchor < point.depth < anchor + step { shear += pull }
@@ -118,17 +127,49 @@ fn expect_same_analysis(wall: Wall, points: [Point], anchor: F64, analysis: desi
   expect_no_length_holds(wall, points[..analysis.length() - 1], anchor)
 }
 
+// Every length in millimetres at which a buried toe holds.
+fn lengths_that_hold(wall: Wall, points: [Point], anchor: F64) -> List<Int> {
+  var lengths = List<Int>(), spare = 0.0
+  for toe in 1..=points.size {
+    spare += spare_moment(points[toe - 1..toe], anchor)
+    if toe > wall.excavation_depth.units and spare >= 0.0 { lengths.push(toe) }
+  }
+
+  lengths
+}
+
+// The rules in NOTES.md. This has no slack, since no wall here is within rounding of two answers.
+fn model_rejection(wall: Wall, points: [Point], anchor: F64) -> Rejection? {
+  if points.size <= wall.excavation_depth.units { return :needs_deeper_soil }
+
+  exposed = points[..wall.excavation_depth.units]
+  if pushing_moment(exposed, anchor) <= 0.0 {
+    if exposed.sum(point => point.pushing) <= 0.0 { return :nothing_to_hold }
+    return if pushing_moment(exposed, 0.0) > 0.0 { :anchor_too_low } else { :pushed_back }
+  }
+
+  lengths = lengths_that_hold(wall, points, anchor)
+  ordered = lengths.first_where(toe => toe % wall.length_increment.units == 0)
+    else return :needs_deeper_soil
+  for toe in [lengths[0], ordered] {
+    (share, pull) = equilibrium(points[..toe], anchor)
+    if share <= 0.0 { return :pushed_back }
+    if pull < 0.0 { return :anchor_would_push }
+  }
+
+  none
+}
+
 fn expect_same_outcome(wall: Wall, points: [Point], anchor: F64, outcome: Outcome) {
+  rejection: Rejection? = if outcome is :rejected(why) { why } else { none }
+  expect rejection == model_rejection(wall, points, anchor)
+
   match outcome {
     :designed(design) => expect_same_analysis(wall, points, anchor, design.analysis)
     :no_section(analysis) => expect_same_analysis(wall, points, anchor, analysis)
     :rejected(:needs_deeper_soil) => expect_no_length_holds(wall, points, anchor)
-    :rejected(:anchor_too_low | :nothing_to_hold) => {
-      exposed = points[..wall.excavation_depth.units]
-      expect spare_moment(exposed, anchor) >= -moment_slack(exposed)
-    }
-    :rejected(:pushed_back | :anchor_would_push) =>
-      expect wall.water is some(water) and water.front < water.behind
+    :rejected(:pushed_back) => expect wall.water is some(water) and water.front < water.behind
+    :rejected(:anchor_too_low | :nothing_to_hold | :anchor_would_push) => {}
   }
 }
 
