@@ -1,15 +1,15 @@
 // Compares the design with a plain model, on random walls. The model calls none of the program's
 // code. It works down the wall in floats, from total stresses, and gets the bending from the shear.
 import math { pi }
-import random
 import ./design { Outcome }
 import ./diagram
 import ./forces { Forces }
-import ./loads { Line, Load, Strip, Uniform }
+import ./loads { Load }
+import ./random_walls
 import ./rejection { Rejection }
 import ./report
-import ./samples { dry_sand_wall, is_near }
-import ./wall { Layer, Metres, Wall, Water }
+import ./samples { is_near }
+import ./wall { Layer, Wall, Water }
 
 const step = 0.001
 
@@ -32,6 +32,11 @@ fn load_pressure(load: Load, z: F64, height: F64) -> F64 {
 
 fn strip_integral(x: F64, z: F64) -> F64 { (x / z).atan() - x * z / (x * x + z * z) }
 
+fn coefficients(layer: Layer) -> (F64, F64) {
+  sine = layer.friction_angle.to_radians().sin()
+  (layer.ka else ((1.0 - sine) / (1.0 + sine)), layer.kp else ((1.0 + sine) / (1.0 - sine)))
+}
+
 fn model_points(wall: Wall) -> List<Point> {
   height = F64(wall.excavation_depth)
   water = wall.water else Water { behind: 1000, front: 1000 }
@@ -50,8 +55,7 @@ fn model_points(wall: Wall) -> List<Point> {
     wet = layer.saturated_unit_weight else layer.unit_weight
     weight_behind = step * (if pore_behind > 0.0 { wet } else { layer.unit_weight })
     weight_front = step * (if pore_front > 0.0 { wet } else { layer.unit_weight })
-    sine = layer.friction_angle.to_radians().sin()
-    (ka, kp) = ((1.0 - sine) / (1.0 + sine), (1.0 + sine) / (1.0 - sine))
+    (ka, kp) = coefficients(layer)
 
     earth =
       ka * (total_behind + weight_behind / 2.0 - pore_behind) - 2.0 * layer.cohesion * ka.sqrt()
@@ -109,9 +113,11 @@ fn expect_same_forces(points: [Point], anchor: F64, height: F64, forces: Forces)
 }
 
 fn expect_no_length_holds(wall: Wall, points: [Point], anchor: F64) {
-  for toe in 0..=points.size by wall.length_increment.units {
-    if toe <= wall.excavation_depth.units { continue }
-    expect spare_moment(points[..toe], anchor) <= moment_slack(points[..toe])
+  var spare = 0.0
+  for toe in 1..=points.size {
+    spare += spare_moment(points[toe - 1..toe], anchor)
+    if toe <= wall.excavation_depth.units or toe % wall.length_increment.units != 0 { continue }
+    expect spare <= moment_slack(points[..toe])
   }
 }
 
@@ -173,43 +179,11 @@ fn expect_same_outcome(wall: Wall, points: [Point], anchor: F64, outcome: Outcom
   }
 }
 
-fn between(edit rng: random.Rng, low: F64, high: F64) -> F64 { low + (high - low) * rng.float() }
-
-fn random_wall(seed: Int) -> Wall {
-  var rng = random.new(seed), layers = List<Layer>(), bottom = 0
-  for i in 0..1 + rng.below(6) {
-    bottom += 1 + rng.below(8000)
-    layers.push(Layer {
-      name: "L{i}",
-      bottom: Metres.units(bottom),
-      unit_weight: between(edit rng, 14.0, 19.0),
-      saturated_unit_weight: between(edit rng, 19.0, 22.0),
-      friction_angle: max(between(edit rng, -8.0, 45.0), 0.0),
-      cohesion: max(between(edit rng, -40.0, 40.0), 0.0),
-    })
-  }
-
-  var loads = List<Load>()
-  for _ in 0..rng.below(4) {
-    (size, distance) = (between(edit rng, 0.0, 50.0), max(between(edit rng, -1.0, 6.0), 0.0))
-    loads.push(match rng.below(3) {
-      0 => :uniform(Uniform { pressure: size })
-      1 => :strip(Strip { pressure: size, distance, width: between(edit rng, 0.1, 5.0) })
-      else => :line(Line { force: size, distance })
-    })
-  }
-
-  height = 1000 + rng.below(7000)
-  water = Water { behind: Metres.units(rng.below(9000)), front: Metres.units(rng.below(9000)) }
-  Wall {
-    ..dry_sand_wall(),
-    excavation_depth: Metres.units(height),
-    layers,
-    water: if rng.below(4) == 0 { none } else { water },
-    loads,
-    anchor_depths: [0, Metres.units(rng.below(height / 2)), Metres.units(rng.below(height))],
-    passive_factor: between(edit rng, 1.0, 2.0),
-    length_increment: Metres.units(100 + rng.below(1500)),
+fn expect_same_diagrams(points: [Point], diagrams: diagram.Diagrams) {
+  expect diagrams.soil_depth() == points.size
+  for slice, point in points {
+    expect is_near(F64(diagrams.pushing.pressures[slice]), point.pushing * 1000.0, 0.501)
+    expect is_near(F64(diagrams.resisting.pressures[slice]), point.resisting * 1000.0, 0.501)
   }
 }
 
@@ -223,11 +197,13 @@ fn kind_of(outcome: Outcome) -> Text {
 
 test "random walls match the model, and every outcome comes up" {
   set_time_limit(120s)
+  family = each(random_walls.Family.all)
   var counts = Map<Text, Int>()
   for seed in 0..400 {
-    wall = random_wall(seed)
-    points = model_points(wall)
-    for trial in design.solve(wall, diagram.build(wall)).trials {
+    wall = family.wall(seed)
+    (points, diagrams) = (model_points(wall), diagram.build(wall))
+    expect_same_diagrams(points, diagrams)
+    for trial in design.solve(wall, diagrams).trials {
       expect_same_outcome(wall, points, F64(trial.anchor) / 1000.0, trial.outcome)
       counts.increment(kind_of(trial.outcome))
     }
@@ -238,7 +214,7 @@ test "random walls match the model, and every outcome comes up" {
 
 test "the printed table has each boundary of a random wall" {
   for seed in 0..100 {
-    wall = random_wall(seed)
+    wall = random_walls.Family.scattered.wall(seed)
     diagrams = diagram.build(wall)
     solution = design.solve(wall, diagrams)
     best = solution.best else continue
