@@ -1,5 +1,8 @@
 // These tests run the real main on a simulated machine.
+import json
 import server/scenarios { CommandResult, run_command }
+import ./random_walls
+import ./read_back
 
 const quay: Str = embed "../examples/quay.json"
 
@@ -141,6 +144,20 @@ test "the pressure table shows each boundary from both sides, down to the toe" w
       "8.500 51.0 0.0 0.0 0.0 51.0 135.0 -84.0 D layer bottom, toe",
     ]
   })
+}
+
+test "every figure that's printed for a random wall is right" with scenarios {
+  set_time_limit(120s)
+  family = each(random_walls.Family.all)
+  with_tool(
+    () => for seed in 0..200 {
+      described = family.wall(seed)
+      read_back.expect_right_report(
+        described,
+        run_command("", input: json.encode(described)).stdout,
+      )
+    }
+  )
 }
 
 test "extreme numbers get a design or a complaint, and never a crash" with scenarios {

@@ -13,8 +13,15 @@ import ./wall { Layer, Wall, Water }
 
 const step = 0.001
 
-// The pressures at the middle of one step, in kPa.
-data Point { depth: F64, pushing: F64, resisting: F64 }
+// The total vertical stress on each side of the wall, in kPa.
+pub data Stresses { behind: F64, front: F64 }
+
+// The pressures at the middle of one step, in kPa, and the stresses at its ends.
+pub data Point { depth: F64, pushing: F64, resisting: F64, top: Stresses, bottom: Stresses }
+
+pub data Parts { earth: F64, loads: F64, pore_behind: F64, pore_front: F64, resisting: F64 }
+
+pub fn Parts.pushing(self) -> F64 { @earth + @pore_behind - @pore_front + @loads }
 
 fn load_pressure(load: Load, z: F64, height: F64) -> F64 {
   match load {
@@ -32,47 +39,62 @@ fn load_pressure(load: Load, z: F64, height: F64) -> F64 {
 
 fn strip_integral(x: F64, z: F64) -> F64 { (x / z).atan() - x * z / (x * x + z * z) }
 
-fn coefficients(layer: Layer) -> (F64, F64) {
+pub fn coefficients(layer: Layer) -> (F64, F64) {
   sine = layer.friction_angle.to_radians().sin()
   (layer.ka else ((1.0 - sine) / (1.0 + sine)), layer.kp else ((1.0 + sine) / (1.0 - sine)))
 }
 
-fn model_points(wall: Wall) -> List<Point> {
-  height = F64(wall.excavation_depth)
-  water = wall.water else Water { behind: 1000, front: 1000 }
-  var total_behind = 0.0
-  var total_front = water.unit_weight * max(height - F64(water.front), 0.0)
+fn water_of(wall: Wall) -> Water { wall.water else Water { behind: 1000, front: 1000 } }
+
+pub fn parts_at(wall: Wall, layer: Layer, z: F64, total: Stresses) -> Parts {
+  (height, water) = (F64(wall.excavation_depth), water_of(wall))
+  pore_behind = water.unit_weight * max(z - F64(water.behind), 0.0)
+  pore_front = water.unit_weight * max(z - F64(water.front), 0.0)
+  (ka, kp) = coefficients(layer)
+  passive = kp * (total.front - pore_front) + 2.0 * layer.cohesion * kp.sqrt()
+
+  Parts {
+    earth: max(ka * (total.behind - pore_behind) - 2.0 * layer.cohesion * ka.sqrt(), 0.0),
+    loads: wall.loads.sum(load => load_pressure(load, z, height)),
+    pore_behind,
+    pore_front,
+    resisting: if z > height { passive / wall.passive_factor } else { 0.0 },
+  }
+}
+
+pub fn model_points(wall: Wall) -> List<Point> {
+  (height, water) = (F64(wall.excavation_depth), water_of(wall))
+  var top = Stresses { behind: 0.0, front: water.unit_weight * max(height - F64(water.front), 0.0) }
   for load in wall.loads {
-    if load is :uniform(uniform) { total_behind += uniform.pressure }
+    if load is :uniform(uniform) { top.behind += uniform.pressure }
   }
 
   var points = List<Point>()
   loop {
     z = (F64(points.size) + 0.5) * step
     layer = wall.layers.first_where(each => z < F64(each.bottom)) else return points
-    pore_behind = water.unit_weight * max(z - F64(water.behind), 0.0)
-    pore_front = water.unit_weight * max(z - F64(water.front), 0.0)
     wet = layer.saturated_unit_weight else layer.unit_weight
-    weight_behind = step * (if pore_behind > 0.0 { wet } else { layer.unit_weight })
-    weight_front = step * (if pore_front > 0.0 { wet } else { layer.unit_weight })
-    (ka, kp) = coefficients(layer)
-
-    earth =
-      ka * (total_behind + weight_behind / 2.0 - pore_behind) - 2.0 * layer.cohesion * ka.sqrt()
-    pushing = max(earth, 0.0)
-      + pore_behind
-      - pore_front
-      + wall.loads.sum(load => load_pressure(load, z, height))
-    total_behind += weight_behind
-
-    var passive = 0.0
+    var bottom = top
+    bottom.behind += step * (if z > F64(water.behind) { wet } else { layer.unit_weight })
     if z > height {
-      passive =
-        kp * (total_front + weight_front / 2.0 - pore_front) + 2.0 * layer.cohesion * kp.sqrt()
-      total_front += weight_front
+      bottom.front += step * (if z > F64(water.front) { wet } else { layer.unit_weight })
     }
 
-    points.push(Point { depth: z, pushing, resisting: passive / wall.passive_factor })
+    middle = Stresses {
+      behind: (top.behind + bottom.behind) / 2.0,
+      front: (top.front + bottom.front) / 2.0,
+    }
+
+    parts = parts_at(wall, layer, z, middle)
+    points.push(Point {
+      depth: z,
+      pushing: parts.pushing(),
+      resisting: parts.resisting,
+      top,
+      bottom,
+    })
+
+    top = bottom
   }
 }
 
