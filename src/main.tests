@@ -152,10 +152,7 @@ test "every figure that's printed for a random wall is right" with scenarios {
   with_tool(
     () => for seed in 0..200 {
       described = family.wall(seed)
-      read_back.expect_right_report(
-        described,
-        run_command("", input: json.encode(described)).stdout,
-      )
+      read_back.expect_right_report(described, run_command("", input: json.encode(described)))
     }
   )
 }

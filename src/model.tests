@@ -98,17 +98,17 @@ pub fn model_points(wall: Wall) -> List<Point> {
   }
 }
 
-fn pushing_moment(points: [Point], pivot: F64) -> F64 {
+pub fn pushing_moment(points: [Point], pivot: F64) -> F64 {
   points.sum(point => point.pushing * (point.depth - pivot) * step)
 }
 
 // The moment about the anchor that the soil in front has to spare, in kN·m.
-fn spare_moment(points: [Point], anchor: F64) -> F64 {
+pub fn spare_moment(points: [Point], anchor: F64) -> F64 {
   points.sum(point => (point.resisting - point.pushing) * (point.depth - anchor) * step)
 }
 
 // The program rounds two pressures by up to 0.5 Pa each. This is the most that can do to a moment.
-fn moment_slack(points: [Point]) -> F64 { 0.001 * (F64(points.size) * step).powi(2) / 2.0 }
+pub fn moment_slack(points: [Point]) -> F64 { 0.001 * (F64(points.size) * step).powi(2) / 2.0 }
 
 // The share of the resistance that just balances the pile, and the anchor force that's then left.
 fn equilibrium(points: [Point], anchor: F64) -> (F64, F64) {

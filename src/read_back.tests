@@ -1,7 +1,9 @@
 // Reads a printed report as the engineer would, and checks its figures. This calls none of the code
 // that lays out the report.
-import ./design { Analysis }
+import server/scenarios { CommandResult }
+import ./design { Analysis, Design, Trial }
 import ./diagram
+import ./forces { Forces }
 import ./model { Point }
 import ./samples { is_near }
 import ./wall { Wall }
@@ -23,6 +25,12 @@ fn rows(report: Str, title: Str) -> List<List<Text>> {
 }
 
 fn in_metres(millimetres: Int) -> Text { "{millimetres / 1000}.{(millimetres % 1000).zero_pad(3)}" }
+
+// Divides, and rounds up to one decimal place.
+fn rounded_up(amount: Int, divisor: Int) -> Text {
+  tenths = (amount * 10).ceil_div(divisor)
+  "{tenths / 10}.{tenths % 10}"
+}
 
 // True if the cell is `expected` to the nearest `unit`, where the model may be out by `slack`.
 fn shows(cell: Str, expected: F64, unit: F64 = 0.1, slack: F64 = 1e-6) -> Bool {
@@ -92,8 +100,130 @@ fn expect_pressures(wall: Wall, points: [Point], analysis: Analysis, report: Str
   }
 }
 
+// The anchor force in N and the bending in N·m, each at whichever length is worse.
+fn demands(analysis: Analysis) -> (Int, Int) {
+  (first, second) = (analysis.at_balance, analysis.as_ordered)
+  (max(first.anchor_force, second.anchor_force), max(first.peak_bending, second.peak_bending))
+}
+
+fn expect_summary(wall: Wall, best: Design, report: Str) {
+  (pile, section, floor) =
+    (best.analysis.as_ordered.pile, best.section, wall.excavation_depth.units)
+  (force, bending) = demands(best.analysis)
+  stress = rounded_up(bending * 1000, section.modulus.units)
+  (mass, allowed) = (F64(section.mass), F64(section.allowable_stress))
+  (depth, height) = (in_metres(pile.anchor), in_metres(floor - pile.anchor))
+
+  expect rows(report, "DESIGN") == [
+    [
+      "Pile length",
+      "{in_metres(pile.toe)} m, of which {in_metres(pile.toe - floor)} m is below the floor",
+    ],
+    ["Anchor", "{depth} m below the top, {height} m above the floor"],
+    ["Anchor force", "{rounded_up(force, 1000)} kN"],
+    ["Peak bending", "{rounded_up(bending, 1000)} kNm"],
+    ["Section", "{section.name}, {mass} kg/m2, stressed to {stress} of {allowed} MPa"],
+  ]
+}
+
+fn numbers_in(text: Str) -> List<F64> { text.words().filter_map(word => word.to_float()) }
+
+fn expect_conditions(wall: Wall, report: Str) {
+  var water = List<F64>(), loads = List<F64>()
+  if wall.water is some(given) {
+    water = [F64(given.behind), F64(given.front), given.unit_weight]
+  }
+
+  for load in wall.loads {
+    match load {
+      :uniform(uniform) => loads.push(uniform.pressure)
+      :strip(strip) => loads.append([strip.pressure, strip.width, strip.distance])
+      :line(line) => loads.append([line.force, line.distance])
+    }
+  }
+
+  expect paragraph(report, "CONDITIONS").map(line => numbers_in(line))
+    == [[F64(wall.excavation_depth)], water, loads, [F64(wall.passive_factor)]]
+}
+
+fn expect_soil(wall: Wall, report: Str) {
+  printed = rows(report, "SOIL")
+  expect printed.size == 1 + wall.layers.size
+  for i, layer in wall.layers {
+    (row, (ka, kp)) = (printed[1 + i], model.coefficients(layer))
+    expect row[0] == layer.name and row[1] == in_metres(layer.bottom.units)
+    expect shows(row[2], ka, 0.001) and shows(row[3], kp, 0.001)
+  }
+}
+
+fn demand_cells(analysis: Analysis) -> List<Text> {
+  (force, bending) = demands(analysis)
+  [in_metres(analysis.as_ordered.pile.toe), rounded_up(force, 1000), rounded_up(bending, 1000)]
+}
+
+fn expect_trials(wall: Wall, trials: [Trial], report: Str) {
+  printed = rows(report, "ANCHOR LEVELS TRIED")
+  expect printed[1..].map(row => row[0]) == wall.anchor_depths.map(depth => in_metres(depth.units))
+  for i, trial in trials {
+    row = printed[1 + i]
+    match trial.outcome {
+      :designed(Design { analysis, section }) => {
+        expect row[1..4] == demand_cells(analysis) and row[5] == section.name
+        expect shows(row[4], F64(section.mass) * F64(analysis.as_ordered.pile.toe) / 1000.0)
+      }
+      :no_section(analysis) =>
+        expect row[1..] == demand_cells(analysis) + ["-", "no section is strong enough"]
+      :rejected(why) => expect row[1..] == ["-", "-", "-", "-", Text(why.reason)]
+    }
+  }
+}
+
+fn expect_check_column(points: [Point], forces: Forces, column: [Text]) {
+  [length, pushing, resisting, used, force, bending, peak_depth] =
+    column else panic("the checks should have seven rows")
+
+  (pile, anchor) = (points[..forces.pile.toe], F64(forces.pile.anchor) / 1000.0)
+  (moment, slack) = (model.pushing_moment(pile, anchor), model.moment_slack(pile))
+  expect shows(pushing, moment, slack: slack)
+  expect shows(resisting, moment + model.spare_moment(pile, anchor), slack: slack)
+  expect shows(used, F64(forces.pile.share) / 1e10)
+  expect length == in_metres(forces.pile.toe) and peak_depth == in_metres(forces.peak_depth)
+  expect force == rounded_up(forces.anchor_force, 1000)
+  expect bending == rounded_up(forces.peak_bending, 1000)
+}
+
+fn expect_checks(wall: Wall, points: [Point], analysis: Analysis, report: Str) {
+  printed = rows(report, "CHECKS")
+  expect_check_column(points, analysis.at_balance, printed[1..8].map(row => row[1]))
+  expect_check_column(points, analysis.as_ordered, printed[1..8].map(row => row[2]))
+
+  increment = wall.length_increment.units
+  first_try = analysis.balance_depth().ceil_div(increment) * increment
+  note = "Rounded up to {in_metres(first_try)} m, the toe didn't hold, so the pile was made longer."
+  expect printed[8..].map(row => row[0]).join("")
+    == if analysis.length() == first_try { "" } else { note }
+}
+
 // The solution itself is compared with the model in model.tests.
-pub fn expect_right_report(wall: Wall, report: Str) {
-  best = design.solve(wall, diagram.build(wall)).best else return
-  expect_pressures(wall, model.model_points(wall), best.analysis, report)
+pub fn expect_right_report(wall: Wall, run: CommandResult) {
+  solution = design.solve(wall, diagram.build(wall))
+  expect_conditions(wall, run.stdout)
+  expect_soil(wall, run.stdout)
+  expect_trials(wall, solution.trials, run.stdout)
+
+  titles = run.stdout.split_text("\n\n").filter_map(text => text.words().first()).join(" ")
+  best = solution.best else {
+    var reasons = List<Text>()
+    for row in rows(run.stdout, "ANCHOR LEVELS TRIED")[1..] { reasons.push_unique(row[5]) }
+    expect run.stderr == "sheetpile: the wall is refused: {reasons.join("; ")}\n"
+    expect run.exit_code == 1 and titles == "CONDITIONS SOIL ANCHOR"
+    return
+  }
+
+  expect (run.exit_code, run.stderr) == (0, "")
+  expect titles == "DESIGN CONDITIONS SOIL ANCHOR CHECKS PRESSURES"
+  points = model.model_points(wall)
+  expect_summary(wall, best, run.stdout)
+  expect_checks(wall, points, best.analysis, run.stdout)
+  expect_pressures(wall, points, best.analysis, run.stdout)
 }
