@@ -28,6 +28,16 @@ pub fn dry_sand_wall() -> Wall {
   }
 }
 
+const quay: Str = embed "../examples/quay.json"
+
+// The example's file, with each optional name that it leaves out.
+pub fn full_quay() -> Text {
+  quay
+    .replace(`"friction_angle": 36`, `"friction_angle": 36, "ka": 0.25, "kp": 4.5`)
+    .replace(`"front": 3.0`, `"front": 3.0, "unit_weight": 10.1`)
+    .replace(`"width": 2}`, `"width": 2}, {"type": "line", "force": 15, "distance": 4}`)
+}
+
 pub fn is_near(actual: F64, expected: F64, tolerance: F64 = 1e-9) -> Bool {
   (actual - expected).abs() <= tolerance
 }

@@ -1,3 +1,5 @@
+import ./samples { full_quay }
+
 const quay: Str = embed "../examples/quay.json"
 
 // Returns the complaint about the example, once a piece of it has been replaced.
@@ -62,4 +64,75 @@ test "soil that's lighter than water is refused only where it's wet" {
   }
 
   expect parse(light_fill.replace(`"behind": 2.0`, `"behind": 2.5`)).layers.size == 3
+}
+
+test "light soil is refused if it's wet only in front, unless it's been dug out there" {
+  flooded = quay.replace(`"behind": 2.0, "front": 3.0`, `"behind": 20, "front": 0`)
+  expect parse(
+    flooded.replace(`"saturated_unit_weight": 20`, `"saturated_unit_weight": 4`)
+  ) succeeds
+  expect parse(
+    flooded.replace(`"saturated_unit_weight": 21`, `"saturated_unit_weight": 9.81`)
+  ) succeeds
+  expect parse(
+    flooded.replace(`"saturated_unit_weight": 21`, `"saturated_unit_weight": 9.8`)
+  ) fails InvalidWall { message: `layer "Dense sand" is under water, and is lighter than water` }
+}
+
+test "the optional names are read" {
+  wall = parse(full_quay())
+  expect wall.layers[2].ka == 0.25 and wall.layers[2].kp == 4.5
+  expect wall.water?.unit_weight == 10.1
+  expect wall.loads[2] is :line(line) and line.force == 15.0 and line.distance == 4.0
+}
+
+// Where each `mark` is in the text.
+fn positions(text: Str, mark: u8) -> List<Int> {
+  List.filled_by(text.size, at => at).filter(at => text[at] == mark)
+}
+
+// The value that follows a colon, or the start of it if it's a list or an object.
+fn value_after(text: Str, colon: Int) -> Text {
+  rest = text[colon + 1..]
+  rest[..rest.find_in(ascii_set(",}")) else panic("the value has no end")]
+}
+
+test "a stray name is refused in every object" {
+  file = full_quay()
+  at = each(positions(file, '{'))
+  expect parse("{file[..at + 1]}\"note\": 1, {file[at + 1..]}") fails InvalidWall { .. }
+}
+
+test "every name is refused if it's misspelled" {
+  file = full_quay()
+  colon = each(positions(file, ':'))
+  expect parse("{file[..colon - 1]}x{file[colon - 1..]}") fails InvalidWall { .. }
+}
+
+test "every named number is refused if it's repeated, negative, endless or not a number" {
+  file = full_quay()
+  colon = each(positions(file, ':').filter(at => file[at + 2].is_digit()))
+  (name, value) =
+    (file[..colon - 1].cut_last('"').1 else panic("there's no name"), value_after(file, colon))
+  wrong = each("{value}, \"{name}\":{value}", "-0.001", "1e999", `"NaN"`, `"2 m"`, "true", "[1]")
+  expect parse("{file[..colon + 1]}{wrong}{file[colon + 1 + value.size..]}") fails InvalidWall {
+    ..,
+  }
+}
+
+test "a number that's just out of range is refused" {
+  (field, wrong) = each(
+    (`"ka": 0.25`, "0"),
+    (`"ka": 0.25`, "1.001"),
+    (`"kp": 4.5`, "0.999"),
+    (`"unit_weight": 18`, "0"),
+    (`"unit_weight": 10.1`, "0"),
+    (`"bottom": 2.5`, "0"),
+    (`"width": 2`, "0"),
+    (`"mass": 76`, "0"),
+    (`"modulus": 600`, "0"),
+    (`"allowable_stress": 160`, "0"),
+  )
+
+  expect parse(full_quay().replace(field, "{field.cut(':').0}: {wrong}")) fails InvalidWall { .. }
 }
