@@ -3,6 +3,7 @@ import json
 import server/scenarios { CommandResult, run_command }
 import ./random_walls
 import ./read_back
+import ./samples
 
 const quay: Str = embed "../examples/quay.json"
 
@@ -157,6 +158,16 @@ test "every figure that's printed for a random wall is right" with scenarios {
   )
 }
 
+fn expect_extremes_are_handled(file: Str, field: Str) {
+  number = each("0", "1e-320", "0.001", "89.9999999", "1000", "1e8", "9000000000000000", "1.7e308")
+  expect file.contains(field)
+  with_tool(() => {
+    run = run_command("", input: file.replace(field, "{field.cut(':').0}: {number}"))
+    expect run.exit_code <= 2 and (run.exit_code == 0) == run.stderr.is_empty()
+    expect not ["NaN", "inf", "Infinity"].any(word => run.stdout.contains(word))
+  })
+}
+
 test "extreme numbers get a design or a complaint, and never a crash" with scenarios {
   field = each(
     `"excavation_depth": 7.0`,
@@ -176,11 +187,17 @@ test "extreme numbers get a design or a complaint, and never a crash" with scena
     `"allowable_stress": 160`,
   )
 
-  number = each("0", "1e-320", "0.001", "89.9999999", "1000", "1e8", "9000000000000000", "1.7e308")
-  expect quay.contains(field)
-  with_tool(() => {
-    run = run_command("", input: quay.replace(field, "{field.cut(':').0}: {number}"))
-    expect run.exit_code <= 2 and (run.exit_code == 0) == run.stderr.is_empty()
-    expect not run.stdout.contains("NaN") and not run.stdout.contains("inf")
-  })
+  expect_extremes_are_handled(quay, field)
+}
+
+test "extreme numbers in the optional parts don't crash either" with scenarios {
+  field = each(
+    `"ka": 0.25`,
+    `"kp": 4.5`,
+    `"unit_weight": 10.1`,
+    `"behind": 2.0`,
+    `"force": 15`,
+    `"distance": 4`,
+  )
+  expect_extremes_are_handled(samples.full_quay(), field)
 }
