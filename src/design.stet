@@ -200,6 +200,8 @@ proof fn no_sound_design_is_missed(wall: Wall, diagrams: Diagrams, trial: Trial,
   }
 }
 
+// With no backward pressure, a net push has a moment about the top, and a toe that's turned outward
+// at the floor stays so at every length.
 proof fn something_pushes_back(wall: Wall, diagrams: Diagrams, anchor: Level) {
   require diagram.resists_only_below(diagrams, wall.excavation_depth.units)
   require anchor < wall.excavation_depth.units, is_justified(wall, diagrams, anchor, :pushed_back)
@@ -207,12 +209,9 @@ proof fn something_pushes_back(wall: Wall, diagrams: Diagrams, anchor: Level) {
 
   (pushing, floor) = (diagrams.pushing.pressures, wall.excavation_depth.units)
   if every pressure in pushing { pressure >= 0 } {
-    diagram.no_pressure_no_moment(diagrams.resisting.pressures, anchor, floor)
     diagram.the_moment_grows(pushing, 0, 0, floor)
     prove every toe in floor..=pushing.size {
       moment_of(pushing, anchor, toe) >= moment_of(pushing, anchor, floor)
-    } by {
-      diagram.the_moment_grows(pushing, anchor, floor, toe)
     }
   }
 }

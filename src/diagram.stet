@@ -42,16 +42,6 @@ pub proof fn moving_the_pivot(pressures: [Pascals], pivot: Int, toe: Int) {
   if toe > 0 { moving_the_pivot(pressures, pivot, toe - 1) }
 }
 
-pub proof fn no_pressure_no_moment(pressures: [Pascals], pivot: Int, toe: Int) {
-  require every slice, pressure in pressures {
-    if slice < toe { pressure == 0 }
-  }
-
-  claim moment_of(pressures, pivot, toe) == 0
-
-  if toe > 0 { no_pressure_no_moment(pressures, pivot, toe - 1) }
-}
-
 // Below the pivot, each slice has a lever arm of at least one half millimetre.
 pub proof fn the_moment_grows(pressures: [Pascals], pivot: Int, from: Int, toe: Int) {
   require every pressure in pressures { pressure >= 0 }

@@ -112,16 +112,6 @@ pub proof fn the_peak_is_unique(diagrams: Diagrams, forces: Forces, other: Force
 pub proof fn no_reason_to_reject(diagrams: Diagrams, pile: Pile, why: Rejection) {
   require is_in_equilibrium(diagrams, pile), suits_the_method(diagrams, pile)
   claim not is_unsuited(diagrams, pile.anchor, pile.toe, why)
-
-  prove every other: Pile {
-    if other.anchor == pile.anchor
-        and other.toe == pile.toe
-        and is_in_equilibrium(diagrams, other) {
-      other == pile
-    }
-  } by {
-    equilibrium_is_unique(diagrams, pile, other)
-  }
 }
 
 fn settle(diagrams: Diagrams, anchor: Level, toe: Level) -> Pile {
