@@ -158,6 +158,27 @@ test "every figure that's printed for a random wall is right" with scenarios {
   )
 }
 
+test "the demands at the balance depth are printed when they're the worse ones" with scenarios {
+  // That's rare in the random walls. The first of these has the worse force there, and the second
+  // has the worse bending.
+  (cohesion, anchor, increment) = each((40.0, 1000, 5000), (45.0, 3000, 4000))
+  described = wall.Wall {
+    ..samples.dry_sand_wall(),
+    layers: [samples.clay(20, cohesion)],
+    anchor_depths: [wall.Metres.units(anchor)],
+    length_increment: wall.Metres.units(increment),
+  }
+
+  best = design.solve(described, diagram.build(described)).best else panic("the wall was refused")
+  (first, second) = (best.analysis.at_balance, best.analysis.as_ordered)
+  expect first.anchor_force.ceil_div(100) > second.anchor_force.ceil_div(100)
+    or first.peak_bending.ceil_div(100) > second.peak_bending.ceil_div(100)
+
+  with_tool(() => {
+    read_back.expect_right_report(described, run_command("", input: json.encode(described)))
+  })
+}
+
 fn expect_extremes_are_handled(file: Str, field: Str) {
   number = each("0", "1e-320", "0.001", "89.9999999", "1000", "1e8", "9000000000000000", "1.7e308")
   expect file.contains(field)
