@@ -25,9 +25,11 @@ The spec is a brief, so these were decided here. An engineer should confirm them
 3. No design relies on soil that I haven't described, and no wall is refused for lack of soil when
    a length within that soil would do.
 4. The section is never overstressed anywhere on the pile, and no lighter one of mine would do.
-5. The anchor is at a level that I permitted, and no other permitted level needs less steel.
+5. The anchor is at a level that I permitted, and no other permitted level needs less steel. A level
+   is only rejected for a reason that's true of it.
 6. Every layer boundary along the wall is in the pressure table.
 7. A mistake in my file, such as a misspelled name, is refused and never silently ignored.
+8. The figures that I order from are the design's own, and never understate a demand.
 
 ## Other rules
 - A level is rejected if the pressures above the floor don't turn the toe outward about the anchor,

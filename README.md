@@ -54,19 +54,38 @@ It doesn't check seepage, piping, base heave, overall stability, deflection, cor
 the anchorage itself.
 
 ## What's proved, and what's tested
-The proofs start from the two pressure diagrams, in whole pascals for each millimetre, and end at the
-figures that go to the report. For every input that gets an answer:
+The proofs start from the two pressure diagrams, in whole pascals for each millimetre. For every
+input that gets an answer:
 
 - The pile is a whole number of increments, at least as long as the balance depth, and within the
   described soil. Its moments balance at that length, and at no shorter one that can be ordered.
-- A level is rejected for lack of soil only if no length that can be ordered within the soil holds.
-- The anchor force and peak bending are those of a pile in equilibrium, rounded up.
+- No resistance is counted above the floor.
+- The anchor force and peak bending are those of a pile in equilibrium, rounded up, and the anchor
+  never has to push.
 - At both lengths, the section isn't overstressed at any millimetre, and no lighter one would do.
-  "No section is strong enough" is only said when that's so.
-- Just the permitted anchor levels are tried, and none that gave a design needs less steel.
+  A level is only left without a section when none is strong enough.
+- A level is only rejected for a reason that's true of it, by the rules in NOTES.md. It lacks soil
+  only if no length that can be ordered within the soil holds, and the water in front is only blamed
+  if the pushing pressure is negative somewhere.
+- Just the permitted anchor levels are tried. If the method above has a design at any of them, the
+  wall isn't refused, and the chosen design needs no more steel than that one. This compares each
+  level's shortest pile, and not longer ones.
+- Ties between sections, and between levels, are broken as NOTES.md says.
+- The text of the DESIGN block has the design's length, anchor depth and section name, each after
+  its own label. The same goes for the force, bending and stress, which are rounded up to a tenth.
 - The list of depths for the pressure table has every layer boundary that the pile reaches.
 
-These are only tested: the pressures themselves, the other three reasons for rejecting a level (see
-NOTES.md), how ties are broken, reading the file, and the printed text. The tests use hand
-calculations, and compare 400 random walls with a separately written model, which shares the
-method's assumptions. The input's ranges, and overflow, are checked at run time.
+These are only tested:
+
+- **The pressures, and the units of force and moment.** Hand calculations check them, and 800 random
+  walls are compared with a separately written model: the diagrams at every millimetre, the lengths,
+  the forces and each reason for a rejection. Half of those walls draw on every optional input, and
+  put boundaries exactly at the floor, the water levels, the anchor and the toe. The model shares the
+  method's assumptions, and nothing has been compared with a published design.
+- **The rest of the report, the wording of the reasons, and that the command prints the chosen design
+  and exits with the right code.** 400 of those walls go through the command, and every printed
+  figure is read back, including each row of the pressure table.
+- **Reading the file.** Every name is tried misspelled, and every named number repeated, negative
+  and of the wrong type.
+
+The input's ranges, and overflow, are checked at run time.
