@@ -1,4 +1,4 @@
-import ./samples { dry_sand_wall, sand }
+import ./samples { clay, dry_sand_wall, sand }
 
 fn solved(wall: Wall) -> Solution { solve(wall, diagram.build(wall)) }
 
@@ -43,4 +43,21 @@ test "levels that don't work leave the one that does" {
 test "a wall with no adequate section is refused" {
   solution = solved(Wall { ..dry_sand_wall(), sections: [light] })
   expect solution.best is none and solution.trials[0].outcome is :no_section(_)
+}
+
+test "a stiff crust gets a design if the soft clay under it pushes the toe out" {
+  // Nothing pushes above the floor. Below it the clay pushes with a net 48 kPa, which the sand
+  // makes up by 10.813 m.
+  strong = Section { ..heavy, modulus: 3000 }
+  layers = [clay(6, 60.0), clay(10, 15.0), sand(20)]
+  best = best_of(Wall { ..dry_sand_wall(), layers, sections: [strong] })
+  expect (best.analysis.balance_depth(), best.analysis.length()) == (10_813, 11_000)
+}
+
+test "over soft clay, an anchor near the floor can need the least steel" {
+  strong = Section { name: "Strong", mass: 150, modulus: 3000, allowable_stress: 160 }
+  layers = [sand(6), clay(10, 15.0), sand(20)]
+  wall = Wall { ..dry_sand_wall(), layers, anchor_depths: [3, 5], sections: [heavy, strong] }
+  best = best_of(wall)
+  expect (best.analysis.anchor(), best.section) == (5000, heavy)
 }

@@ -49,3 +49,8 @@ test "the anchor isn't blamed if even one at the top would do no better" {
   wall = Wall { ..dry_sand_wall(), layers, water: Water { behind: 6, front: 4 } }
   expect balance_depth(diagram.build(wall), each(0, 1000), 6000) fails :pushed_back
 }
+
+test "the push just below the floor counts toward turning the toe outward" {
+  // 3 L² (2L/3 - 4.1) = 27 (L - 6)² (1.9 + 2(L - 6)/3) at L = 7.2543.
+  expect balance_depth(diagrams_of([sand(20)]), 4100, 6000) == 7255
+}
