@@ -1,6 +1,6 @@
 // Tries each permitted anchor level, and chooses among them.
 import ./diagram { Diagrams, Level, moment_of }
-import ./embedment { is_held }
+import ./embedment { balances_at, is_held }
 import ./forces { Forces }
 import ./rejection { Rejection }
 import ./sections
@@ -38,14 +38,22 @@ spec fn would_do(wall: Wall, diagrams: Diagrams, anchor: Int, length: Int) -> Bo
 }
 
 spec fn is_balance_depth(wall: Wall, diagrams: Diagrams, anchor: Int, depth: Int) -> Bool {
-  wall.excavation_depth.units < depth
-    and is_held(diagrams, anchor, depth)
-    and every toe in wall.excavation_depth.units..depth { not is_held(diagrams, anchor, toe) }
+  floor = wall.excavation_depth.units
+
+  balances_at(diagrams, anchor, floor, depth)
+    and every above in 0..depth { not balances_at(diagrams, anchor, floor, above) }
 }
 
-spec fn is_ordered_length(wall: Wall, diagrams: Diagrams, anchor: Int, length: Int) -> Bool {
-  would_do(wall, diagrams, anchor, length)
-    and every shorter in 0..length { not would_do(wall, diagrams, anchor, shorter) }
+spec fn is_ordered_length(
+  wall: Wall,
+  diagrams: Diagrams,
+  anchor: Int,
+  balance: Int,
+  length: Int,
+) -> Bool {
+  balance <= length
+    and would_do(wall, diagrams, anchor, length)
+    and every shorter in balance..length { not would_do(wall, diagrams, anchor, shorter) }
 }
 
 // The report and the choice of section go through these methods, so the claims can't just trust
@@ -65,9 +73,8 @@ spec fn is_right(wall: Wall, diagrams: Diagrams, anchor: Int, analysis: Analysis
   length = analysis.as_ordered.pile.toe
 
   analysis.at_balance.pile.anchor == anchor == analysis.as_ordered.pile.anchor
-    and balance <= length
     and is_balance_depth(wall, diagrams, anchor, balance)
-    and is_ordered_length(wall, diagrams, anchor, length)
+    and is_ordered_length(wall, diagrams, anchor, balance, length)
     and forces.suits_the_method(diagrams, analysis.at_balance.pile)
     and forces.suits_the_method(diagrams, analysis.as_ordered.pile)
     and forces.are_right(diagrams, analysis.at_balance)
@@ -99,7 +106,7 @@ spec fn fails_second_check(
   }
 
   any length: Level {
-    is_ordered_length(wall, diagrams, anchor, length)
+    is_ordered_length(wall, diagrams, anchor, balance, length)
       and (forces.is_unsuited(diagrams, anchor, balance, why)
         or forces.is_unsuited(diagrams, anchor, length, why))
   }

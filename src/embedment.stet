@@ -16,6 +16,11 @@ fn holds(diagrams: Diagrams, anchor: Level, toe: Level) -> Bool {
   diagrams.resisting.moment(anchor, toe) >= diagrams.pushing.moment(anchor, toe)
 }
 
+// The moments balance where a buried toe holds, and one that's a millimetre shorter kicks out.
+pub spec fn balances_at(diagrams: Diagrams, anchor: Int, floor: Int, depth: Int) -> Bool {
+  floor < depth and is_held(diagrams, anchor, depth) and not is_held(diagrams, anchor, depth - 1)
+}
+
 // True if `why` is the reason that there's no balance depth. At most one reason fits.
 pub spec fn cannot_balance(diagrams: Diagrams, anchor: Int, floor: Int, why: Rejection) -> Bool {
   if floor >= diagrams.soil_depth() { return why is :needs_deeper_soil }
@@ -43,6 +48,11 @@ pub fn balance_depth(diagrams: Diagrams, anchor: Level, floor: Level) -> Level {
 
   claim if succeeds {
     every toe in floor..result { not is_held(diagrams, anchor, toe) }
+  }
+
+  // No depth that balances the moments is missed.
+  claim every depth in 0..=diagrams.soil_depth() {
+    if balances_at(diagrams, anchor, floor, depth) { succeeds and result <= depth }
   }
 
   claim if fails Rejection(why) { cannot_balance(diagrams, anchor, floor, why) }

@@ -155,12 +155,13 @@ fn expect_same_analysis(wall: Wall, points: [Point], anchor: F64, analysis: desi
   expect_no_length_holds(wall, points[..analysis.length() - 1], anchor)
 }
 
-// Every length in millimetres at which a buried toe holds.
+// Every length in millimetres at which a buried toe holds, and some shorter one kicks out.
 fn lengths_that_hold(wall: Wall, points: [Point], anchor: F64) -> List<Int> {
-  var lengths = List<Int>(), spare = 0.0
+  var lengths = List<Int>(), spare = 0.0, least_spare = 0.0
   for toe in 1..=points.size {
     spare += spare_moment(points[toe - 1..toe], anchor)
-    if toe > wall.excavation_depth.units and spare >= 0.0 { lengths.push(toe) }
+    if toe >= wall.excavation_depth.units { least_spare = min(least_spare, spare) }
+    if least_spare < 0.0 <= spare { lengths.push(toe) }
   }
 
   lengths
@@ -171,12 +172,12 @@ fn model_rejection(wall: Wall, points: [Point], anchor: F64) -> Rejection? {
   if points.size <= wall.excavation_depth.units { return :needs_deeper_soil }
 
   exposed = points[..wall.excavation_depth.units]
-  if pushing_moment(exposed, anchor) <= 0.0 {
+  lengths = lengths_that_hold(wall, points, anchor)
+  if lengths.is_empty() and pushing_moment(exposed, anchor) <= 0.0 {
     if exposed.sum(point => point.pushing) <= 0.0 { return :nothing_to_hold }
     return if pushing_moment(exposed, 0.0) > 0.0 { :anchor_too_low } else { :pushed_back }
   }
 
-  lengths = lengths_that_hold(wall, points, anchor)
   ordered = lengths.first_where(toe => toe % wall.length_increment.units == 0)
     else return :needs_deeper_soil
   for toe in [lengths[0], ordered] {
