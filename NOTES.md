@@ -12,6 +12,9 @@ The spec is a brief, so these were decided here. An engineer should confirm them
 - **What if the anchor would have to push?** The level is rejected, since a tie rod can't. That's so
   even if it only happens once the pile is rounded up, and no longer pile is tried. Such a wall may
   well stand with no anchor, but this method can't show that.
+- **What if the toe is only turned outward far below the floor?** The pile goes down to the balance
+  depth under that, however deep it is. So a very low anchor, or a cut that stands by itself, can get
+  a long pile because of a deep weak layer. The alternative is to reject such a level.
 - **Does water seep under the wall?** No. Each side is hydrostatic from its own level.
 - **Can a surface load be absent?** No, all of them act together. Pressure above the anchor helps
   the balance, so a wall whose loads come and go has to be run without them too.
@@ -32,9 +35,9 @@ The spec is a brief, so these were decided here. An engineer should confirm them
 8. The figures that I order from are the design's own, and never understate a demand.
 
 ## Other rules
-- A level is rejected if the pressures above the floor don't turn the toe outward about the anchor,
-  whatever lies deeper. The reason is "no net push" if they add up to no outward force, as in clay
-  that stands by itself, and "anchor too low" if a higher anchor would cure it.
+- A level with no balance depth "needs soil" if the pressures above the floor turn the toe outward
+  about the anchor. If they don't, the reason is "no net push" if they add up to no outward force, as
+  in clay that stands by itself, and "anchor too low" if they'd turn it about a higher anchor.
 - Otherwise that's "the water in front pushes the wall back", which is also the reason if, at either
   length, the pushing moment isn't positive.
 - A level is also rejected if, at either length, "the anchor would have to push". That can happen

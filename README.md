@@ -43,7 +43,7 @@ It uses free earth support, with one row of horizontal anchors.
    (never negative), plus strip and line loads, plus water behind, less water in front. Resisting is
    passive earth over the passive factor. Strip and line loads are elastic, doubled for a stiff wall.
 2. For each anchor level, the balance depth is the first one below the floor where the resisting
-   moment about the anchor reaches the pushing one.
+   moment about the anchor catches up with the pushing one, having been less just above.
 3. That's rounded up to a whole increment and checked again. If the toe no longer holds, the pile
    grows by increments until it does. A level whose pile would leave the described soil is rejected.
 4. The anchor force and bending are worked out at both lengths, with the resistance scaled down to
@@ -58,15 +58,17 @@ The proofs start from the two pressure diagrams, in whole pascals for each milli
 input that gets an answer:
 
 - The pile is a whole number of increments, at least as long as the balance depth, and within the
-  described soil. Its moments balance at that length, and at no shorter one that can be ordered.
+  described soil. Its toe holds at that length, and at no shorter one that can be ordered and
+  reaches the balance depth.
+- If the moments balance anywhere below the floor in the described soil, the first such depth is found.
 - No resistance is counted above the floor.
 - The anchor force and peak bending are those of a pile in equilibrium, rounded up, and the anchor
   never has to push.
 - At both lengths, the section isn't overstressed at any millimetre, and no lighter one would do.
   A level is only left without a section when none is strong enough.
 - A level is only rejected for a reason that's true of it, by the rules in NOTES.md. It lacks soil
-  only if no length that can be ordered within the soil holds, and the water in front is only blamed
-  if the pushing pressure is negative somewhere.
+  only if, once the toe kicks out, no longer pile that can be ordered within the soil holds. The water
+  in front is only blamed if the pushing pressure is negative somewhere.
 - Just the permitted anchor levels are tried. If the method above has a design at any of them, the
   wall isn't refused, and the chosen design needs no more steel than that one. This compares each
   level's shortest pile, and not longer ones.
@@ -88,4 +90,4 @@ These are only tested:
 - **Reading the file.** Every name is tried misspelled, and every named number repeated, negative
   and of the wrong type.
 
-The input's ranges, and overflow, are checked at run time.
+The input's ranges, overflow, and that no resistance is negative, are checked at run time.

@@ -100,7 +100,7 @@ spec fn fails_second_check(
   why: Rejection,
 ) -> Bool {
   if why is :needs_deeper_soil {
-    return every length in 0..=diagrams.soil_depth() {
+    return every length in balance..=diagrams.soil_depth() {
       not would_do(wall, diagrams, anchor, length)
     }
   }
@@ -207,8 +207,28 @@ proof fn no_sound_design_is_missed(wall: Wall, diagrams: Diagrams, trial: Trial,
   }
 }
 
+// Once the toe kicks out at some depth, it does so at every longer length that can be ordered.
+spec fn no_length_stops_the_toe(wall: Wall, diagrams: Diagrams, anchor: Int) -> Bool {
+  every length in 0..=diagrams.soil_depth() {
+    every toe in wall.excavation_depth.units..length {
+      if not is_held(diagrams, anchor, toe) { not would_do(wall, diagrams, anchor, length) }
+    }
+  }
+}
+
+proof fn the_soil_is_lacking(wall: Wall, diagrams: Diagrams, anchor: Level) {
+  require is_justified(wall, diagrams, anchor, :needs_deeper_soil)
+  claim every length in 0..=diagrams.soil_depth() {
+    every toe in wall.excavation_depth.units..length {
+      if not is_held(diagrams, anchor, toe) { not would_do(wall, diagrams, anchor, length) }
+    }
+  } by {
+    embedment.a_balance_lies_between(diagrams, anchor, wall.excavation_depth.units, toe, length)
+  }
+}
+
 // With no backward pressure, a net push has a moment about the top, and a toe that's turned outward
-// at the floor stays so at every length.
+// at one length stays so at every longer one.
 proof fn something_pushes_back(wall: Wall, diagrams: Diagrams, anchor: Level) {
   require diagram.resists_only_below(diagrams, wall.excavation_depth.units)
   require anchor < wall.excavation_depth.units, is_justified(wall, diagrams, anchor, :pushed_back)
@@ -218,7 +238,15 @@ proof fn something_pushes_back(wall: Wall, diagrams: Diagrams, anchor: Level) {
   if every pressure in pushing { pressure >= 0 } {
     diagram.the_moment_grows(pushing, 0, 0, floor)
     prove every toe in floor..=pushing.size {
-      moment_of(pushing, anchor, toe) >= moment_of(pushing, anchor, floor)
+      moment_of(diagrams.resisting.pressures, anchor, toe) >= 0
+    }
+
+    prove every short in floor..=pushing.size {
+      every long in short..=pushing.size {
+        moment_of(pushing, anchor, long) >= moment_of(pushing, anchor, short)
+      }
+    } by {
+      diagram.the_moment_grows(pushing, anchor, short, long)
     }
   }
 }
@@ -239,9 +267,7 @@ pub fn solve(wall: Wall, diagrams: Diagrams) -> Solution {
   // No level is rejected for lack of soil when a length within the soil would do.
   claim every trial in result.trials {
     if trial.outcome is :rejected(:needs_deeper_soil) {
-      every length in 0..=diagrams.soil_depth() {
-        not would_do(wall, diagrams, trial.anchor, length)
-      }
+      no_length_stops_the_toe(wall, diagrams, trial.anchor)
     }
   }
 
@@ -302,6 +328,14 @@ pub fn solve(wall: Wall, diagrams: Diagrams) -> Solution {
     }
   } by {
     something_pushes_back(wall, diagrams, trial.anchor)
+  }
+
+  prove every trial in trials {
+    if trial.outcome is :rejected(:needs_deeper_soil) {
+      no_length_stops_the_toe(wall, diagrams, trial.anchor)
+    }
+  } by {
+    the_soil_is_lacking(wall, diagrams, trial.anchor)
   }
 
   Solution { best: least_steel(trials), trials }

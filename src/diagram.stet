@@ -14,6 +14,9 @@ const max_pascals = 1_000_000_000_000
 
 pub type Pascals = Int where -max_pascals <= it <= max_pascals
 
+// Only soil that floats could break this, and `wall.parse` refuses that.
+type Resistance = Pascals where it >= 0
+
 // A depth in millimetres.
 pub type Level = Int where 0 <= it <= max_depth_mm
 
@@ -87,10 +90,10 @@ pub data Diagrams { pushing: Diagram, resisting: Diagram }
 
 pub fn Diagrams.soil_depth(self) -> Level { @pushing.pressures.size }
 
-// The soil that's been dug out doesn't resist.
+// The soil that's been dug out doesn't resist, and the rest never pulls on the wall.
 pub spec fn resists_only_below(diagrams: Diagrams, floor: Int) -> Bool {
   every slice, pressure in diagrams.resisting.pressures {
-    if slice < floor { pressure == 0 }
+    if slice < floor { pressure == 0 } else { pressure >= 0 }
   }
 }
 
@@ -108,7 +111,8 @@ pub fn build(wall: Wall) -> Diagrams {
   for slice in 0..wall.soil_depth().units {
     pressures = ground.pressures(slice, 0.5)
     pushing.push(to_pascals(pressures.pushing()) else fail PressureTooGreat { slice })
-    resisting.push(to_pascals(pressures.passive) else fail PressureTooGreat { slice })
+    resistance: Resistance = to_pascals(pressures.passive) else fail PressureTooGreat { slice }
+    resisting.push(resistance)
   }
 
   Diagrams { pushing: Diagram(pushing), resisting: Diagram(resisting) }

@@ -21,9 +21,30 @@ pub spec fn balances_at(diagrams: Diagrams, anchor: Int, floor: Int, depth: Int)
   floor < depth and is_held(diagrams, anchor, depth) and not is_held(diagrams, anchor, depth - 1)
 }
 
+pub proof fn a_balance_lies_between(
+  diagrams: Diagrams,
+  anchor: Int,
+  floor: Int,
+  short: Int,
+  long: Int,
+) {
+  require floor <= short <= long
+  decreases long - short
+  claim if is_held(diagrams, anchor, long) and not is_held(diagrams, anchor, short) {
+    any depth in short..=long { balances_at(diagrams, anchor, floor, depth) }
+  }
+
+  if long > short and not balances_at(diagrams, anchor, floor, long) {
+    a_balance_lies_between(diagrams, anchor, floor, short, long - 1)
+  }
+}
+
 // True if `why` is the reason that there's no balance depth. At most one reason fits.
 pub spec fn cannot_balance(diagrams: Diagrams, anchor: Int, floor: Int, why: Rejection) -> Bool {
   if floor >= diagrams.soil_depth() { return why is :needs_deeper_soil }
+  if any depth in 0..=diagrams.soil_depth() { balances_at(diagrams, anchor, floor, depth) } {
+    return false
+  }
 
   turns_outward = not is_held(diagrams, anchor, floor)
   pushes = force_of(diagrams.pushing.pressures, floor) > 0
@@ -43,11 +64,7 @@ pub spec fn cannot_balance(diagrams: Diagrams, anchor: Int, floor: Int, why: Rej
 // balance further down, so bisection could miss it.
 pub fn balance_depth(diagrams: Diagrams, anchor: Level, floor: Level) -> Level {
   claim if succeeds {
-    floor < result <= diagrams.soil_depth() and is_held(diagrams, anchor, result)
-  }
-
-  claim if succeeds {
-    every toe in floor..result { not is_held(diagrams, anchor, toe) }
+    result <= diagrams.soil_depth() and balances_at(diagrams, anchor, floor, result)
   }
 
   // No depth that balances the moments is missed.
@@ -59,19 +76,22 @@ pub fn balance_depth(diagrams: Diagrams, anchor: Level, floor: Level) -> Level {
 
   if floor >= diagrams.soil_depth() { fail Rejection.needs_deeper_soil }
 
-  // A toe that seems to hold with no embedment is moving back into the retained soil, or not at
-  // all, and these diagrams don't describe that.
-  if holds(diagrams, anchor, floor) {
-    if diagrams.pushing.force(floor) <= 0 { fail Rejection.nothing_to_hold }
-    if diagrams.pushing.moment(0, floor) <= 0 { fail Rejection.pushed_back }
-    fail Rejection.anchor_too_low
-  }
-
+  // A toe that seems to hold before anything has turned it outward is moving back into the retained
+  // soil, or not at all, and these diagrams don't describe that.
   for toe in floor + 1..diagrams.soil_depth() + 1 {
-    if holds(diagrams, anchor, toe) { return toe }
+    if holds(diagrams, anchor, toe) and not holds(diagrams, anchor, toe - 1) { return toe }
   }
 
-  fail Rejection.needs_deeper_soil
+  prove every toe in floor..=diagrams.soil_depth() {
+    if not is_held(diagrams, anchor, floor) { not is_held(diagrams, anchor, toe) }
+  } by {
+    a_balance_lies_between(diagrams, anchor, floor, floor, toe)
+  }
+
+  if not holds(diagrams, anchor, floor) { fail Rejection.needs_deeper_soil }
+  if diagrams.pushing.force(floor) <= 0 { fail Rejection.nothing_to_hold }
+  if diagrams.pushing.moment(0, floor) <= 0 { fail Rejection.pushed_back }
+  fail Rejection.anchor_too_low
 }
 
 // Rounds the balance depth up to a whole increment, and checks the moments again. If the extra

@@ -35,8 +35,9 @@ test "rounding up into soft clay fails the second check" {
 }
 
 test "an anchor below the resultant is rejected" {
-  expect balance_depth(diagrams_of([sand(20)]), 3999, 6000) > 6000
-  expect balance_depth(diagrams_of([sand(20)]), 4001, 6000) fails :anchor_too_low
+  // The net push is 108 kN at 4 m, above the floor, and 13.5 kN at 6.25 m, so it acts at 4.25 m.
+  expect balance_depth(diagrams_of([sand(20)]), each(3999, 4001, 4249), 6000) > 6000
+  expect balance_depth(diagrams_of([sand(20)]), 4251, 6000) fails :anchor_too_low
 }
 
 test "clay that stands by itself gives the anchor nothing to hold" {

@@ -134,11 +134,13 @@ fn expect_same_forces(points: [Point], anchor: F64, height: F64, forces: Forces)
   expect is_near(F64(forces.peak_bending) / 1000.0, peak, 0.001 + slack * length)
 }
 
+// A toe only counts as held once a shorter one has kicked out.
 fn expect_no_length_holds(wall: Wall, points: [Point], anchor: F64) {
-  var spare = 0.0
+  var spare = 0.0, has_kicked_out = false
   for toe in 1..=points.size {
     spare += spare_moment(points[toe - 1..toe], anchor)
-    if toe <= wall.excavation_depth.units or toe % wall.length_increment.units != 0 { continue }
+    if toe >= wall.excavation_depth.units and spare < 0.0 { has_kicked_out = true }
+    if not has_kicked_out or toe % wall.length_increment.units != 0 { continue }
     expect spare <= moment_slack(points[..toe])
   }
 }
