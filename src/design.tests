@@ -61,3 +61,14 @@ test "over soft clay, an anchor near the floor can need the least steel" {
   best = best_of(wall)
   expect (best.analysis.anchor(), best.section) == (5000, heavy)
 }
+
+test "if every pile kicks out, it's the soil that's lacking" {
+  (layers, anchor) = each(([clay(6, 60.0), clay(20, 15.0)], 1000), ([sand(6), sand(7)], 4100))
+  described = Wall { ..dry_sand_wall(), layers, anchor_depths: [wall.Metres.units(anchor)] }
+  expect solved(described).trials[0].outcome == :rejected(:needs_deeper_soil)
+}
+
+test "a cut that stands by itself doesn't lack soil, though a very long pile would kick out" {
+  wall = Wall { ..dry_sand_wall(), layers: [clay(40, 60.0)], passive_factor: 1.5 }
+  expect solved(wall).trials[0].outcome == :rejected(:nothing_to_hold)
+}
