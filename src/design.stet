@@ -37,6 +37,10 @@ spec fn would_do(wall: Wall, diagrams: Diagrams, anchor: Int, length: Int) -> Bo
     and is_held(diagrams, anchor, length)
 }
 
+spec fn no_length_would_do(wall: Wall, diagrams: Diagrams, anchor: Int, shortest: Int) -> Bool {
+  every length in shortest..=diagrams.soil_depth() { not would_do(wall, diagrams, anchor, length) }
+}
+
 spec fn is_balance_depth(wall: Wall, diagrams: Diagrams, anchor: Int, depth: Int) -> Bool {
   floor = wall.excavation_depth.units
 
@@ -99,11 +103,7 @@ spec fn fails_second_check(
   balance: Level,
   why: Rejection,
 ) -> Bool {
-  if why is :needs_deeper_soil {
-    return every length in balance..=diagrams.soil_depth() {
-      not would_do(wall, diagrams, anchor, length)
-    }
-  }
+  if why is :needs_deeper_soil { return no_length_would_do(wall, diagrams, anchor, balance) }
 
   any length: Level {
     is_ordered_length(wall, diagrams, anchor, balance, length)
@@ -268,6 +268,13 @@ pub fn solve(wall: Wall, diagrams: Diagrams) -> Solution {
   claim every trial in result.trials {
     if trial.outcome is :rejected(:needs_deeper_soil) {
       no_length_stops_the_toe(wall, diagrams, trial.anchor)
+    }
+  }
+
+  // If every pile that can be ordered kicks out, the engineer is told that the soil is lacking.
+  claim every trial in result.trials {
+    if no_length_would_do(wall, diagrams, trial.anchor, 0) {
+      trial.outcome is :rejected(:needs_deeper_soil)
     }
   }
 
