@@ -42,7 +42,8 @@ The spec is a brief, so these were decided here. An engineer should confirm them
   length, the pushing moment isn't positive.
 - A level is also rejected if, at either length, "the anchor would have to push". That can happen
   with no water, as in clay that almost stands by itself.
-- If the soil ends at or above the floor, every level "needs soil", whatever else is wrong with it.
+- If no pile that can be ordered ends between the floor and the bottom of the soil, or every one that
+  does kicks out, the level "needs soil", whatever else is wrong with it.
 - A refused wall still prints its conditions and the levels tried, but no design or pressure table.
 - The toe may rest exactly on the bottom of the deepest layer.
 - A tie in steel goes to the smaller anchor force, and then to the level that's listed first. A tie

@@ -67,8 +67,9 @@ input that gets an answer:
 - At both lengths, the section isn't overstressed at any millimetre, and no lighter one would do.
   A level is only left without a section when none is strong enough.
 - A level is only rejected for a reason that's true of it, by the rules in NOTES.md. It lacks soil
-  only if, once the toe kicks out, no longer pile that can be ordered within the soil holds. The water
-  in front is only blamed if the pushing pressure is negative somewhere.
+  only if, once the toe kicks out, no longer pile that can be ordered within the soil holds. That's
+  always the reason if every pile that can be ordered kicks out. The water in front is only blamed if
+  the pushing pressure is negative somewhere.
 - Just the permitted anchor levels are tried. If the method above has a design at any of them, the
   wall isn't refused, and the chosen design needs no more steel than that one. This compares each
   level's shortest pile, and not longer ones.

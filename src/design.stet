@@ -86,9 +86,11 @@ spec fn is_right(wall: Wall, diagrams: Diagrams, anchor: Int, analysis: Analysis
     and reports_the_worse(analysis)
 }
 
-// A level is rejected for `why` if it has no balance depth, if no length that can be ordered holds,
-// or if the pile doesn't suit the method at one of those two lengths.
+// A level is rejected for `why` if no length that can be ordered holds, if it has no balance depth,
+// if none holds from there down, or if the pile doesn't suit the method at one of its two lengths.
 spec fn is_justified(wall: Wall, diagrams: Diagrams, anchor: Level, why: Rejection) -> Bool {
+  if no_length_would_do(wall, diagrams, anchor, 0) { return why is :needs_deeper_soil }
+
   embedment.cannot_balance(diagrams, anchor, wall.excavation_depth.units, why)
     or any balance: Level {
       is_balance_depth(wall, diagrams, anchor, balance)
@@ -129,8 +131,13 @@ fn analyse(wall: Wall, diagrams: Diagrams, anchor: Level) -> Analysis {
   claim if succeeds { is_right(wall, diagrams, anchor, result) }
   claim if fails Rejection(why) { is_justified(wall, diagrams, anchor, why) }
 
-  balance = embedment.balance_depth(diagrams, anchor, wall.excavation_depth.units)
-  length = embedment.ordered_length(diagrams, anchor, balance, wall.length_increment.units)
+  (floor, increment) = (wall.excavation_depth.units, wall.length_increment.units)
+
+  // If no buried pile holds, this fails for lack of soil, which comes before any other reason.
+  _ = embedment.ordered_length(diagrams, anchor, floor + 1, increment)
+
+  balance = embedment.balance_depth(diagrams, anchor, floor)
+  length = embedment.ordered_length(diagrams, anchor, balance, increment)
   Analysis {
     at_balance: forces.analyse(diagrams, anchor, balance),
     as_ordered: forces.analyse(diagrams, anchor, length),

@@ -94,33 +94,28 @@ pub fn balance_depth(diagrams: Diagrams, anchor: Level, floor: Level) -> Level {
   fail Rejection.anchor_too_low
 }
 
-// Rounds the balance depth up to a whole increment, and checks the moments again. If the extra
+// Rounds a depth up to a whole increment, and checks the moments again. If the extra
 // length reaches a layer that pushes more than it resists, the pile grows until it holds again.
-pub fn ordered_length(
-  diagrams: Diagrams,
-  anchor: Level,
-  balance: Level,
-  increment: Level,
-) -> Level {
+pub fn ordered_length(diagrams: Diagrams, anchor: Level, depth: Size, increment: Level) -> Level {
   require increment > 0
   claim if succeeds {
-    balance <= result <= diagrams.soil_depth() and result % increment == 0
+    depth <= result <= diagrams.soil_depth() and result % increment == 0
   }
 
   claim if succeeds { is_held(diagrams, anchor, result) }
   claim if succeeds {
-    every toe in balance..result {
+    every toe in depth..result {
       if toe % increment == 0 { not is_held(diagrams, anchor, toe) }
     }
   }
 
   claim if fails {
-    fails Rejection.needs_deeper_soil and every toe in balance..=diagrams.soil_depth() {
+    fails Rejection.needs_deeper_soil and every toe in depth..=diagrams.soil_depth() {
       if toe % increment == 0 { not is_held(diagrams, anchor, toe) }
     }
   }
 
-  var length: Int = balance.round_up(increment)
+  var length: Int = depth.round_up(increment)
   while length <= diagrams.soil_depth() {
     if holds(diagrams, anchor, length) { return length }
     length += increment

@@ -169,9 +169,20 @@ fn lengths_that_hold(wall: Wall, points: [Point], anchor: F64) -> List<Int> {
   lengths
 }
 
+fn every_pile_kicks_out(wall: Wall, points: [Point], anchor: F64) -> Bool {
+  var spare = 0.0
+  for toe in 1..=points.size {
+    spare += spare_moment(points[toe - 1..toe], anchor)
+    can_order = toe > wall.excavation_depth.units and toe % wall.length_increment.units == 0
+    if can_order and spare >= 0.0 { return false }
+  }
+
+  true
+}
+
 // The rules in NOTES.md. This has no slack, since no wall here is within rounding of two answers.
 fn model_rejection(wall: Wall, points: [Point], anchor: F64) -> Rejection? {
-  if points.size <= wall.excavation_depth.units { return :needs_deeper_soil }
+  if every_pile_kicks_out(wall, points, anchor) { return :needs_deeper_soil }
 
   exposed = points[..wall.excavation_depth.units]
   lengths = lengths_that_hold(wall, points, anchor)
