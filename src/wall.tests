@@ -136,3 +136,7 @@ test "a number that's just out of range is refused" {
 
   expect parse(full_quay().replace(field, "{field.cut(':').0}: {wrong}")) fails InvalidWall { .. }
 }
+
+test "water that's null is refused, and not taken to be dry" {
+  expect complaint(`{"behind": 2.0, "front": 3.0}`, "null") == `"water": is null`
+}
