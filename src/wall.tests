@@ -91,10 +91,24 @@ fn positions(text: Str, mark: u8) -> List<Int> {
   List.filled_by(text.size, at => at).filter(at => text[at] == mark)
 }
 
-// The value that follows a colon, or the start of it if it's a list or an object.
+fn name_before(text: Str, colon: Int) -> Text {
+  text[..colon - 1].cut_last('"').1 else panic("there's no name")
+}
+
+// The value that follows a colon.
 fn value_after(text: Str, colon: Int) -> Text {
   rest = text[colon + 1..]
-  rest[..rest.find_in(ascii_set(",}")) else panic("the value has no end")]
+  var nesting = 0
+  for at, byte in rest.bytes {
+    match byte {
+      ',' | '}' if nesting == 0 => return rest[..at]
+      '[' | '{' => nesting += 1
+      ']' | '}' => nesting -= 1
+      else => {}
+    }
+  }
+
+  panic("the value has no end")
 }
 
 test "a stray name is refused in every object" {
@@ -109,11 +123,25 @@ test "every name is refused if it's misspelled" {
   expect parse("{file[..colon - 1]}x{file[colon - 1..]}") fails InvalidWall { .. }
 }
 
+test "every name is refused if it's null" {
+  file = full_quay()
+  accepted = positions(file, ':').filter(colon => {
+    rest = file[colon + 1 + value_after(file, colon).size..]
+    _ = parse("{file[..colon]}: null{rest}") catch e {
+      expect not e.message.contains("must be JSON")
+      return false
+    }
+
+    true
+  })
+
+  expect accepted.map(colon => name_before(file, colon)) == []
+}
+
 test "every named number is refused if it's repeated, negative, endless or not a number" {
   file = full_quay()
   colon = each(positions(file, ':').filter(at => file[at + 2].is_digit()))
-  (name, value) =
-    (file[..colon - 1].cut_last('"').1 else panic("there's no name"), value_after(file, colon))
+  (name, value) = (name_before(file, colon), value_after(file, colon))
   wrong = each("{value}, \"{name}\":{value}", "-0.001", "1e999", `"NaN"`, `"2 m"`, "true", "[1]")
   expect parse("{file[..colon + 1]}{wrong}{file[colon + 1 + value.size..]}") fails InvalidWall {
     ..,
