@@ -53,6 +53,6 @@ The spec is a brief, so these were decided here. An engineer should confirm them
 - The pressure table has the top, the toe, each whole metre, the anchor, the water levels and the
   balance depth. A layer boundary or the floor has two rows, for just above and just below it.
 - The anchor force, the bending and the stress are rounded up when they're printed.
-- The file is refused for an unknown or repeated name, two sections with one name, a wet layer that's
-  lighter than water, or a water level on only one side.
+- The file is refused for an unknown or repeated name, a `null` (even for an optional name), two
+  sections with one name, a wet layer that's lighter than water, or a water level on only one side.
 - The spec has no limits, but the arithmetic needs two: depths of 1000 m, and pressures of 10⁹ kPa.

@@ -88,7 +88,7 @@ These are only tested:
 - **The rest of the report, the wording of the reasons, and that the command prints the chosen design
   and exits with the right code.** 400 of those walls go through the command, and every printed
   figure is read back, including each row of the pressure table.
-- **Reading the file.** Every name is tried misspelled, and every named number repeated, negative
-  and of the wrong type.
+- **Reading the file.** Every name is tried misspelled and null, and every named number repeated,
+  negative and of the wrong type.
 
 The input's ranges, overflow, and that no resistance is negative, are checked at run time.

@@ -76,7 +76,9 @@ pub data Wall {
   where anchor_depths.all(depth => depth < excavation_depth),
     "every anchor depth must be less than the excavation depth"
 
-pub Wall is Json
+// A null is often a value that went missing, so it isn't the same as leaving a name out.
+pub Wall is Json { null_is_none = false }
+pub Layer is Json { null_is_none = false }
 
 // The bottom of the deepest layer.
 pub fn Wall.soil_depth(self) -> Length { @layers[@layers.size - 1].bottom }
