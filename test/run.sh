@@ -13,3 +13,11 @@ test "$code" = 1
 grep -q 'refused: needs soil below the deepest described layer' err
 
 "$PROGRAM" --help | grep -q usage
+
+# Output to a pipe whose reader has gone is lost.
+mkfifo pipe
+exec 3<> pipe 4> pipe 3<&-
+code=0
+"$PROGRAM" "$examples/quay.json" >&4 2> err || code=$?
+test "$code" = 3
+grep -q 'the output is incomplete' err
