@@ -40,7 +40,7 @@ fn main() -> u8 {
     none => report.refusal_text(described, solution.trials)
   }
 
-  io.with_stdout(add => add(text)) catch e {
+  io.write_stdout(text) catch e {
     return complain(exit_lost_output, "the output is incomplete: {e}")
   }
 
