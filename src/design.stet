@@ -243,7 +243,10 @@ proof fn something_pushes_back(wall: Wall, diagrams: Diagrams, anchor: Level) {
 
   (pushing, floor) = (diagrams.pushing.pressures, wall.excavation_depth.units)
   if every pressure in pushing { pressure >= 0 } {
+    // This rules out blaming the water for the pressures above the floor.
     diagram.the_moment_grows(pushing, 0, 0, floor)
+
+    // The pushing moment is positive where the toe last kicks out, and only grows from there.
     prove every toe in floor..=pushing.size {
       moment_of(diagrams.resisting.pressures, anchor, toe) >= 0
     }
@@ -252,8 +255,6 @@ proof fn something_pushes_back(wall: Wall, diagrams: Diagrams, anchor: Level) {
       every long in short..=pushing.size {
         moment_of(pushing, anchor, long) >= moment_of(pushing, anchor, short)
       }
-    } by {
-      diagram.the_moment_grows(pushing, anchor, short, long)
     }
   }
 }

@@ -82,6 +82,7 @@ pub fn balance_depth(diagrams: Diagrams, anchor: Level, floor: Level) -> Level {
     if holds(diagrams, anchor, toe) and not holds(diagrams, anchor, toe - 1) { return toe }
   }
 
+  // With no balance depth, a toe that kicks out at the floor does so all the way down.
   prove every toe in floor..=diagrams.soil_depth() {
     if not is_held(diagrams, anchor, floor) { not is_held(diagrams, anchor, toe) }
   } by {
