@@ -5,19 +5,30 @@ The spec is a brief, so these were decided here. An engineer should confirm them
 
 - **Which method?** Free earth support, with Rankine pressures and one safety factor, which divides
   the passive earth pressure. The anchor force has no factor of its own.
-- **Which anchor is best?** The one that needs the least steel: pile length times section mass.
+- **Can rain fill a crack in clay?** No. A crack holds water only up to the level behind the wall, and
+  there's no least active pressure. A dry 6 m cut in 45 kPa clay gets a 6.5 m pile and a 1 kN anchor.
+  With water at the top behind, and at the floor in front, it gets 11 m and 113 kN. The alternative
+  is to fill every crack, or to set a least pressure.
+- **Is there a least embedment?** No. A low anchor in sand, over stiff clay, can win with 10 mm of
+  pile below the floor. The alternative is an input for a least embedment, or for digging too deep.
+- **Which anchor is best?** The one that needs the least steel: pile length times section mass. That
+  favours low anchors, which carry more force. Only each level's shortest pile is compared, though
+  over soft clay a longer one can, rarely, bend less and so weigh less.
 - **What does "checked again" cover, and what if it fails?** The moment balance, the anchor force
   and the bending. If the rounded pile reaches a weak layer and no longer balances, it grows by
   whole increments until it does. The larger force and bending of the two lengths are used.
 - **What if the anchor would have to push?** The level is rejected, since a tie rod can't. That's so
   even if it only happens once the pile is rounded up, and no longer pile is tried. Such a wall may
-  well stand with no anchor, but this method can't show that.
+  well stand with no anchor, but this method can't show that. A 6 m cut in 50 kPa clay gets a design
+  with 0.5 m increments, and is refused with 1 m. It's the same if water in front pushes only the
+  rounded pile back. The alternatives are to try longer piles, or to use the forces at balance.
 - **What if the toe is only turned outward far below the floor?** The pile goes down to the balance
   depth under that, however deep it is. So a very low anchor, or a cut that stands by itself, can get
   a long pile because of a deep weak layer. The alternative is to reject such a level.
 - **Does water seep under the wall?** No. Each side is hydrostatic from its own level.
 - **Can a surface load be absent?** No, all of them act together. Pressure above the anchor helps
-  the balance, so a wall whose loads come and go has to be run without them too.
+  the balance, so a wall whose loads come and go has to be run without them too. A strip load beside
+  the wall can shorten the pile from 8.9 m to 8.5 m. The alternative is to design for the worst mix.
 - **Where are anchor heights measured from?** They're entered as depths below the top of the wall,
   like every other level. The result gives the height above the excavation floor too.
 
@@ -49,7 +60,6 @@ The spec is a brief, so these were decided here. An engineer should confirm them
 - A tie in steel goes to the smaller anchor force, and then to the level that's listed first. A tie
   in section mass goes to the section that's listed first.
 - A line load that's nearer than 0.4 of the excavation depth acts as if it were that far away.
-- A crack in cohesive soil holds water only up to the water level behind the wall.
 - The pressure table has the top, the toe, each whole metre, the anchor, the water levels and the
   balance depth. A layer boundary or the floor has two rows, for just above and just below it.
 - The anchor force, the bending and the stress are rounded up when they're printed.

@@ -51,7 +51,8 @@ It uses free earth support, with one row of horizontal anchors.
 5. The level that needs the least steel wins. If no level works, the wall is refused.
 
 It doesn't check seepage, piping, base heave, overall stability, deflection, corrosion, driving or
-the anchorage itself.
+the anchorage itself. It sets no least embedment, and a crack in clay is dry above the water behind.
+All the loads act together, and one near the wall can shorten the pile, so run the wall without them too.
 
 ## What's proved, and what's tested
 The proofs start from the two pressure diagrams, in whole pascals for each millimetre. For every

@@ -197,7 +197,8 @@ spec fn steel_of(design: Design) -> Int {
   design.section.mass.units * design.analysis.as_ordered.pile.toe
 }
 
-// This doesn't mention the reasons for rejecting a level, so it would catch one that's too wide.
+// This catches a rejection that's too wide, but only if the level has a sound design at its first
+// balance depth and its shortest pile. A longer pile isn't a rival.
 proof fn no_sound_design_is_missed(wall: Wall, diagrams: Diagrams, trial: Trial, rival: Design) {
   require is_fair(wall, diagrams, trial), is_sound(wall, diagrams, trial.anchor, rival)
   claim trial.outcome is :designed(design) and steel_of(design) <= steel_of(rival)
