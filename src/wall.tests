@@ -79,6 +79,11 @@ test "light soil is refused if it's wet only in front, unless it's been dug out 
   ) fails InvalidWall { message: `layer "Dense sand" is under water, and is lighter than water` }
 }
 
+test "a buoyant weight that's given as the saturated one is refused" {
+  expect complaint(`"saturated_unit_weight": 21`, `"saturated_unit_weight": 11.2`)
+    == `layer "Dense sand" has a saturated_unit_weight that's less than its unit_weight`
+}
+
 test "the optional names are read" {
   wall = parse(full_quay())
   expect wall.layers[2].ka == 0.25 and wall.layers[2].kp == 4.5
