@@ -96,6 +96,11 @@ fn Wall.floating_layer(self) -> read Layer? {
 pub data InvalidWall { message: Text }
 
 pub fn parse(source: [u8]) -> Wall {
+  // Water only fills a soil's pores, so no layer is lighter for being wet.
+  claim if succeeds {
+    every layer in result.layers { layer.weight_when_wet() >= layer.unit_weight }
+  }
+
   wall = json.decode_strict<Wall>(source, accepts_non_finite: false) catch e {
     fail InvalidWall { message: "{e}" }
   }

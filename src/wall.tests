@@ -1,4 +1,4 @@
-import ./samples { full_quay }
+import ./samples { dry_sand_wall, full_quay, sand }
 
 const quay: Str = embed "../examples/quay.json"
 
@@ -82,6 +82,27 @@ test "light soil is refused if it's wet only in front, unless it's been dug out 
 test "a buoyant weight that's given as the saturated one is refused" {
   expect complaint(`"saturated_unit_weight": 21`, `"saturated_unit_weight": 11.2`)
     == `layer "Dense sand" has a saturated_unit_weight that's less than its unit_weight`
+}
+
+test "a layer is refused by name just if it's lighter when wet, wherever it and the water are" {
+  var layers: List<Layer> = [sand(2), sand(10), sand(20)]
+  at = each(0..layers.size)
+  (dry, wet) = (each(12.0, 18.0, 18.001), each(10.2, 12.0, 17.999, 18.0, 18.001, 22.0))
+  layers[at] = Layer { ..layers[at], name: "Odd", unit_weight: dry, saturated_unit_weight: wet }
+
+  var described = Wall { ..dry_sand_wall(), layers }
+  if each(false, true) {
+    described.water = Water { behind: each(0, 5, 30), front: each(0, 30) }
+  }
+
+  file = json.encode(described)
+  if wet >= dry {
+    expect parse(file).layers == layers
+  } else {
+    expect parse(file) fails InvalidWall {
+      message: `layer "Odd" has a saturated_unit_weight that's less than its unit_weight`,
+    }
+  }
 }
 
 test "the optional names are read" {
