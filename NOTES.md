@@ -68,4 +68,6 @@ And these fill in the details:
 - The anchor force, the bending and the stress are rounded up when they're printed.
 - The file is refused for an unknown or repeated name, a `null` (even for an optional name), two
   sections with one name, a wet layer that's lighter than water, or a water level on only one side.
+- It's also refused, with the layer's name, for a saturated weight that's below the unit weight,
+  under water or not. Equal weights are fine.
 - The spec has no limits, but the arithmetic needs two: depths of 1000 m, and pressures of 10⁹ kPa.

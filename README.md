@@ -26,7 +26,7 @@ of the wall, with at most three decimal places, down to 1000 m. The ground behin
 | Name | Holds |
 |-|-|
 | `excavation_depth` | The depth of the floor in front of the wall |
-| `layers` | From the top down: `name`, `bottom` (a depth), `unit_weight` (kN/m³) and `friction_angle` (degrees). Optional: `saturated_unit_weight` (else the same), `cohesion` (kPa, else 0), and `ka` and `kp` (horizontal coefficients, else Rankine's) |
+| `layers` | From the top down: `name`, `bottom` (a depth), `unit_weight` (kN/m³) and `friction_angle` (degrees). Optional: `saturated_unit_weight` (no less than that, else the same), `cohesion` (kPa, else 0), and `ka` and `kp` (horizontal coefficients, else Rankine's) |
 | `water` | Optional: the depths `behind` and `front`, and optionally `unit_weight` (else 9.81) |
 | `loads` | Optional. Each has a `type`: `uniform` with `pressure` (kPa); `strip` with `pressure`, `distance` from the wall to its near edge and `width` (m); or `line` with `force` (kN/m) and `distance` |
 | `anchor_depths` | The permitted anchor levels, all above the floor |
@@ -34,7 +34,8 @@ of the wall, with at most three decimal places, down to 1000 m. The ground behin
 | `length_increment` | Piles are ordered in multiples of this (m) |
 | `sections` | `name`, `mass` (kg/m² of wall), `modulus` (cm³/m) and `allowable_stress` (MPa) |
 
-For undrained clay, give a friction angle of 0 and its shear strength as `cohesion`.
+For undrained clay, give a friction angle of 0 and its shear strength as `cohesion`. Give total
+weights and not buoyant ones, since the command takes off the water's weight itself.
 
 ## The method
 It uses free earth support, with one row of horizontal anchors.

@@ -223,6 +223,11 @@ test "extreme numbers in the optional parts don't crash either" with scenarios {
   expect_extremes_are_handled(samples.full_quay(), field)
 }
 
+test "extreme weights don't crash where there's no saturated weight to limit them" with scenarios {
+  file = quay.replace(`"saturated_unit_weight": 20, `, "")
+  expect_extremes_are_handled(file, `"unit_weight": 18`)
+}
+
 // A 6 m cut with one anchor level and four sections. `more` is put among the wall's names.
 fn six_metre_cut(layers: [Str], more: Str = "", anchor: F64 = 1.0, increment: F64 = 0.5) -> Text {
   """

@@ -105,6 +105,12 @@ pub fn parse(source: [u8]) -> Wall {
     fail InvalidWall { message: "{e}" }
   }
 
+  if wall.layers.first_where(layer => layer.weight_when_wet() < layer.unit_weight) is some(layer) {
+    fail InvalidWall {
+      message: "layer \"{layer.name}\" has a saturated_unit_weight that's less than its unit_weight",
+    }
+  }
+
   if wall.floating_layer() is some(layer) {
     fail InvalidWall { message: "layer \"{layer.name}\" is under water, and is lighter than water" }
   }

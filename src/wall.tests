@@ -68,14 +68,16 @@ test "soil that's lighter than water is refused only where it's wet" {
 
 test "light soil is refused if it's wet only in front, unless it's been dug out there" {
   flooded = quay.replace(`"behind": 2.0, "front": 3.0`, `"behind": 20, "front": 0`)
+  fill = `"unit_weight": 18, "saturated_unit_weight": 20`
+  dense_sand = `"unit_weight": 19, "saturated_unit_weight": 21`
+  expect flooded.contains(fill) and flooded.contains(dense_sand)
+
+  expect parse(flooded.replace(fill, `"unit_weight": 4, "saturated_unit_weight": 4`)) succeeds
   expect parse(
-    flooded.replace(`"saturated_unit_weight": 20`, `"saturated_unit_weight": 4`)
+    flooded.replace(dense_sand, `"unit_weight": 4, "saturated_unit_weight": 9.81`)
   ) succeeds
   expect parse(
-    flooded.replace(`"saturated_unit_weight": 21`, `"saturated_unit_weight": 9.81`)
-  ) succeeds
-  expect parse(
-    flooded.replace(`"saturated_unit_weight": 21`, `"saturated_unit_weight": 9.8`)
+    flooded.replace(dense_sand, `"unit_weight": 4, "saturated_unit_weight": 9.8`)
   ) fails InvalidWall { message: `layer "Dense sand" is under water, and is lighter than water` }
 }
 
