@@ -31,6 +31,7 @@ of the wall, with at most three decimal places, down to 1000 m. The ground behin
 | `loads` | Optional. Each has a `type`: `uniform` with `pressure` (kPa); `strip` with `pressure`, `distance` from the wall to its near edge and `width` (m); or `line` with `force` (kN/m) and `distance` |
 | `anchor_depths` | The permitted anchor levels, all above the floor |
 | `passive_factor` | The safety factor that divides the passive earth pressure, 1 or more |
+| `least_pressure_gradient` | Optional: the least pressure in soil with cohesion, in kPa for each metre of depth. 0 or more, else 5 |
 | `length_increment` | Piles are ordered in multiples of this (m) |
 | `sections` | `name`, `mass` (kg/m² of wall), `modulus` (cm³/m) and `allowable_stress` (MPa) |
 
@@ -43,6 +44,8 @@ It uses free earth support, with one row of horizontal anchors.
 1. Each millimetre of wall gets a pushing pressure and a resisting one. Pushing is active earth
    (never negative), plus strip and line loads, plus water behind, less water in front. Resisting is
    passive earth over the passive factor. Strip and line loads are elastic, doubled for a stiff wall.
+   Cohesion can't take the active earth below the least pressure. That's the gradient times the
+   depth, less the water behind, or else the soil's pressure without its cohesion, if that's smaller.
 2. For each anchor level, the balance depth is the first one below the floor where the resisting
    moment about the anchor catches up with the pushing one, having been less just above.
 3. That's rounded up to a whole increment and checked again. If the toe no longer holds, the pile
@@ -52,7 +55,8 @@ It uses free earth support, with one row of horizontal anchors.
 5. The level that needs the least steel wins. If no level works, the wall is refused.
 
 It doesn't check seepage, piping, base heave, overall stability, deflection, corrosion, driving or
-the anchorage itself. It sets no least embedment, and a crack in clay is dry above the water behind.
+the anchorage itself. It sets no least embedment. A crack in clay gets no water above the level
+behind, beyond the least pressure, and the default gradient is about half that of a flooded crack.
 All the loads act together, and one near the wall can shorten the pile, so run the wall without them too.
 
 ## What's proved, and what's tested

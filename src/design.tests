@@ -1,4 +1,4 @@
-import ./samples { clay, dry_sand_wall, sand }
+import ./samples { clay, dry_sand_wall, sand, with_no_least_pressure }
 
 fn solved(wall: Wall) -> Solution { solve(wall, diagram.build(wall)) }
 
@@ -50,7 +50,7 @@ test "a stiff crust gets a design if the soft clay under it pushes the toe out" 
   // makes up by 10.813 m.
   strong = Section { ..heavy, modulus: 3000 }
   layers = [clay(6, 60.0), clay(10, 15.0), sand(20)]
-  best = best_of(Wall { ..dry_sand_wall(), layers, sections: [strong] })
+  best = best_of(Wall { ..with_no_least_pressure(layers), sections: [strong] })
   expect (best.analysis.balance_depth(), best.analysis.length()) == (10_813, 11_000)
 }
 
@@ -64,11 +64,17 @@ test "over soft clay, an anchor near the floor can need the least steel" {
 
 test "if every pile kicks out, it's the soil that's lacking" {
   (layers, anchor) = each(([clay(6, 60.0), clay(20, 15.0)], 1000), ([sand(6), sand(7)], 4100))
-  described = Wall { ..dry_sand_wall(), layers, anchor_depths: [wall.Metres.units(anchor)] }
+  described = Wall {
+    ..dry_sand_wall(),
+    layers,
+    anchor_depths: [wall.Metres.units(anchor)],
+    least_pressure_gradient: each(0.0, 5.0),
+  }
+
   expect solved(described).trials[0].outcome == :rejected(:needs_deeper_soil)
 }
 
 test "a cut that stands by itself doesn't lack soil, though a very long pile would kick out" {
-  wall = Wall { ..dry_sand_wall(), layers: [clay(40, 60.0)], passive_factor: 1.5 }
+  wall = Wall { ..with_no_least_pressure([clay(40, 60.0)]), passive_factor: 1.5 }
   expect solved(wall).trials[0].outcome == :rejected(:nothing_to_hold)
 }

@@ -1,8 +1,8 @@
 import ./diagram
-import ./samples { clay, dry_sand_wall, sand }
+import ./samples { clay, sand, with_no_least_pressure }
 import ./wall { Layers, Wall, Water }
 
-fn diagrams_of(layers: Layers) -> Diagrams { diagram.build(Wall { ..dry_sand_wall(), layers }) }
+fn diagrams_of(layers: Layers) -> Diagrams { diagram.build(with_no_least_pressure(layers)) }
 
 test "dry sand balances at the root of the textbook cubic" {
   // 3 L² (2L/3 - 1) = 27 (L - 6)² (5 + 2(L - 6)/3) at L = 8.3069.
@@ -47,7 +47,7 @@ test "clay that stands by itself gives the anchor nothing to hold" {
 test "the anchor isn't blamed if even one at the top would do no better" {
   // The sand pushes 27 kN out at 2 m, and the water pushes 19.6 kN back at 5.3 m.
   layers = [sand(3), clay(20, 200.0)]
-  wall = Wall { ..dry_sand_wall(), layers, water: Water { behind: 6, front: 4 } }
+  wall = Wall { ..with_no_least_pressure(layers), water: Water { behind: 6, front: 4 } }
   expect balance_depth(diagram.build(wall), each(0, 1000), 6000) fails :pushed_back
 }
 

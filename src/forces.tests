@@ -1,4 +1,4 @@
-import ./samples { clay, dry_sand_wall, is_near, sand }
+import ./samples { clay, dry_sand_wall, is_near, sand, with_no_least_pressure }
 import ./wall { Wall, Water }
 
 test "dry sand has the textbook anchor force and bending" {
@@ -26,7 +26,7 @@ test "a low anchor has its peak at the anchor, where the wall bends the other wa
 test "an anchor that would have to push is rejected" {
   // Water pushes the top back, where stiff clay stands by itself, and slurry pushes the toe out.
   layers = [clay(4.5, 200.0), clay(6, 0.0), sand(20)]
-  wall = Wall { ..dry_sand_wall(), layers, water: Water { behind: 6, front: 0 } }
+  wall = Wall { ..with_no_least_pressure(layers), water: Water { behind: 6, front: 0 } }
   diagrams = diagram.build(wall)
   expect analyse(
     diagrams,
@@ -36,6 +36,6 @@ test "an anchor that would have to push is rejected" {
 }
 
 test "a toe that the water alone pushes back is rejected" {
-  wall = Wall { ..dry_sand_wall(), layers: [clay(20, 200.0)], water: Water { behind: 6, front: 5 } }
+  wall = Wall { ..with_no_least_pressure([clay(20, 200.0)]), water: Water { behind: 6, front: 5 } }
   expect analyse(diagram.build(wall), 1000, 7000) fails :pushed_back
 }

@@ -94,8 +94,9 @@ test "the water isn't blamed on a wall that has none" with scenarios {
   // The clay cracks down to 5.889 m. On a 6.5 m pile it pushes at 6.296 m and resists at 6.251 m,
   // so it takes more resistance than push to balance the moments.
   clay = `{"name": "Clay", "bottom": 20, "unit_weight": 18, "friction_angle": 0, "cohesion": 53}`
+  input = sand_wall(clay).replace(`"layers"`, `"least_pressure_gradient": 0, "layers"`)
   with_tool(() => {
-    expect run_command("", input: sand_wall(clay)).stderr
+    expect run_command("", input: input).stderr
       == "sheetpile: the wall is refused: the anchor would have to push on the wall\n"
   })
 }
@@ -163,8 +164,7 @@ test "the demands at the balance depth are printed when they're the worse ones" 
   // has the worse bending.
   (cohesion, anchor, increment) = each((40.0, 1000, 5000), (45.0, 3000, 4000))
   described = wall.Wall {
-    ..samples.dry_sand_wall(),
-    layers: [samples.clay(20, cohesion)],
+    ..samples.with_no_least_pressure([samples.clay(20, cohesion)]),
     anchor_depths: [wall.Metres.units(anchor)],
     length_increment: wall.Metres.units(increment),
   }
@@ -219,6 +219,7 @@ test "extreme numbers in the optional parts don't crash either" with scenarios {
     `"behind": 2.0`,
     `"force": 15`,
     `"distance": 4`,
+    `"least_pressure_gradient": 6.5`,
   )
   expect_extremes_are_handled(samples.full_quay(), field)
 }

@@ -52,9 +52,15 @@ pub fn parts_at(wall: Wall, layer: Layer, z: F64, total: Stresses) -> Parts {
   pore_front = water.unit_weight * max(z - F64(water.front), 0.0)
   (ka, kp) = coefficients(layer)
   passive = kp * (total.front - pore_front) + 2.0 * layer.cohesion * kp.sqrt()
+  without_cohesion = ka * (total.behind - pore_behind)
+  candidates = [
+    0.0,
+    without_cohesion - 2.0 * layer.cohesion * ka.sqrt(),
+    min(wall.least_pressure_gradient * z - pore_behind, without_cohesion),
+  ]
 
   Parts {
-    earth: max(ka * (total.behind - pore_behind) - 2.0 * layer.cohesion * ka.sqrt(), 0.0),
+    earth: candidates.max() else panic("there are three candidates"),
     loads: wall.loads.sum(load => load_pressure(load, z, height)),
     pore_behind,
     pore_front,

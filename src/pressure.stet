@@ -88,11 +88,31 @@ pub fn Ground.pressures(self, slice: Int, fraction: F64) -> Pressures {
   }
 }
 
-fn Ground.active(self, stratum: Stratum, depth: F64) -> F64 {
-  stress = stratum.stress_behind + @behind.soil_weight(stratum.layer, stratum.top, depth)
+// The vertical effective stress behind the wall, uniform loads included.
+fn Ground.stress_behind(self, stratum: Stratum, depth: F64) -> F64 {
+  stratum.stress_behind + @behind.soil_weight(stratum.layer, stratum.top, depth)
+}
 
-  // Cohesive soil cracks, and doesn't pull on the wall.
-  max(stratum.ka * stress - 2.0 * stratum.layer.cohesion * stratum.ka.sqrt(), 0.0)
+fn Ground.active(self, stratum: Stratum, depth: F64) -> F64 {
+  // With the water behind, the soil pushes with at least the gradient's pressure, unless it would
+  // push less than that with no cohesion at all. Only an overflow gives NaN, which is refused.
+  spec bare = stratum.ka * @stress_behind(stratum, depth)
+  claim result.is_nan()
+    or result >= @wall.least_pressure_gradient * depth - @behind.water_pressure(depth)
+    or result >= bare
+
+  claim result.is_nan() or result >= 0.0
+
+  // The least pressure never changes a soil with no cohesion.
+  claim if stratum.layer.cohesion == 0.0 { result.is_nan() or result == max(bare, 0.0) }
+
+  without_cohesion = stratum.ka * @stress_behind(stratum, depth)
+  with_cohesion = without_cohesion - 2.0 * stratum.layer.cohesion * stratum.ka.sqrt()
+  least = @wall.least_pressure_gradient * depth - @behind.water_pressure(depth)
+
+  // Cohesive soil cracks and softens, so it doesn't pull on the wall, and it keeps a least
+  // pressure.
+  max(max(with_cohesion, min(least, without_cohesion)), 0.0)
 }
 
 fn Ground.passive(self, stratum: Stratum, depth: F64) -> F64 {

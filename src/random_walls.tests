@@ -54,6 +54,7 @@ fn scattered_wall(edit rng: random.Rng) -> Wall {
     loads,
     anchor_depths: [0, Metres.units(rng.below(height / 2)), Metres.units(rng.below(height))],
     passive_factor: between(edit rng, 1.0, 2.0),
+    least_pressure_gradient: [0.0, 0.0, 5.0, between(edit rng, 0.0, 15.0)][rng.below(4)],
     length_increment: Metres.units(100 + rng.below(1500)),
   }
 }

@@ -142,8 +142,13 @@ fn expect_conditions(wall: Wall, report: Str) {
     }
   }
 
-  expect paragraph(report, "CONDITIONS").map(line => numbers_in(line))
-    == [[F64(wall.excavation_depth)], water, loads, [F64(wall.passive_factor)]]
+  expect paragraph(report, "CONDITIONS").map(line => numbers_in(line)) == [
+    [F64(wall.excavation_depth)],
+    water,
+    loads,
+    [F64(wall.passive_factor)],
+    [F64(wall.least_pressure_gradient)],
+  ]
 }
 
 fn expect_soil(wall: Wall, report: Str) {

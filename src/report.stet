@@ -111,6 +111,7 @@ fn conditions(wall: Wall) -> Text {
     Water             {water}
     Surface loads     {loads}
     Passive factor    {wall.passive_factor}
+    Least pressure    {wall.least_pressure_gradient} kPa for each metre of depth, in soil with cohesion
 
     """
 }

@@ -1,5 +1,5 @@
 // Walls for other tests to start from.
-import ./wall { Layer, Length, Section, Wall }
+import ./wall { Layer, Layers, Length, Section, Wall }
 
 // Ka is 1/3 and Kp is 3.
 pub fn sand(bottom: Length) -> Layer {
@@ -28,12 +28,18 @@ pub fn dry_sand_wall() -> Wall {
   }
 }
 
+// Nothing limits what cohesion takes off the pressure, so stiff clay doesn't push at all.
+pub fn with_no_least_pressure(layers: Layers) -> Wall {
+  Wall { ..dry_sand_wall(), layers, least_pressure_gradient: 0.0 }
+}
+
 const quay: Str = embed "../examples/quay.json"
 
 // The example's file, with each optional name that it leaves out.
 pub fn full_quay() -> Text {
   quay
     .replace(`"friction_angle": 36`, `"friction_angle": 36, "ka": 0.25, "kp": 4.5`)
+    .replace(`"passive_factor"`, `"least_pressure_gradient": 6.5, "passive_factor"`)
     .replace(`"front": 3.0`, `"front": 3.0, "unit_weight": 10.1`)
     .replace(`"width": 2}`, `"width": 2}, {"type": "line", "force": 15, "distance": 4}`)
 }

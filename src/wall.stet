@@ -70,6 +70,7 @@ pub data Wall {
   loads: List<Load> = [],
   anchor_depths: AnchorDepths,
   passive_factor: AtLeastOne,
+  least_pressure_gradient: NotNegative = 5.0,  // kPa for each metre of depth
   length_increment: Length,
   sections: Sections,
 }

@@ -15,6 +15,7 @@ test "the example is read, with its defaults" {
   expect wall.layers[0].cohesion == 0.0
   expect wall.layers[1].weight_when_wet() == 19.0
   expect wall.water?.unit_weight == 9.81
+  expect wall.least_pressure_gradient == 5.0
 }
 
 test "a misspelled, missing or repeated name is refused" {
@@ -111,6 +112,7 @@ test "the optional names are read" {
   wall = parse(full_quay())
   expect wall.layers[2].ka == 0.25 and wall.layers[2].kp == 4.5
   expect wall.water?.unit_weight == 10.1
+  expect wall.least_pressure_gradient == 6.5
   expect wall.loads[2] is :line(line) and line.force == 15.0 and line.distance == 4.0
 }
 
