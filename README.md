@@ -32,6 +32,7 @@ of the wall, with at most three decimal places, down to 1000 m. The ground behin
 | `anchor_depths` | The permitted anchor levels, all above the floor |
 | `passive_factor` | The safety factor that divides the passive earth pressure, 1 or more |
 | `least_pressure_gradient` | Optional: the least pressure in soil with cohesion, in kPa for each metre of depth. 0 or more, else 5 |
+| `least_embedment` | Optional: the least length of pile below the floor, from 0 to 1000 m, else 1 |
 | `length_increment` | Piles are ordered in multiples of this (m) |
 | `sections` | `name`, `mass` (kg/m² of wall), `modulus` (cm³/m) and `allowable_stress` (MPa) |
 
@@ -48,15 +49,16 @@ It uses free earth support, with one row of horizontal anchors.
    depth, less the water behind, or else the soil's pressure without its cohesion, if that's smaller.
 2. For each anchor level, the balance depth is the first one below the floor where the resisting
    moment about the anchor catches up with the pushing one, having been less just above.
-3. That's rounded up to a whole increment and checked again. If the toe no longer holds, the pile
-   grows by increments until it does. A level whose pile would leave the described soil is rejected.
+3. That, or the floor plus the least embedment if it's deeper, is rounded up to a whole increment
+   and checked again. If the toe no longer holds, the pile grows by increments until it does. A level
+   whose pile would leave the described soil is rejected.
 4. The anchor force and bending are worked out at both lengths, with the resistance scaled down to
    just balance, and the larger of each is used.
 5. The level that needs the least steel wins. If no level works, the wall is refused.
 
 It doesn't check seepage, piping, base heave, overall stability, deflection, corrosion, driving or
-the anchorage itself. It sets no least embedment. A crack in clay gets no water above the level
-behind, beyond the least pressure, and the default gradient is about half that of a flooded crack.
+the anchorage itself. A crack in clay gets no water above the level behind, beyond the least
+pressure, and the default gradient is about half that of a flooded crack.
 All the loads act together, and one near the wall can shorten the pile, so run the wall without them too.
 
 ## What's proved, and what's tested

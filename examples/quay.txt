@@ -11,6 +11,7 @@ Water             at 2.000 m behind and 3.000 m in front, 9.81 kN/m3
 Surface loads     10 kPa everywhere; 25 kPa on a 2 m strip 3 m back
 Passive factor    1.5
 Least pressure    5 kPa for each metre of depth, in soil with cohesion
+Least embedment   1.000 m
 
 SOIL
 Layer       Bottom (m)     Ka     Kp

@@ -33,6 +33,7 @@ pub data Trial { anchor: Level, outcome: Outcome }
 // True if the toe would hold at a length that can be ordered.
 spec fn would_do(wall: Wall, diagrams: Diagrams, anchor: Int, length: Int) -> Bool {
   wall.excavation_depth.units < length <= diagrams.soil_depth()
+    and length - wall.excavation_depth.units >= wall.least_embedment.units
     and length % wall.length_increment.units == 0
     and is_held(diagrams, anchor, length)
 }
@@ -132,12 +133,13 @@ fn analyse(wall: Wall, diagrams: Diagrams, anchor: Level) -> Analysis {
   claim if fails Rejection(why) { is_justified(wall, diagrams, anchor, why) }
 
   (floor, increment) = (wall.excavation_depth.units, wall.length_increment.units)
+  shortest = max(floor + 1, wall.least_toe())
 
-  // If no buried pile holds, this fails for lack of soil, which comes before any other reason.
-  _ = embedment.ordered_length(diagrams, anchor, floor + 1, increment)
+  // If no pile that can be ordered holds, this fails for lack of soil, before any other reason.
+  _ = embedment.ordered_length(diagrams, anchor, shortest, increment)
 
   balance = embedment.balance_depth(diagrams, anchor, floor)
-  length = embedment.ordered_length(diagrams, anchor, balance, increment)
+  length = embedment.ordered_length(diagrams, anchor, max(balance, shortest), increment)
   Analysis {
     at_balance: forces.analyse(diagrams, anchor, balance),
     as_ordered: forces.analyse(diagrams, anchor, length),
@@ -314,6 +316,11 @@ pub fn solve(wall: Wall, diagrams: Diagrams) -> Solution {
         result.best is some(best) and steel_of(best) <= steel_of(rival)
       }
     }
+  }
+
+  // Whichever level wins, its pile has the least embedment.
+  claim if result.best is some(best) {
+    best.analysis.length() - wall.excavation_depth.units >= wall.least_embedment.units
   }
 
   // The pile stays in described soil, its toe doesn't kick out, and its steel isn't overstressed.

@@ -78,3 +78,39 @@ test "a cut that stands by itself doesn't lack soil, though a very long pile wou
   wall = Wall { ..with_no_least_pressure([clay(40, 60.0)]), passive_factor: 1.5 }
   expect solved(wall).trials[0].outcome == :rejected(:nothing_to_hold)
 }
+
+// The moments balance 234 mm below the floor.
+fn sand_over_stiff_clay(bottom: wall.Length, least_embedment: wall.Depth) -> Wall {
+  Wall { ..dry_sand_wall(), layers: [sand(6), clay(bottom, 150.0)], least_embedment }
+}
+
+test "the floor plus the least embedment is rounded up, and the balance depth stays where it is" {
+  (least, length) = each((0, 6500), (500, 6500), (501, 7000), (1000, 7000), (1001, 7500))
+  analysis = best_of(sand_over_stiff_clay(20, wall.Metres.units(least))).analysis
+  expect (analysis.balance_depth(), analysis.length()) == (6234, length)
+}
+
+test "a level needs soil just if there's no room for the least embedment" {
+  expect best_of(sand_over_stiff_clay(7, 1)).analysis.length() == 7000
+
+  cramped = each(
+    sand_over_stiff_clay(6.999, 1),
+    sand_over_stiff_clay(7.499, 1.001),
+    sand_over_stiff_clay(1000, 1000),
+  )
+  expect solved(cramped).trials[0].outcome == :rejected(:needs_deeper_soil)
+}
+
+test "a lack of room for the least embedment comes before any other reason" {
+  wall = Wall { ..dry_sand_wall(), layers: [sand(7)], anchor_depths: [5] }
+  expect solved(wall).trials[0].outcome == :rejected(:anchor_too_low)
+  expect solved(Wall { ..wall, least_embedment: 1.001 }).trials[0].outcome
+    == :rejected(:needs_deeper_soil)
+}
+
+test "a level needs soil if the only piles that hold have too little embedment" {
+  wall = Wall { ..dry_sand_wall(), layers: [sand(6), clay(6.5, 150.0), clay(20, 5.0)] }
+  expect best_of(Wall { ..wall, least_embedment: 0 }).analysis.length() == 6500
+  expect solved(Wall { ..wall, least_embedment: 2 }).trials[0].outcome
+    == :rejected(:needs_deeper_soil)
+}

@@ -220,6 +220,7 @@ test "extreme numbers in the optional parts don't crash either" with scenarios {
     `"force": 15`,
     `"distance": 4`,
     `"least_pressure_gradient": 6.5`,
+    `"least_embedment": 1.25`,
   )
   expect_extremes_are_handled(samples.full_quay(), field)
 }

@@ -140,13 +140,18 @@ fn expect_same_forces(points: [Point], anchor: F64, height: F64, forces: Forces)
   expect is_near(F64(forces.peak_bending) / 1000.0, peak, 0.001 + slack * length)
 }
 
+fn can_order(wall: Wall, toe: Int) -> Bool {
+  buried = toe - wall.excavation_depth.units
+  buried > 0 and buried >= wall.least_embedment.units and toe % wall.length_increment.units == 0
+}
+
 // A toe only counts as held once a shorter one has kicked out.
 fn expect_no_length_holds(wall: Wall, points: [Point], anchor: F64) {
   var spare = 0.0, has_kicked_out = false
   for toe in 1..=points.size {
     spare += spare_moment(points[toe - 1..toe], anchor)
     if toe >= wall.excavation_depth.units and spare < 0.0 { has_kicked_out = true }
-    if not has_kicked_out or toe % wall.length_increment.units != 0 { continue }
+    if not has_kicked_out or not can_order(wall, toe) { continue }
     expect spare <= moment_slack(points[..toe])
   }
 }
@@ -158,6 +163,7 @@ fn expect_same_analysis(wall: Wall, points: [Point], anchor: F64, analysis: desi
     expect_same_forces(pile, anchor, F64(wall.excavation_depth), forces)
   }
 
+  expect can_order(wall, analysis.length())
   too_short = points[..analysis.balance_depth() - 1]
   expect spare_moment(too_short, anchor) <= moment_slack(too_short)
   expect_no_length_holds(wall, points[..analysis.length() - 1], anchor)
@@ -179,8 +185,7 @@ fn every_pile_kicks_out(wall: Wall, points: [Point], anchor: F64) -> Bool {
   var spare = 0.0
   for toe in 1..=points.size {
     spare += spare_moment(points[toe - 1..toe], anchor)
-    can_order = toe > wall.excavation_depth.units and toe % wall.length_increment.units == 0
-    if can_order and spare >= 0.0 { return false }
+    if can_order(wall, toe) and spare >= 0.0 { return false }
   }
 
   true
@@ -197,8 +202,7 @@ fn model_rejection(wall: Wall, points: [Point], anchor: F64) -> Rejection? {
     return if pushing_moment(exposed, 0.0) > 0.0 { :anchor_too_low } else { :pushed_back }
   }
 
-  ordered = lengths.first_where(toe => toe % wall.length_increment.units == 0)
-    else return :needs_deeper_soil
+  ordered = lengths.first_where(toe => can_order(wall, toe)) else return :needs_deeper_soil
   for toe in [lengths[0], ordered] {
     (share, pull) = equilibrium(points[..toe], anchor)
     if share <= 0.0 { return :pushed_back }

@@ -55,6 +55,7 @@ fn scattered_wall(edit rng: random.Rng) -> Wall {
     anchor_depths: [0, Metres.units(rng.below(height / 2)), Metres.units(rng.below(height))],
     passive_factor: between(edit rng, 1.0, 2.0),
     least_pressure_gradient: [0.0, 0.0, 5.0, between(edit rng, 0.0, 15.0)][rng.below(4)],
+    least_embedment: Metres.units(one_of(edit rng, [0, 0, 1000, rng.below(6000)])),
     length_increment: Metres.units(100 + rng.below(1500)),
   }
 }
@@ -165,6 +166,14 @@ test "awkward walls that get a design have each awkward feature" {
       ("a boundary at the balance depth", boundaries.has(best.analysis.balance_depth())),
       ("a boundary at the toe", boundaries.has(toe) and toe < wall.soil_depth().units),
       ("soil that ends at the toe", toe == wall.soil_depth().units),
+      (
+        "a least pressure",
+        wall.least_pressure_gradient > 0.0 and reached.any(layer => layer.cohesion > 0.0),
+      ),
+      (
+        "a pile that's longer for its embedment",
+        wall.least_toe() > best.analysis.balance_depth().round_up(wall.length_increment.units),
+      ),
     ]
 
     for (name, is_present) in features {

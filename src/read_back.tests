@@ -148,6 +148,7 @@ fn expect_conditions(wall: Wall, report: Str) {
     loads,
     [F64(wall.passive_factor)],
     [F64(wall.least_pressure_gradient)],
+    [F64(wall.least_embedment)],
   ]
 }
 
@@ -203,10 +204,22 @@ fn expect_checks(wall: Wall, points: [Point], analysis: Analysis, report: Str) {
   expect_check_column(points, analysis.as_ordered, printed[1..8].map(row => row[2]))
 
   increment = wall.length_increment.units
-  first_try = analysis.balance_depth().ceil_div(increment) * increment
-  note = "Rounded up to {in_metres(first_try)} m, the toe didn't hold, so the pile was made longer."
-  expect printed[8..].map(row => row[0]).join("")
-    == if analysis.length() == first_try { "" } else { note }
+  var first_try = analysis.balance_depth().ceil_div(increment) * increment, notes = List<Text>()
+  if first_try - wall.excavation_depth.units < wall.least_embedment.units {
+    while first_try - wall.excavation_depth.units < wall.least_embedment.units {
+      first_try += increment
+    }
+
+    notes.push("The least embedment needs a pile of {in_metres(first_try)} m.")
+  }
+
+  if analysis.length() != first_try {
+    notes.push(
+      "Rounded up to {in_metres(first_try)} m, the toe didn't hold, so the pile was made longer."
+    )
+  }
+
+  expect printed[8..].map(row => row[0]) == notes
 }
 
 // The solution itself is compared with the model in model.tests.

@@ -112,6 +112,7 @@ fn conditions(wall: Wall) -> Text {
     Surface loads     {loads}
     Passive factor    {wall.passive_factor}
     Least pressure    {wall.least_pressure_gradient} kPa for each metre of depth, in soil with cohesion
+    Least embedment   {wall.least_embedment} m
 
     """
 }
@@ -168,7 +169,13 @@ fn check_table(wall: Wall, diagrams: Diagrams, analysis: Analysis) -> Text {
   var text = "CHECKS (pushing and resisting moments are about the anchor)\n"
   text.add(unicode.format_table(rows, [:left, :right, :right]))
 
-  rounded = analysis.balance_depth().round_up(wall.length_increment.units)
+  for_balance = analysis.balance_depth().round_up(wall.length_increment.units)
+  for_embedment = wall.least_toe().round_up(wall.length_increment.units)
+  if for_embedment > for_balance {
+    text.add("The least embedment needs a pile of {metres(for_embedment)} m.\n")
+  }
+
+  rounded = max(for_balance, for_embedment)
   if analysis.length() > rounded {
     text.add(
       "Rounded up to {metres(rounded)} m, the toe didn't hold, so the pile was made longer.\n"

@@ -71,6 +71,7 @@ pub data Wall {
   anchor_depths: AnchorDepths,
   passive_factor: AtLeastOne,
   least_pressure_gradient: NotNegative = 5.0,  // kPa for each metre of depth
+  least_embedment: Depth = 1,                  // This one is measured from the floor.
   length_increment: Length,
   sections: Sections,
 }
@@ -83,6 +84,9 @@ pub Layer is Json { null_is_none = false }
 
 // The bottom of the deepest layer.
 pub fn Wall.soil_depth(self) -> Length { @layers[@layers.size - 1].bottom }
+
+// The depth in millimetres that the toe has to reach, to have the least embedment.
+pub fn Wall.least_toe(self) -> Size { @excavation_depth.units + @least_embedment.units }
 
 // Finds a layer that's under water on either side and lighter than the water, which would give it a
 // negative effective stress.

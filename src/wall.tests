@@ -15,7 +15,7 @@ test "the example is read, with its defaults" {
   expect wall.layers[0].cohesion == 0.0
   expect wall.layers[1].weight_when_wet() == 19.0
   expect wall.water?.unit_weight == 9.81
-  expect wall.least_pressure_gradient == 5.0
+  expect wall.least_pressure_gradient == 5.0 and wall.least_embedment == 1
 }
 
 test "a misspelled, missing or repeated name is refused" {
@@ -112,7 +112,7 @@ test "the optional names are read" {
   wall = parse(full_quay())
   expect wall.layers[2].ka == 0.25 and wall.layers[2].kp == 4.5
   expect wall.water?.unit_weight == 10.1
-  expect wall.least_pressure_gradient == 6.5
+  expect wall.least_pressure_gradient == 6.5 and wall.least_embedment == 1.25
   expect wall.loads[2] is :line(line) and line.force == 15.0 and line.distance == 4.0
 }
 
@@ -186,6 +186,8 @@ test "a number that's just out of range is refused" {
     (`"unit_weight": 18`, "0"),
     (`"unit_weight": 10.1`, "0"),
     (`"bottom": 2.5`, "0"),
+    (`"least_embedment": 1.25`, "1000.001"),
+    (`"least_embedment": 1.25`, "1.0001"),
     (`"width": 2`, "0"),
     (`"mass": 76`, "0"),
     (`"modulus": 600`, "0"),
