@@ -229,30 +229,3 @@ test "extreme weights don't crash where there's no saturated weight to limit the
   file = quay.replace(`"saturated_unit_weight": 20, `, "")
   expect_extremes_are_handled(file, `"unit_weight": 18`)
 }
-
-// A 6 m cut with one anchor level and four sections. `more` is put among the wall's names.
-fn six_metre_cut(layers: [Str], more: Str = "", anchor: F64 = 1.0, increment: F64 = 0.5) -> Text {
-  """
-    \{"excavation_depth": 6, "layers": [{layers.join(", ")}], "anchor_depths": [{anchor}], {more}
-    "passive_factor": 1.5, "length_increment": {increment}, "sections": [
-    \{"name": "S500", "mass": 70, "modulus": 500, "allowable_stress": 180},
-    \{"name": "S1200", "mass": 97, "modulus": 1200, "allowable_stress": 180},
-    \{"name": "S1800", "mass": 109, "modulus": 1800, "allowable_stress": 180},
-    \{"name": "S2600", "mass": 147, "modulus": 2600, "allowable_stress": 180}]}
-    """
-}
-
-test "sand that's given its buoyant weight gets no design" with scenarios {
-  sand = `{"name": "Sand", "bottom": 25, "unit_weight": 18, "friction_angle": 32, `
-    + `"saturated_unit_weight": 10.2}`
-  water = `"water": {"behind": 1, "front": 1},`
-  with_tool(() => {
-    expect run_command("", input: six_metre_cut([sand], water)) == CommandResult {
-      exit_code: 2,
-      stderr: "sheetpile: layer \"Sand\" has a saturated_unit_weight that's less than its unit_weight\n",
-    }
-
-    mended = run_command("", input: six_metre_cut([sand.replace("10.2", "20")], water)).stdout
-    expect mended.contains("Pile length   9.500 m") and mended.contains("Anchor force  48.4 kN")
-  })
-}
