@@ -1,7 +1,12 @@
 # Notes
 
 ## Open questions about the spec
-None.
+- **Should a wall also have to stand without the least pressure?** It doesn't now, as the ticket has
+  one diagram. But pressure above the anchor helps the balance, so the least pressure can shorten the
+  pile and lower the bending. Take a dry 5 m cut with its anchor at 2.9 m, in 4 m of silt (20°, 8 kPa)
+  over sand (27°), both 18 kN/m³, with a passive factor of 1.5 and 0.1 m increments.
+  It gets 7.8 m, 60.5 kN and 49.7 kNm with a gradient of 0, and 7.7 m, 72.5 kN and 41.3 kNm with 5.
+  The alternative is to design for the worse of the two.
 
 ## Rules that must always hold
 1. The pile that I order is a whole number of increments, and is never shorter than the depth that
@@ -27,10 +32,7 @@ The owner has settled these:
 - Water doesn't seep under the wall. Each side is hydrostatic from its own level.
 - Anchors are entered as depths below the top of the wall, like every other level. The result gives
   the height above the floor too.
-- The least pressure, above and below the floor, is the gradient times the depth below the top, less
-  the water pressure behind. It's never more than the soil's active pressure without its cohesion,
-  uniform loads included. Strip and line loads and water are added on top of it.
-- A crack in clay gets no water above the level behind the wall, beyond that least pressure.
+- A crack in clay gets no water above the level behind the wall, beyond the least pressure.
 - All surface loads act together.
 - The level that needs the least steel wins: pile length times section mass. Only each level's
   shortest pile is compared, even if a longer one would bend less and so weigh less.
@@ -51,7 +53,7 @@ And these fill in the details:
 - Otherwise that's "the water in front pushes the wall back", which is also the reason if, at either
   length, the pushing moment isn't positive.
 - A level is also rejected if, at either length, "the anchor would have to push". That can happen
-  with no water, as in clay that almost stands by itself.
+  with no water, as in clay that has no least pressure and almost stands by itself.
 - If the soil has no room for a pile that can be ordered, or every such pile kicks out, the level
   "needs soil", whatever else is wrong with it.
 - CONDITIONS always ends with the least pressure and the least embedment.

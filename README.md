@@ -45,8 +45,9 @@ It uses free earth support, with one row of horizontal anchors.
 1. Each millimetre of wall gets a pushing pressure and a resisting one. Pushing is active earth
    (never negative), plus strip and line loads, plus water behind, less water in front. Resisting is
    passive earth over the passive factor. Strip and line loads are elastic, doubled for a stiff wall.
-   Cohesion can't take the active earth below the least pressure. That's the gradient times the
-   depth, less the water behind, or else the soil's pressure without its cohesion, if that's smaller.
+   At no depth does cohesion take the active earth below the least pressure. That's the smaller of
+   the gradient times the depth, less the water pressure behind, and the soil's active pressure
+   without its cohesion, uniform loads included.
 2. For each anchor level, the balance depth is the first one below the floor where the resisting
    moment about the anchor catches up with the pushing one, having been less just above.
 3. That, or the floor plus the least embedment if it's deeper, is rounded up to a whole increment
@@ -60,14 +61,21 @@ It doesn't check seepage, piping, base heave, overall stability, deflection, cor
 the anchorage itself. A crack in clay gets no water above the level behind, beyond the least
 pressure, and the default gradient is about half that of a flooded crack.
 All the loads act together, and one near the wall can shorten the pile, so run the wall without them too.
+The least pressure above a low anchor can also shorten the pile and lower the bending, so run such a
+wall with a gradient of 0 too.
 
 ## What's proved, and what's tested
-The proofs start from the two pressure diagrams, in whole pascals for each millimetre. For every
+It's proved that no layer that's accepted has a saturated weight below its unit weight. It's also
+proved that the active earth pressure is never negative or below the least pressure, and that soil
+with no cohesion keeps its plain active pressure, unless the arithmetic overflows. The stress and the
+water pressure that those are worked out from are only tested.
+
+The other proofs start from the two pressure diagrams, in whole pascals for each millimetre. For every
 input that gets an answer:
 
-- The pile is a whole number of increments, at least as long as the balance depth, and within the
-  described soil. Its toe holds at that length, and at no shorter one that can be ordered and
-  reaches the balance depth.
+- The pile can be ordered: it's a whole number of increments, has the least embedment, and is within
+  the described soil. It's at least as long as the balance depth. Its toe holds at that length, and at
+  no shorter one that can be ordered and reaches the balance depth.
 - If the moments balance anywhere below the floor in the described soil, the first such depth is found.
 - No resistance is counted above the floor.
 - The anchor force and peak bending are those of a pile in equilibrium, rounded up, and the anchor
@@ -88,7 +96,7 @@ input that gets an answer:
 
 These are only tested:
 
-- **The pressures, and the units of force and moment.** Hand calculations check them, and 800 random
+- **The rest of the pressures, and the units of force and moment.** Hand calculations check them, and 800 random
   walls are compared with a separately written model: the diagrams at every millimetre, the lengths,
   the forces and each reason for a rejection. Half of those walls draw on every optional input, and
   put boundaries exactly at the floor, the water levels, the anchor and the toe. The model shares the
@@ -97,6 +105,7 @@ These are only tested:
   and exits with the right code.** 400 of those walls go through the command, and every printed
   figure is read back, including each row of the pressure table.
 - **Reading the file.** Every name is tried misspelled and null, and every named number repeated,
-  negative and of the wrong type.
+  negative and of the wrong type. Weights on each side of the rule above, and equal ones, are tried
+  in each layer, wet and dry.
 
 The input's ranges, overflow, and that no resistance is negative, are checked at run time.
