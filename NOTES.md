@@ -1,14 +1,12 @@
 # Notes
 
 ## Open questions about the spec
-- **Should a wall also have to stand without the least pressure?** It doesn't now, as the ticket has
-  one diagram. But pressure above the anchor helps the balance, so the least pressure can shorten the
-  pile and lower the bending. Take a dry 5 m cut with its anchor at 2.9 m, in 4 m of silt (20°, 8 kPa)
-  over sand (27°), both 18 kN/m³, with a passive factor of 1.5 and 0.1 m increments.
-  It gets 7.8 m, 60.5 kN and 49.7 kNm with a gradient of 0, and 7.7 m, 72.5 kN and 41.3 kNm with 5.
-  The alternative is to design for the worse of the two.
+- **Should a case be able to be dry when Main is wet?** It can't say so now, since what it leaves out
+  is Main's and a `null` is refused. It gets the same figures by putting both levels below its soil.
 
 ## Rules that must always hold
+Rules 1 to 9 hold in every load case, and a length or a section only "would do" if it does in all.
+
 1. The pile that I order is a whole number of increments, and is never shorter than the depth that
    balances the moments.
 2. No pile that I order has less than my least embedment, and the wall doesn't kick out at that
@@ -23,6 +21,10 @@
 8. The figures that I order from are the design's own, and never understate a demand.
 9. Cohesion never takes the active pressure below the least pressure, and the least pressure never
    changes a soil with no cohesion.
+10. In every case, the pile that I order holds at its toe, has that case's least embedment, and stays
+    within that case's soil.
+11. No case overstresses the section or pulls more than the printed anchor force.
+12. Reordering my listed cases never changes the design.
 
 ## Other rules
 The owner has settled these:
@@ -33,7 +35,9 @@ The owner has settled these:
 - Anchors are entered as depths below the top of the wall, like every other level. The result gives
   the height above the floor too.
 - A crack in clay gets no water above the level behind the wall, beyond the least pressure.
-- All surface loads act together.
+- All of a case's surface loads act together.
+- A wall needn't also stand without the least pressure. Whoever wants that adds a case with a
+  gradient of 0.
 - The level that needs the least steel wins: pile length times section mass. Only each level's
   shortest pile is compared, even if a longer one would bend less and so weigh less.
 - A pile can be ordered if it's a whole number of increments, ends below the floor and within the
@@ -43,7 +47,16 @@ The owner has settled these:
   happens as ordered. No longer pile is tried.
 - The pile goes down to the balance depth, however deep it is. So a deep weak layer may give a long
   pile to a very low anchor, or to a cut that stands by itself.
-- Section names are compared exactly as written, so "Heavy" and "Heavy " are two sections.
+- Section names are compared exactly as written, so "Heavy" and "Heavy " are two sections. So are
+  case names.
+- All cases share one anchor level, pile length and section. The first case that would reject a level
+  by itself gives the reason, after its name. Lacking a section doesn't count there.
+- The shared pile is the shortest that's as long as each case needs alone, and that can be ordered and
+  holds in every case. If there's none, the level "needs soil", with no case named.
+- A case's force and bending are the larger of those at its own balance depth and at the shared
+  length. The first case that's pushed back there, or whose anchor would push, rejects the level.
+- With cases, DESIGN's floor is the deepest one. A case governs wherever its printed figure equals the
+  design's, and the lines after its CHECKS are those that it would print alone at that anchor.
 
 And these fill in the details:
 
@@ -72,4 +85,6 @@ And these fill in the details:
   sections with one name, a wet layer that's lighter than water, or a water level on only one side.
 - It's also refused, with the layer's name, for a saturated weight that's below the unit weight,
   under water or not. Equal weights are fine.
+- If cases are listed, a complaint about a floor, a light layer or too great a pressure begins with
+  the first such case's name, even if that's Main. Other mistakes give their place, such as `cases[1]`.
 - The spec has no limits, but the arithmetic needs two: depths of 1000 m, and pressures of 10⁹ kPa.
