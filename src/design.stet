@@ -1,25 +1,11 @@
 // Tries each permitted anchor level, and chooses among them.
-import ./diagram { Diagrams, Level, moment_of }
-import ./embedment { balances_at, is_held }
-import ./forces { Forces }
+import ./diagram { Diagrams, Level }
+import ./embedment { is_held }
+import ./forces
+import ./one_case { Analysis }
 import ./rejection { Rejection }
 import ./sections
 import ./wall { Section, Wall }
-
-// The forces for one anchor level. Either length can give the larger ones, so both count.
-pub data Analysis { at_balance: Forces, as_ordered: Forces }
-
-pub fn Analysis.anchor(self) -> Level { @as_ordered.pile.anchor }
-pub fn Analysis.balance_depth(self) -> Level { @at_balance.pile.toe }
-pub fn Analysis.length(self) -> Level { @as_ordered.pile.toe }
-
-pub fn Analysis.anchor_force(self) -> Int {
-  max(@at_balance.anchor_force, @as_ordered.anchor_force)
-}
-
-pub fn Analysis.peak_bending(self) -> Int {
-  max(@at_balance.peak_bending, @as_ordered.peak_bending)
-}
 
 pub data Design { analysis: Analysis, section: Section }
 
@@ -30,126 +16,23 @@ pub type Outcome = designed(Design) | no_section(Analysis) | rejected(Rejection)
 
 pub data Trial { anchor: Level, outcome: Outcome }
 
-// True if the toe would hold at a length that can be ordered.
-spec fn would_do(wall: Wall, diagrams: Diagrams, anchor: Int, length: Int) -> Bool {
-  wall.excavation_depth.units < length <= diagrams.soil_depth()
-    and length - wall.excavation_depth.units >= wall.least_embedment.units
-    and length % wall.length_increment.units == 0
-    and is_held(diagrams, anchor, length)
-}
-
-spec fn no_length_would_do(wall: Wall, diagrams: Diagrams, anchor: Int, shortest: Int) -> Bool {
-  every length in shortest..=diagrams.soil_depth() { not would_do(wall, diagrams, anchor, length) }
-}
-
-spec fn is_balance_depth(wall: Wall, diagrams: Diagrams, anchor: Int, depth: Int) -> Bool {
-  floor = wall.excavation_depth.units
-
-  balances_at(diagrams, anchor, floor, depth)
-    and every above in 0..depth { not balances_at(diagrams, anchor, floor, above) }
-}
-
-spec fn is_ordered_length(
-  wall: Wall,
-  diagrams: Diagrams,
-  anchor: Int,
-  balance: Int,
-  length: Int,
-) -> Bool {
-  balance <= length
-    and would_do(wall, diagrams, anchor, length)
-    and every shorter in balance..length { not would_do(wall, diagrams, anchor, shorter) }
-}
-
-// The report and the choice of section go through these methods, so the claims can't just trust
-// them.
-spec fn reports_the_worse(analysis: Analysis) -> Bool {
-  (first, second) = (analysis.at_balance, analysis.as_ordered)
-
-  analysis.anchor() == second.pile.anchor
-    and analysis.balance_depth() == first.pile.toe
-    and analysis.length() == second.pile.toe
-    and analysis.anchor_force() == max(first.anchor_force, second.anchor_force)
-    and analysis.peak_bending() == max(first.peak_bending, second.peak_bending)
-}
-
-spec fn is_right(wall: Wall, diagrams: Diagrams, anchor: Int, analysis: Analysis) -> Bool {
-  balance = analysis.at_balance.pile.toe
-  length = analysis.as_ordered.pile.toe
-
-  analysis.at_balance.pile.anchor == anchor == analysis.as_ordered.pile.anchor
-    and is_balance_depth(wall, diagrams, anchor, balance)
-    and is_ordered_length(wall, diagrams, anchor, balance, length)
-    and forces.suits_the_method(diagrams, analysis.at_balance.pile)
-    and forces.suits_the_method(diagrams, analysis.as_ordered.pile)
-    and forces.are_right(diagrams, analysis.at_balance)
-    and forces.are_right(diagrams, analysis.as_ordered)
-    and reports_the_worse(analysis)
-}
-
-// A level is rejected for `why` if no length that can be ordered holds, if it has no balance depth,
-// if none holds from there down, or if the pile doesn't suit the method at one of its two lengths.
-spec fn is_justified(wall: Wall, diagrams: Diagrams, anchor: Level, why: Rejection) -> Bool {
-  if no_length_would_do(wall, diagrams, anchor, 0) { return why is :needs_deeper_soil }
-
-  embedment.cannot_balance(diagrams, anchor, wall.excavation_depth.units, why)
-    or any balance: Level {
-      is_balance_depth(wall, diagrams, anchor, balance)
-        and fails_second_check(wall, diagrams, anchor, balance, why)
-    }
-}
-
-spec fn fails_second_check(
-  wall: Wall,
-  diagrams: Diagrams,
-  anchor: Level,
-  balance: Level,
-  why: Rejection,
-) -> Bool {
-  if why is :needs_deeper_soil { return no_length_would_do(wall, diagrams, anchor, balance) }
-
-  any length: Level {
-    is_ordered_length(wall, diagrams, anchor, balance, length)
-      and (forces.is_unsuited(diagrams, anchor, balance, why)
-        or forces.is_unsuited(diagrams, anchor, length, why))
-  }
-}
-
 spec fn is_fair(wall: Wall, diagrams: Diagrams, trial: Trial) -> Bool {
   match trial.outcome {
-    :designed(design) => is_right(wall, diagrams, trial.anchor, design.analysis)
+    :designed(design) => one_case.is_right(wall, diagrams, trial.anchor, design.analysis)
       and sections.is_lightest(design.section, wall.sections, design.analysis.peak_bending())
       and sections.wins_its_ties(design.section, wall.sections, design.analysis.peak_bending())
-    :no_section(analysis) => is_right(wall, diagrams, trial.anchor, analysis)
+    :no_section(analysis) => one_case.is_right(wall, diagrams, trial.anchor, analysis)
       and every section in wall.sections {
         not sections.can_carry(section, analysis.peak_bending())
       }
-    :rejected(why) => is_justified(wall, diagrams, trial.anchor, why)
-  }
-}
-
-fn analyse(wall: Wall, diagrams: Diagrams, anchor: Level) -> Analysis {
-  claim if succeeds { is_right(wall, diagrams, anchor, result) }
-  claim if fails Rejection(why) { is_justified(wall, diagrams, anchor, why) }
-
-  (floor, increment) = (wall.excavation_depth.units, wall.length_increment.units)
-  shortest = max(floor + 1, wall.least_toe())
-
-  // If no pile that can be ordered holds, this fails for lack of soil, before any other reason.
-  _ = embedment.ordered_length(diagrams, anchor, shortest, increment)
-
-  balance = embedment.balance_depth(diagrams, anchor, floor)
-  length = embedment.ordered_length(diagrams, anchor, max(balance, shortest), increment)
-  Analysis {
-    at_balance: forces.analyse(diagrams, anchor, balance),
-    as_ordered: forces.analyse(diagrams, anchor, length),
+    :rejected(why) => one_case.is_justified(wall, diagrams, trial.anchor, why)
   }
 }
 
 fn try_anchor(wall: Wall, diagrams: Diagrams, anchor: Level) -> Trial {
   claim result.anchor == anchor and is_fair(wall, diagrams, result)
 
-  analysis = analyse(wall, diagrams, anchor) catch why {
+  analysis = one_case.analyse(wall, diagrams, anchor) catch why {
     return Trial { anchor, outcome: :rejected(why) }
   }
 
@@ -190,7 +73,7 @@ fn least_steel(trials: [Trial]) -> Design? {
 
 // A design that passes every check, whoever drew it up.
 spec fn is_sound(wall: Wall, diagrams: Diagrams, anchor: Int, design: Design) -> Bool {
-  is_right(wall, diagrams, anchor, design.analysis)
+  one_case.is_right(wall, diagrams, anchor, design.analysis)
     and wall.sections.has(design.section)
     and sections.can_carry(design.section, design.analysis.peak_bending())
 }
@@ -217,51 +100,6 @@ proof fn no_sound_design_is_missed(wall: Wall, diagrams: Diagrams, trial: Trial,
   }
 }
 
-// Once the toe kicks out at some depth, it does so at every longer length that can be ordered.
-spec fn no_length_stops_the_toe(wall: Wall, diagrams: Diagrams, anchor: Int) -> Bool {
-  every length in 0..=diagrams.soil_depth() {
-    every toe in wall.excavation_depth.units..length {
-      if not is_held(diagrams, anchor, toe) { not would_do(wall, diagrams, anchor, length) }
-    }
-  }
-}
-
-proof fn the_soil_is_lacking(wall: Wall, diagrams: Diagrams, anchor: Level) {
-  require is_justified(wall, diagrams, anchor, :needs_deeper_soil)
-  claim every length in 0..=diagrams.soil_depth() {
-    every toe in wall.excavation_depth.units..length {
-      if not is_held(diagrams, anchor, toe) { not would_do(wall, diagrams, anchor, length) }
-    }
-  } by {
-    embedment.a_balance_lies_between(diagrams, anchor, wall.excavation_depth.units, toe, length)
-  }
-}
-
-// With no backward pressure, a net push has a moment about the top, and a toe that's turned outward
-// at one length stays so at every longer one.
-proof fn something_pushes_back(wall: Wall, diagrams: Diagrams, anchor: Level) {
-  require diagram.resists_only_below(diagrams, wall.excavation_depth.units)
-  require anchor < wall.excavation_depth.units, is_justified(wall, diagrams, anchor, :pushed_back)
-  claim any pressure in diagrams.pushing.pressures { pressure < 0 }
-
-  (pushing, floor) = (diagrams.pushing.pressures, wall.excavation_depth.units)
-  if every pressure in pushing { pressure >= 0 } {
-    // This rules out blaming the water for the pressures above the floor.
-    diagram.the_moment_grows(pushing, 0, 0, floor)
-
-    // The pushing moment is positive where the toe last kicks out, and only grows from there.
-    prove every toe in floor..=pushing.size {
-      moment_of(diagrams.resisting.pressures, anchor, toe) >= 0
-    }
-
-    prove every short in floor..=pushing.size {
-      every long in short..=pushing.size {
-        moment_of(pushing, anchor, long) >= moment_of(pushing, anchor, short)
-      }
-    }
-  }
-}
-
 // With no best design, the wall is refused.
 pub data Solution { trials: List<Trial>, best: Design? }
 
@@ -278,13 +116,13 @@ pub fn solve(wall: Wall, diagrams: Diagrams) -> Solution {
   // No level is rejected for lack of soil when a length within the soil would do.
   claim every trial in result.trials {
     if trial.outcome is :rejected(:needs_deeper_soil) {
-      no_length_stops_the_toe(wall, diagrams, trial.anchor)
+      one_case.no_length_stops_the_toe(wall, diagrams, trial.anchor)
     }
   }
 
   // If every pile that can be ordered kicks out, the engineer is told that the soil is lacking.
   claim every trial in result.trials {
-    if no_length_would_do(wall, diagrams, trial.anchor, 0) {
+    if one_case.no_length_would_do(wall, diagrams, trial.anchor, 0) {
       trial.outcome is :rejected(:needs_deeper_soil)
     }
   }
@@ -350,15 +188,15 @@ pub fn solve(wall: Wall, diagrams: Diagrams) -> Solution {
       any pressure in diagrams.pushing.pressures { pressure < 0 }
     }
   } by {
-    something_pushes_back(wall, diagrams, trial.anchor)
+    one_case.something_pushes_back(wall, diagrams, trial.anchor)
   }
 
   prove every trial in trials {
     if trial.outcome is :rejected(:needs_deeper_soil) {
-      no_length_stops_the_toe(wall, diagrams, trial.anchor)
+      one_case.no_length_stops_the_toe(wall, diagrams, trial.anchor)
     }
   } by {
-    the_soil_is_lacking(wall, diagrams, trial.anchor)
+    one_case.the_soil_is_lacking(wall, diagrams, trial.anchor)
   }
 
   Solution { best: least_steel(trials), trials }

@@ -5,6 +5,7 @@ import ./design { Outcome }
 import ./diagram
 import ./forces { Forces }
 import ./loads { Load }
+import ./one_case { Analysis }
 import ./random_walls
 import ./rejection { Rejection }
 import ./report
@@ -156,7 +157,7 @@ fn expect_no_length_holds(wall: Wall, points: [Point], anchor: F64) {
   }
 }
 
-fn expect_same_analysis(wall: Wall, points: [Point], anchor: F64, analysis: design.Analysis) {
+fn expect_same_analysis(wall: Wall, points: [Point], anchor: F64, analysis: Analysis) {
   for forces in [analysis.at_balance, analysis.as_ordered] {
     pile = points[..forces.pile.toe]
     expect spare_moment(pile, anchor) >= -moment_slack(pile)

@@ -1,10 +1,11 @@
 // Reads a printed report as the engineer would, and checks its figures. This calls none of the code
 // that lays out the report.
 import server/scenarios { CommandResult }
-import ./design { Analysis, Design, Trial }
+import ./design { Design, Trial }
 import ./diagram
 import ./forces { Forces }
 import ./model { Point }
+import ./one_case { Analysis }
 import ./samples { is_near }
 import ./wall { Wall }
 

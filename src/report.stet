@@ -1,9 +1,10 @@
 // The text that the engineer reads.
 import unicode
-import ./design { Analysis, Design, Trial }
+import ./design { Design, Trial }
 import ./diagram { Diagrams }
 import ./forces { Forces, whole_share }
 import ./loads { Load }
+import ./one_case { Analysis }
 import ./pressure { Ground }
 import ./stations { Station }
 import ./wall { Metres, Section, Wall }

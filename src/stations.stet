@@ -1,6 +1,6 @@
 // The places on the wall that the pressure table shows.
-import ./design { Analysis }
 import ./diagram { Level }
+import ./one_case { Analysis }
 import ./wall { Wall }
 
 // Pressure can jump at a depth, so a station is on one side of it.

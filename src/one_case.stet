@@ -1,0 +1,169 @@
+// The pile and the forces for one anchor level, under one set of conditions.
+import ./diagram { Diagrams, Level, moment_of }
+import ./embedment { balances_at, is_held }
+import ./forces { Forces }
+import ./rejection { Rejection }
+import ./wall { Wall }
+
+// The forces for one anchor level. Either length can give the larger ones, so both count.
+pub data Analysis { at_balance: Forces, as_ordered: Forces }
+
+pub fn Analysis.anchor(self) -> Level { @as_ordered.pile.anchor }
+pub fn Analysis.balance_depth(self) -> Level { @at_balance.pile.toe }
+pub fn Analysis.length(self) -> Level { @as_ordered.pile.toe }
+
+pub fn Analysis.anchor_force(self) -> Int {
+  max(@at_balance.anchor_force, @as_ordered.anchor_force)
+}
+
+pub fn Analysis.peak_bending(self) -> Int {
+  max(@at_balance.peak_bending, @as_ordered.peak_bending)
+}
+
+// True if the toe would hold at a length that can be ordered.
+spec fn would_do(wall: Wall, diagrams: Diagrams, anchor: Int, length: Int) -> Bool {
+  wall.excavation_depth.units < length <= diagrams.soil_depth()
+    and length - wall.excavation_depth.units >= wall.least_embedment.units
+    and length % wall.length_increment.units == 0
+    and is_held(diagrams, anchor, length)
+}
+
+pub spec fn no_length_would_do(wall: Wall, diagrams: Diagrams, anchor: Int, shortest: Int) -> Bool {
+  every length in shortest..=diagrams.soil_depth() { not would_do(wall, diagrams, anchor, length) }
+}
+
+spec fn is_balance_depth(wall: Wall, diagrams: Diagrams, anchor: Int, depth: Int) -> Bool {
+  floor = wall.excavation_depth.units
+
+  balances_at(diagrams, anchor, floor, depth)
+    and every above in 0..depth { not balances_at(diagrams, anchor, floor, above) }
+}
+
+spec fn is_ordered_length(
+  wall: Wall,
+  diagrams: Diagrams,
+  anchor: Int,
+  balance: Int,
+  length: Int,
+) -> Bool {
+  balance <= length
+    and would_do(wall, diagrams, anchor, length)
+    and every shorter in balance..length { not would_do(wall, diagrams, anchor, shorter) }
+}
+
+// The report and the choice of section go through these methods, so the claims can't just trust
+// them.
+spec fn reports_the_worse(analysis: Analysis) -> Bool {
+  (first, second) = (analysis.at_balance, analysis.as_ordered)
+
+  analysis.anchor() == second.pile.anchor
+    and analysis.balance_depth() == first.pile.toe
+    and analysis.length() == second.pile.toe
+    and analysis.anchor_force() == max(first.anchor_force, second.anchor_force)
+    and analysis.peak_bending() == max(first.peak_bending, second.peak_bending)
+}
+
+pub spec fn is_right(wall: Wall, diagrams: Diagrams, anchor: Int, analysis: Analysis) -> Bool {
+  balance = analysis.at_balance.pile.toe
+  length = analysis.as_ordered.pile.toe
+
+  analysis.at_balance.pile.anchor == anchor == analysis.as_ordered.pile.anchor
+    and is_balance_depth(wall, diagrams, anchor, balance)
+    and is_ordered_length(wall, diagrams, anchor, balance, length)
+    and forces.suits_the_method(diagrams, analysis.at_balance.pile)
+    and forces.suits_the_method(diagrams, analysis.as_ordered.pile)
+    and forces.are_right(diagrams, analysis.at_balance)
+    and forces.are_right(diagrams, analysis.as_ordered)
+    and reports_the_worse(analysis)
+}
+
+// A level is rejected for `why` if no length that can be ordered holds, if it has no balance depth,
+// if none holds from there down, or if the pile doesn't suit the method at one of its two lengths.
+pub spec fn is_justified(wall: Wall, diagrams: Diagrams, anchor: Level, why: Rejection) -> Bool {
+  if no_length_would_do(wall, diagrams, anchor, 0) { return why is :needs_deeper_soil }
+
+  embedment.cannot_balance(diagrams, anchor, wall.excavation_depth.units, why)
+    or any balance: Level {
+      is_balance_depth(wall, diagrams, anchor, balance)
+        and fails_second_check(wall, diagrams, anchor, balance, why)
+    }
+}
+
+spec fn fails_second_check(
+  wall: Wall,
+  diagrams: Diagrams,
+  anchor: Level,
+  balance: Level,
+  why: Rejection,
+) -> Bool {
+  if why is :needs_deeper_soil { return no_length_would_do(wall, diagrams, anchor, balance) }
+
+  any length: Level {
+    is_ordered_length(wall, diagrams, anchor, balance, length)
+      and (forces.is_unsuited(diagrams, anchor, balance, why)
+        or forces.is_unsuited(diagrams, anchor, length, why))
+  }
+}
+
+pub fn analyse(wall: Wall, diagrams: Diagrams, anchor: Level) -> Analysis {
+  claim if succeeds { is_right(wall, diagrams, anchor, result) }
+  claim if fails Rejection(why) { is_justified(wall, diagrams, anchor, why) }
+
+  (floor, increment) = (wall.excavation_depth.units, wall.length_increment.units)
+  shortest = max(floor + 1, wall.least_toe())
+
+  // If no pile that can be ordered holds, this fails for lack of soil, before any other reason.
+  _ = embedment.ordered_length(diagrams, anchor, shortest, increment)
+
+  balance = embedment.balance_depth(diagrams, anchor, floor)
+  length = embedment.ordered_length(diagrams, anchor, max(balance, shortest), increment)
+  Analysis {
+    at_balance: forces.analyse(diagrams, anchor, balance),
+    as_ordered: forces.analyse(diagrams, anchor, length),
+  }
+}
+
+// Once the toe kicks out at some depth, it does so at every longer length that can be ordered.
+pub spec fn no_length_stops_the_toe(wall: Wall, diagrams: Diagrams, anchor: Int) -> Bool {
+  every length in 0..=diagrams.soil_depth() {
+    every toe in wall.excavation_depth.units..length {
+      if not is_held(diagrams, anchor, toe) { not would_do(wall, diagrams, anchor, length) }
+    }
+  }
+}
+
+pub proof fn the_soil_is_lacking(wall: Wall, diagrams: Diagrams, anchor: Level) {
+  require is_justified(wall, diagrams, anchor, :needs_deeper_soil)
+  claim every length in 0..=diagrams.soil_depth() {
+    every toe in wall.excavation_depth.units..length {
+      if not is_held(diagrams, anchor, toe) { not would_do(wall, diagrams, anchor, length) }
+    }
+  } by {
+    embedment.a_balance_lies_between(diagrams, anchor, wall.excavation_depth.units, toe, length)
+  }
+}
+
+// With no backward pressure, a net push has a moment about the top, and a toe that's turned outward
+// at one length stays so at every longer one.
+pub proof fn something_pushes_back(wall: Wall, diagrams: Diagrams, anchor: Level) {
+  require diagram.resists_only_below(diagrams, wall.excavation_depth.units)
+  require anchor < wall.excavation_depth.units, is_justified(wall, diagrams, anchor, :pushed_back)
+  claim any pressure in diagrams.pushing.pressures { pressure < 0 }
+
+  (pushing, floor) = (diagrams.pushing.pressures, wall.excavation_depth.units)
+  if every pressure in pushing { pressure >= 0 } {
+    // This rules out blaming the water for the pressures above the floor.
+    diagram.the_moment_grows(pushing, 0, 0, floor)
+
+    // The pushing moment is positive where the toe last kicks out, and only grows from there.
+    prove every toe in floor..=pushing.size {
+      moment_of(diagrams.resisting.pressures, anchor, toe) >= 0
+    }
+
+    prove every short in floor..=pushing.size {
+      every long in short..=pushing.size {
+        moment_of(pushing, anchor, long) >= moment_of(pushing, anchor, short)
+      }
+    }
+  }
+}
