@@ -9,7 +9,7 @@ pub spec fn is_held(diagrams: Diagrams, anchor: Int, toe: Int) -> Bool {
     >= moment_of(diagrams.pushing.pressures, anchor, toe)
 }
 
-fn holds(diagrams: Diagrams, anchor: Level, toe: Level) -> Bool {
+pub fn holds(diagrams: Diagrams, anchor: Level, toe: Level) -> Bool {
   require toe <= diagrams.soil_depth()
   claim result == is_held(diagrams, anchor, toe)
 

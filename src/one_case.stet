@@ -5,11 +5,14 @@ import ./forces { Forces }
 import ./rejection { Rejection }
 import ./wall { Wall }
 
-// The forces for one anchor level. Either length can give the larger ones, so both count.
-pub data Analysis { at_balance: Forces, as_ordered: Forces }
+// The forces for one anchor level. Either the balance depth or the ordered length can give the
+// larger ones, so both count. `alone` is the pile that would be ordered if there were no other
+// case.
+pub data Analysis { at_balance: Forces, alone: Forces, as_ordered: Forces }
 
 pub fn Analysis.anchor(self) -> Level { @as_ordered.pile.anchor }
 pub fn Analysis.balance_depth(self) -> Level { @at_balance.pile.toe }
+pub fn Analysis.length_alone(self) -> Level { @alone.pile.toe }
 pub fn Analysis.length(self) -> Level { @as_ordered.pile.toe }
 
 pub fn Analysis.anchor_force(self) -> Int {
@@ -21,11 +24,19 @@ pub fn Analysis.peak_bending(self) -> Int {
 }
 
 // True if the toe would hold at a length that can be ordered.
-spec fn would_do(wall: Wall, diagrams: Diagrams, anchor: Int, length: Int) -> Bool {
+pub spec fn would_do(wall: Wall, diagrams: Diagrams, anchor: Int, length: Int) -> Bool {
   wall.excavation_depth.units < length <= diagrams.soil_depth()
     and length - wall.excavation_depth.units >= wall.least_embedment.units
     and length % wall.length_increment.units == 0
     and is_held(diagrams, anchor, length)
+}
+
+pub fn will_do(wall: Wall, diagrams: Diagrams, anchor: Level, length: Level) -> Bool {
+  claim result == would_do(wall, diagrams, anchor, length)
+
+  length % wall.length_increment.units == 0
+    and wall.shortest_pile() <= length <= diagrams.soil_depth()
+    and embedment.holds(diagrams, anchor, length)
 }
 
 pub spec fn no_length_would_do(wall: Wall, diagrams: Diagrams, anchor: Int, shortest: Int) -> Bool {
@@ -58,22 +69,30 @@ spec fn reports_the_worse(analysis: Analysis) -> Bool {
 
   analysis.anchor() == second.pile.anchor
     and analysis.balance_depth() == first.pile.toe
+    and analysis.length_alone() == analysis.alone.pile.toe
     and analysis.length() == second.pile.toe
     and analysis.anchor_force() == max(first.anchor_force, second.anchor_force)
     and analysis.peak_bending() == max(first.peak_bending, second.peak_bending)
 }
 
+spec fn are_usable(diagrams: Diagrams, anchor: Int, found: Forces) -> Bool {
+  found.pile.anchor == anchor
+    and forces.suits_the_method(diagrams, found.pile)
+    and forces.are_right(diagrams, found)
+}
+
 pub spec fn is_right(wall: Wall, diagrams: Diagrams, anchor: Int, analysis: Analysis) -> Bool {
   balance = analysis.at_balance.pile.toe
+  length_alone = analysis.alone.pile.toe
   length = analysis.as_ordered.pile.toe
 
-  analysis.at_balance.pile.anchor == anchor == analysis.as_ordered.pile.anchor
-    and is_balance_depth(wall, diagrams, anchor, balance)
-    and is_ordered_length(wall, diagrams, anchor, balance, length)
-    and forces.suits_the_method(diagrams, analysis.at_balance.pile)
-    and forces.suits_the_method(diagrams, analysis.as_ordered.pile)
-    and forces.are_right(diagrams, analysis.at_balance)
-    and forces.are_right(diagrams, analysis.as_ordered)
+  is_balance_depth(wall, diagrams, anchor, balance)
+    and is_ordered_length(wall, diagrams, anchor, balance, length_alone)
+    and length >= length_alone
+    and would_do(wall, diagrams, anchor, length)
+    and are_usable(diagrams, anchor, analysis.at_balance)
+    and are_usable(diagrams, anchor, analysis.alone)
+    and are_usable(diagrams, anchor, analysis.as_ordered)
     and reports_the_worse(analysis)
 }
 
@@ -107,20 +126,38 @@ spec fn fails_second_check(
 
 pub fn analyse(wall: Wall, diagrams: Diagrams, anchor: Level) -> Analysis {
   claim if succeeds { is_right(wall, diagrams, anchor, result) }
+  claim if succeeds { result.as_ordered == result.alone }
   claim if fails Rejection(why) { is_justified(wall, diagrams, anchor, why) }
 
   (floor, increment) = (wall.excavation_depth.units, wall.length_increment.units)
-  shortest = max(floor + 1, wall.least_toe())
+  shortest = wall.shortest_pile()
 
   // If no pile that can be ordered holds, this fails for lack of soil, before any other reason.
   _ = embedment.ordered_length(diagrams, anchor, shortest, increment)
 
   balance = embedment.balance_depth(diagrams, anchor, floor)
   length = embedment.ordered_length(diagrams, anchor, max(balance, shortest), increment)
-  Analysis {
-    at_balance: forces.analyse(diagrams, anchor, balance),
-    as_ordered: forces.analyse(diagrams, anchor, length),
+  at_balance = forces.analyse(diagrams, anchor, balance)
+  alone = forces.analyse(diagrams, anchor, length)
+  Analysis { at_balance, alone, as_ordered: alone }
+}
+
+// The same case, on a pile that another case may have made longer.
+pub fn lengthened(diagrams: Diagrams, analysis: Analysis, length: Level) -> Analysis {
+  require length <= diagrams.soil_depth()
+  proved require is_held(diagrams, analysis.anchor(), length)
+  proved require are_usable(diagrams, analysis.anchor(), analysis.as_ordered)
+  claim if succeeds {
+    result.at_balance == analysis.at_balance
+      and result.alone == analysis.alone
+      and result.length() == length
+      and are_usable(diagrams, analysis.anchor(), result.as_ordered)
   }
+
+  claim if fails Rejection(why) { forces.is_unsuited(diagrams, analysis.anchor(), length, why) }
+
+  if length == analysis.length() { return analysis }
+  Analysis { ..analysis, as_ordered: forces.analyse(diagrams, analysis.anchor(), length) }
 }
 
 // Once the toe kicks out at some depth, it does so at every longer length that can be ordered.

@@ -33,6 +33,18 @@ pub fn with_no_least_pressure(layers: Layers) -> Wall {
   Wall { ..dry_sand_wall(), layers, least_pressure_gradient: 0.0 }
 }
 
+// A short pile holds in the crust, and a long one in the gravel, but one between them kicks out.
+pub fn crust_wall() -> Wall {
+  layers = [
+    sand(6),
+    Layer { ..clay(6.8, 100.0), unit_weight: 20.0 },
+    Layer { ..clay(8.2, 12.0), unit_weight: 16.0 },
+    Layer { name: "Gravel", bottom: 20, unit_weight: 20.0, friction_angle: 39.0 },
+  ]
+
+  Wall { ..dry_sand_wall(), layers, passive_factor: 1.5, least_embedment: 0.5 }
+}
+
 const quay: Str = embed "../examples/quay.json"
 
 // The example's file, with each optional name that it leaves out.

@@ -88,6 +88,9 @@ pub fn Wall.soil_depth(self) -> Length { @layers[@layers.size - 1].bottom }
 // The depth in millimetres that the toe has to reach, to have the least embedment.
 pub fn Wall.least_toe(self) -> Size { @excavation_depth.units + @least_embedment.units }
 
+// In millimetres. A pile has to end below the floor, even with no least embedment.
+pub fn Wall.shortest_pile(self) -> Size { max(@excavation_depth.units + 1, @least_toe()) }
+
 // Finds a layer that's under water on either side and lighter than the water, which would give it a
 // negative effective stress.
 fn Wall.floating_layer(self) -> read Layer? {

@@ -1,0 +1,180 @@
+// The one pile that all the load cases share at an anchor level, and the worst forces in it.
+import ./diagram { Level }
+import ./embedment { balances_at }
+import ./forces
+import ./load_case { LoadCase }
+import ./one_case { Analysis }
+import ./rejection { Rejection }
+
+pub data Envelope {
+  anchor: Level,
+  length: Level,
+  anchor_force: Int,         // N
+  peak_bending: Int,         // N·m
+  analyses: List<Analysis>,  // There's one for each case, in order.
+}
+
+// `blamed` is the case's position. It's none if the cases only fail to share a pile.
+pub data Rejected { why: Rejection, blamed: Size? }
+
+// True if a pile would do in this case, and reaches a depth at which its moments balance.
+pub spec fn serves(case: LoadCase, anchor: Int, length: Int) -> Bool {
+  one_case.would_do(case.wall, case.diagrams, anchor, length) and any depth in 0..=length {
+    balances_at(case.diagrams, anchor, case.wall.excavation_depth.units, depth)
+  }
+}
+
+pub spec fn serves_all(cases: [LoadCase], anchor: Int, length: Int) -> Bool {
+  every case in cases { serves(case, anchor, length) }
+}
+
+pub spec fn is_shared_length(cases: [LoadCase], anchor: Int, length: Int) -> Bool {
+  serves_all(cases, anchor, length)
+    and every shorter in 0..length { not serves_all(cases, anchor, shorter) }
+}
+
+spec fn has_the_worst_forces(envelope: Envelope) -> Bool {
+  (every analysis in envelope.analyses {
+    analysis.anchor_force() <= envelope.anchor_force
+      and analysis.peak_bending() <= envelope.peak_bending
+  })
+    and (any analysis in envelope.analyses { analysis.anchor_force() == envelope.anchor_force })
+    and (any analysis in envelope.analyses { analysis.peak_bending() == envelope.peak_bending })
+}
+
+pub spec fn is_right(cases: [LoadCase], anchor: Int, envelope: Envelope) -> Bool {
+  envelope.anchor == anchor
+    and is_shared_length(cases, anchor, envelope.length)
+    and envelope.analyses.size == cases.size
+    and has_the_worst_forces(envelope)
+    and every i, case in cases {
+      one_case.is_right(case.wall, case.diagrams, anchor, envelope.analyses[i])
+        and envelope.analyses[i].length() == envelope.length
+    }
+}
+
+pub spec fn stands_alone(case: LoadCase, anchor: Level) -> Bool {
+  every why: Rejection {
+    not one_case.is_justified(case.wall, case.diagrams, anchor, why)
+  }
+}
+
+spec fn is_first_to_reject(cases: [LoadCase], anchor: Level, at: Int, why: Rejection) -> Bool {
+  0 <= at < cases.size
+    and one_case.is_justified(cases[at].wall, cases[at].diagrams, anchor, why)
+    and every earlier in 0..at { stands_alone(cases[earlier], anchor) }
+}
+
+spec fn is_first_unsuited(
+  cases: [LoadCase],
+  anchor: Level,
+  length: Level,
+  at: Int,
+  why: Rejection,
+) -> Bool {
+  0 <= at < cases.size
+    and forces.is_unsuited(cases[at].diagrams, anchor, length, why)
+    and every earlier in 0..at {
+      every other: Rejection {
+        not forces.is_unsuited(cases[earlier].diagrams, anchor, length, other)
+      }
+    }
+}
+
+// A level is rejected by the first case that would do so alone. Failing that, it's rejected if no
+// pile serves them all, or by the first case in which the shared pile doesn't suit the method.
+pub spec fn is_justified(cases: [LoadCase], anchor: Level, rejected: Rejected) -> Bool {
+  why = rejected.why
+  if not (every case in cases { stands_alone(case, anchor) }) {
+    return rejected.blamed is some(at) and is_first_to_reject(cases, anchor, at, why)
+  }
+
+  match rejected.blamed {
+    none => why is :needs_deeper_soil
+      and every length: Int { not serves_all(cases, anchor, length) }
+    some(at) => any length: Level {
+      is_shared_length(cases, anchor, length) and is_first_unsuited(cases, anchor, length, at, why)
+    }
+  }
+}
+
+fn analyse_alone(cases: [LoadCase], anchor: Level) -> List<Analysis> {
+  claim if succeeds {
+    result.size == cases.size and every i, case in cases {
+      one_case.is_right(case.wall, case.diagrams, anchor, result[i]) and stands_alone(case, anchor)
+    }
+  }
+
+  claim if fails Rejected(rejected) { is_justified(cases, anchor, rejected) }
+
+  var analyses = List<Analysis>()
+  for i, case in cases {
+    analysis = one_case.analyse(case.wall, case.diagrams, anchor) catch why {
+      fail Rejected { why, blamed: i }
+    }
+
+    analyses.push(analysis)
+  }
+
+  analyses
+}
+
+// A longer pile can reach a weak layer and kick out, so the longest that any case needs may not do.
+fn shared_length(cases: [LoadCase], anchor: Level, alone: [Analysis]) -> Level? {
+  require alone.size == cases.size > 0
+  proved require every i, case in cases {
+    one_case.is_right(case.wall, case.diagrams, anchor, alone[i])
+  }
+
+  claim if result is some(length) { is_shared_length(cases, anchor, length) }
+  claim if result is some(length) {
+    every analysis in alone { analysis.length_alone() <= length }
+  }
+
+  claim if result is none {
+    every length: Int { not serves_all(cases, anchor, length) }
+  }
+
+  longest = largest(alone.map(analysis => Int(analysis.length_alone())))
+  for length in longest..cases[0].diagrams.soil_depth() + 1 {
+    if cases.all(case => one_case.will_do(case.wall, case.diagrams, anchor, length)) {
+      return length
+    }
+  }
+
+  none
+}
+
+fn largest(figures: [Int]) -> Int {
+  require figures.size > 0
+  claim figures.has(result) and every figure in figures { figure <= result }
+
+  figures.max() else panic("there's always a case")
+}
+
+pub fn analyse(cases: [LoadCase], anchor: Level) -> Envelope {
+  require cases.size > 0
+  claim if succeeds { is_right(cases, anchor, result) }
+  claim if fails Rejected(rejected) { is_justified(cases, anchor, rejected) }
+
+  alone = analyse_alone(cases, anchor)
+  length = shared_length(cases, anchor, alone)
+    else fail Rejected { why: :needs_deeper_soil, blamed: none }
+
+  var analyses = List<Analysis>()
+  for i, case in cases {
+    analysis = one_case.lengthened(case.diagrams, alone[i], length) catch why {
+      fail Rejected { why, blamed: i }
+    }
+
+    analyses.push(analysis)
+  }
+
+  Envelope {
+    anchor,
+    length,
+    anchor_force: largest(analyses.map(analysis => analysis.anchor_force())),
+    peak_bending: largest(analyses.map(analysis => analysis.peak_bending())),
+    analyses,
+  }
+}

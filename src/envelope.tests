@@ -1,0 +1,75 @@
+import ./samples { clay, crust_wall, dry_sand_wall, sand, with_no_least_pressure }
+import ./wall { Wall, Water }
+
+fn analysed(walls: [Wall], anchor: Level = 1000) -> Envelope {
+  analyse(walls.map(wall => LoadCase("Case", wall)), anchor)
+}
+
+fn lengths_alone(envelope: Envelope) -> List<Int> {
+  envelope.analyses.map(analysis => Int(analysis.length_alone()))
+}
+
+test "a pile that one case makes longer carries more in another" {
+  // The second case has the same pressures, so by itself it's the first on a 10 m pile.
+  deep = Wall { ..dry_sand_wall(), least_embedment: 4 }
+  shared = analysed([dry_sand_wall(), deep])
+  expect shared.length == 10_000 and lengths_alone(shared) == [8500, 10_000]
+  expect shared.analyses[0].as_ordered == analysed([deep]).analyses[0].as_ordered
+  expect shared.analyses[0].peak_bending() > analysed([dry_sand_wall()]).peak_bending
+}
+
+fn flooded(wall: Wall) -> Wall {
+  Wall { ..wall, water: Water { behind: 6, front: 3 }, least_embedment: 2 }
+}
+
+test "the pile grows past the longest case's if another case kicks out there" {
+  shared = analysed([crust_wall(), flooded(crust_wall())])
+  expect shared.length == 9000 and lengths_alone(shared) == [7000, 8000]
+}
+
+test "cases that can't share a pile need soil, and none is blamed" {
+  shallow = Wall { ..crust_wall(), layers: copy crust_wall().layers[..3] }
+  expect analysed([shallow, flooded(crust_wall())]) fails Rejected {
+    why: :needs_deeper_soil,
+    blamed: none,
+  }
+}
+
+test "the toe may reach the bottom of any case's soil, but not pass it" {
+  deep = Wall { ..dry_sand_wall(), least_embedment: 4 }
+  (enough, short) = (Wall { ..dry_sand_wall(), layers: [sand(10)] }, [sand(9.999)])
+  var walls: List<Wall> = [deep]
+  at = each(0, 1)
+  walls.insert(at, enough)
+  expect analysed(walls).length == 10_000
+
+  walls[at] = Wall { ..enough, layers: short }
+  expect analysed(walls) fails Rejected { why: :needs_deeper_soil, blamed: none }
+}
+
+test "the first case that would reject a level by itself gives the reason" {
+  cramped = Wall { ..dry_sand_wall(), layers: [sand(8)] }
+  stiff = with_no_least_pressure([clay(20, 60.0)])
+  expect analysed([dry_sand_wall(), cramped, stiff]) fails Rejected {
+    why: :needs_deeper_soil,
+    blamed: 1,
+  }
+
+  expect analysed([stiff, cramped]) fails Rejected { why: :nothing_to_hold, blamed: 0 }
+}
+
+test "the first case that the shared length doesn't suit rejects the level" {
+  // The water in front outweighs the clay's push, more and more as the pile gets longer.
+  backed = Wall {
+    ..with_no_least_pressure([sand(6), clay(20, 200.0)]),
+    water: Water { behind: 20, front: 6 },
+  }
+
+  deep = Wall { ..dry_sand_wall(), least_embedment: 4 }
+  expect analysed([backed]).length == 7000
+  expect analysed([deep, backed, backed]) fails Rejected { why: :pushed_back, blamed: 1 }
+
+  // A case that fails by itself comes first, wherever it's listed.
+  cramped = Wall { ..dry_sand_wall(), layers: [sand(8)] }
+  expect analysed([deep, backed, cramped]) fails Rejected { why: :needs_deeper_soil, blamed: 2 }
+}
