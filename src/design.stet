@@ -1,44 +1,44 @@
 // Tries each permitted anchor level, and chooses among them.
-import ./diagram { Diagrams, Level }
+import ./diagram { Level }
 import ./embedment { is_held }
+import ./envelope { Envelope, Rejected }
 import ./forces
-import ./one_case { Analysis }
-import ./rejection { Rejection }
+import ./load_case { LoadCase }
+import ./one_case
 import ./sections
 import ./wall { Section, Wall }
 
-pub data Design { analysis: Analysis, section: Section }
+pub data Design { envelope: Envelope, section: Section }
 
 // In milligrams for each metre of wall.
-pub fn Design.steel(self) -> i128 { i128(@section.mass.units) * @analysis.length() }
+pub fn Design.steel(self) -> i128 { i128(@section.mass.units) * @envelope.length }
 
-pub type Outcome = designed(Design) | no_section(Analysis) | rejected(Rejection)
+pub type Outcome = designed(Design) | no_section(Envelope) | rejected(Rejected)
 
 pub data Trial { anchor: Level, outcome: Outcome }
 
-spec fn is_fair(wall: Wall, diagrams: Diagrams, trial: Trial) -> Bool {
+spec fn is_fair(wall: Wall, cases: [LoadCase], trial: Trial) -> Bool {
   match trial.outcome {
-    :designed(design) => one_case.is_right(wall, diagrams, trial.anchor, design.analysis)
-      and sections.is_lightest(design.section, wall.sections, design.analysis.peak_bending())
-      and sections.wins_its_ties(design.section, wall.sections, design.analysis.peak_bending())
-    :no_section(analysis) => one_case.is_right(wall, diagrams, trial.anchor, analysis)
-      and every section in wall.sections {
-        not sections.can_carry(section, analysis.peak_bending())
-      }
-    :rejected(why) => one_case.is_justified(wall, diagrams, trial.anchor, why)
+    :designed(design) => envelope.is_right(cases, trial.anchor, design.envelope)
+      and sections.is_lightest(design.section, wall.sections, design.envelope.peak_bending)
+      and sections.wins_its_ties(design.section, wall.sections, design.envelope.peak_bending)
+    :no_section(shared) => envelope.is_right(cases, trial.anchor, shared)
+      and every section in wall.sections { not sections.can_carry(section, shared.peak_bending) }
+    :rejected(rejected) => envelope.is_justified(cases, trial.anchor, rejected)
   }
 }
 
-fn try_anchor(wall: Wall, diagrams: Diagrams, anchor: Level) -> Trial {
-  claim result.anchor == anchor and is_fair(wall, diagrams, result)
+fn try_anchor(wall: Wall, cases: [LoadCase], anchor: Level) -> Trial {
+  require cases.size > 0
+  claim result.anchor == anchor and is_fair(wall, cases, result)
 
-  analysis = one_case.analyse(wall, diagrams, anchor) catch why {
-    return Trial { anchor, outcome: :rejected(why) }
+  shared = envelope.analyse(cases, anchor) catch rejected {
+    return Trial { anchor, outcome: :rejected(rejected) }
   }
 
-  outcome: Outcome = match sections.lightest_adequate(wall.sections, analysis.peak_bending()) {
-    some(section) => :designed(Design { analysis, section })
-    none => :no_section(analysis)
+  outcome: Outcome = match sections.lightest_adequate(wall.sections, shared.peak_bending) {
+    some(section) => :designed(Design { envelope: shared, section })
+    none => :no_section(shared)
   }
 
   Trial { anchor, outcome }
@@ -48,8 +48,8 @@ fn try_anchor(wall: Wall, diagrams: Diagrams, anchor: Level) -> Trial {
 spec fn wins_its_ties(best: Design, trials: [Trial]) -> Bool {
   every i, trial in trials {
     if trial.outcome is :designed(other) and steel_of(other) == steel_of(best) {
-      best.analysis.anchor_force() < other.analysis.anchor_force()
-        or (best.analysis.anchor_force() == other.analysis.anchor_force()
+      best.envelope.anchor_force < other.envelope.anchor_force
+        or (best.envelope.anchor_force == other.envelope.anchor_force
           and any earlier in 0..=i { trials[earlier].outcome == :designed(best) })
     }
   }
@@ -68,69 +68,83 @@ fn least_steel(trials: [Trial]) -> Design? {
 
   designs =
     trials.filter_map(trial => if trial.outcome is :designed(design) { design } else { none })
-  designs.min_by(design => (design.steel(), design.analysis.anchor_force()))
+  designs.min_by(design => (design.steel(), design.envelope.anchor_force))
 }
 
 // A design that passes every check, whoever drew it up.
-spec fn is_sound(wall: Wall, diagrams: Diagrams, anchor: Int, design: Design) -> Bool {
-  one_case.is_right(wall, diagrams, anchor, design.analysis)
+spec fn is_sound(wall: Wall, cases: [LoadCase], anchor: Int, design: Design) -> Bool {
+  envelope.is_right(cases, anchor, design.envelope)
     and wall.sections.has(design.section)
-    and sections.can_carry(design.section, design.analysis.peak_bending())
+    and sections.can_carry(design.section, design.envelope.peak_bending)
 }
 
-spec fn steel_of(design: Design) -> Int {
-  design.section.mass.units * design.analysis.as_ordered.pile.toe
-}
+spec fn steel_of(design: Design) -> Int { design.section.mass.units * design.envelope.length }
 
-// This catches a rejection that's too wide, but only if the level has a sound design at its first
-// balance depth and its shortest pile. A longer pile isn't a rival.
-proof fn no_sound_design_is_missed(wall: Wall, diagrams: Diagrams, trial: Trial, rival: Design) {
-  require is_fair(wall, diagrams, trial), is_sound(wall, diagrams, trial.anchor, rival)
+// This catches a rejection that's too wide, but only if the level has a sound design at each case's
+// first balance depth and the shortest shared pile. A longer pile isn't a rival.
+proof fn no_sound_design_is_missed(wall: Wall, cases: [LoadCase], trial: Trial, rival: Design) {
+  require is_fair(wall, cases, trial), is_sound(wall, cases, trial.anchor, rival)
   claim trial.outcome is :designed(design) and steel_of(design) <= steel_of(rival)
 
   match trial.outcome {
-    :designed(Design { analysis, .. }) | :no_section(analysis) => {
-      forces.the_peak_is_unique(diagrams, analysis.at_balance, rival.analysis.at_balance)
-      forces.the_peak_is_unique(diagrams, analysis.as_ordered, rival.analysis.as_ordered)
-    }
-    :rejected(why) => {
-      forces.no_reason_to_reject(diagrams, rival.analysis.at_balance.pile, why)
-      forces.no_reason_to_reject(diagrams, rival.analysis.as_ordered.pile, why)
-    }
+    :designed(Design { envelope: shared, .. }) | :no_section(shared) =>
+      envelope.is_unique(cases, cases, trial.anchor, shared, rival.envelope)
+    :rejected(rejected) =>
+      envelope.no_reason_to_reject(cases, cases, trial.anchor, rival.envelope, rejected)
   }
+}
+
+spec fn can_bear(design: Design, case: LoadCase, pile: forces.Pile) -> Bool {
+  strength = design.section.modulus.units * design.section.allowable_stress.units / 1_000_000
+
+  pile.anchor == design.envelope.anchor
+    and forces.is_in_equilibrium(case.diagrams, pile)
+    and forces.bends_at_most(case.diagrams, pile, strength)
+    and forces.anchor_force_of(case.diagrams, pile) <= design.envelope.anchor_force * forces.newton
 }
 
 // With no best design, the wall is refused.
 pub data Solution { trials: List<Trial>, best: Design? }
 
-pub fn solve(wall: Wall, diagrams: Diagrams) -> Solution {
-  require diagrams.soil_depth() == wall.soil_depth().units
-  proved require diagram.resists_only_below(diagrams, wall.excavation_depth.units)
+// The anchor levels and the sections are the wall's, and all else is each case's own.
+pub fn solve(wall: Wall, cases: [LoadCase]) -> Solution {
+  require cases.size > 0
+  require every case in cases {
+    every depth in wall.anchor_depths { depth < case.wall.excavation_depth }
+  }
 
   // Every permitted level is tried, and no other.
   claim result.trials.size == wall.anchor_depths.size
   claim every i, trial in result.trials {
-    trial.anchor == wall.anchor_depths[i].units and is_fair(wall, diagrams, trial)
+    trial.anchor == wall.anchor_depths[i].units and is_fair(wall, cases, trial)
   }
 
   // No level is rejected for lack of soil when a length within the soil would do.
   claim every trial in result.trials {
-    if trial.outcome is :rejected(:needs_deeper_soil) {
-      one_case.no_length_stops_the_toe(wall, diagrams, trial.anchor)
+    if trial.outcome is :rejected(Rejected { why: :needs_deeper_soil, blamed }) {
+      match blamed {
+        some(at) =>
+          one_case.no_length_stops_the_toe(cases[at].wall, cases[at].diagrams, trial.anchor)
+        none => every length: Int { not envelope.serves_all(cases, trial.anchor, length) }
+      }
     }
   }
 
-  // If every pile that can be ordered kicks out, the engineer is told that the soil is lacking.
+  // If every pile that can be ordered kicks out, the engineer is told that the soil is lacking,
+  // unless an earlier case has already rejected the level.
   claim every trial in result.trials {
-    if one_case.no_length_would_do(wall, diagrams, trial.anchor, 0) {
-      trial.outcome is :rejected(:needs_deeper_soil)
+    every i, case in cases {
+      if one_case.no_length_would_do(case.wall, case.diagrams, trial.anchor, 0) {
+        trial.outcome is :rejected(Rejected { why, blamed: some(at) })
+          and (at < i or (at == i and why is :needs_deeper_soil))
+      }
     }
   }
 
   // The water in front is only blamed if the pressure is backward somewhere.
   claim every trial in result.trials {
-    if trial.outcome is :rejected(:pushed_back) {
-      any pressure in diagrams.pushing.pressures { pressure < 0 }
+    if trial.outcome is :rejected(Rejected { why: :pushed_back, blamed }) {
+      blamed is some(at) and any pressure in cases[at].diagrams.pushing.pressures { pressure < 0 }
     }
   }
 
@@ -150,53 +164,61 @@ pub fn solve(wall: Wall, diagrams: Diagrams) -> Solution {
   // If a sound design exists at any permitted level, the wall gets one that's at least as light.
   claim every depth in wall.anchor_depths {
     every rival: Design {
-      if is_sound(wall, diagrams, depth.units, rival) {
+      if is_sound(wall, cases, depth.units, rival) {
         result.best is some(best) and steel_of(best) <= steel_of(rival)
       }
     }
   }
 
-  // Whichever level wins, its pile has the least embedment.
+  // In every case, the pile has the least embedment, stays in described soil and doesn't kick out.
   claim if result.best is some(best) {
-    best.analysis.length() - wall.excavation_depth.units >= wall.least_embedment.units
+    (anchor, length) = (best.envelope.anchor, best.envelope.length)
+    every case in cases {
+      length - case.wall.excavation_depth.units >= case.wall.least_embedment.units
+        and length <= case.wall.layers[case.wall.layers.size - 1].bottom.units
+        and is_held(case.diagrams, anchor, length)
+    }
   }
 
-  // The pile stays in described soil, its toe doesn't kick out, and its steel isn't overstressed.
+  // No case overstresses the steel or pulls more than the anchor force, at either of its lengths.
   claim if result.best is some(best) {
-    pile = best.analysis.as_ordered.pile
-    strength = best.section.modulus.units * best.section.allowable_stress.units / 1_000_000
-
-    pile.toe <= wall.layers[wall.layers.size - 1].bottom.units
-      and is_held(diagrams, pile.anchor, pile.toe)
-      and forces.bends_at_most(diagrams, pile, strength)
-      and forces.bends_at_most(diagrams, best.analysis.at_balance.pile, strength)
+    every i, case in cases {
+      analysis = best.envelope.analyses[i]
+      analysis.as_ordered.pile.toe == best.envelope.length
+        and can_bear(best, case, analysis.as_ordered.pile)
+        and can_bear(best, case, analysis.at_balance.pile)
+    }
   }
 
-  trials = wall.anchor_depths.map(depth => try_anchor(wall, diagrams, depth.units))
+  trials = wall.anchor_depths.map(depth => try_anchor(wall, cases, depth.units))
   prove every trial in trials {
     every rival: Design {
-      if is_sound(wall, diagrams, trial.anchor, rival) {
+      if is_sound(wall, cases, trial.anchor, rival) {
         trial.outcome is :designed(design) and steel_of(design) <= steel_of(rival)
       }
     }
   } by {
-    no_sound_design_is_missed(wall, diagrams, trial, rival)
+    no_sound_design_is_missed(wall, cases, trial, rival)
   }
 
   prove every trial in trials {
-    if trial.outcome is :rejected(:pushed_back) {
-      any pressure in diagrams.pushing.pressures { pressure < 0 }
+    if trial.outcome is :rejected(Rejected { why: :pushed_back, blamed: some(at) }) {
+      any pressure in cases[at].diagrams.pushing.pressures { pressure < 0 }
     }
   } by {
-    one_case.something_pushes_back(wall, diagrams, trial.anchor)
+    if trial.outcome is :rejected(Rejected { blamed: some(at), .. }) {
+      one_case.something_pushes_back(cases[at].wall, cases[at].diagrams, trial.anchor)
+    }
   }
 
   prove every trial in trials {
-    if trial.outcome is :rejected(:needs_deeper_soil) {
-      one_case.no_length_stops_the_toe(wall, diagrams, trial.anchor)
+    if trial.outcome is :rejected(Rejected { why: :needs_deeper_soil, blamed: some(at) }) {
+      one_case.no_length_stops_the_toe(cases[at].wall, cases[at].diagrams, trial.anchor)
     }
   } by {
-    one_case.the_soil_is_lacking(wall, diagrams, trial.anchor)
+    if trial.outcome is :rejected(Rejected { blamed: some(at), .. }) {
+      one_case.the_soil_is_lacking(cases[at].wall, cases[at].diagrams, trial.anchor)
+    }
   }
 
   Solution { best: least_steel(trials), trials }

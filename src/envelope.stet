@@ -178,3 +178,35 @@ pub fn analyse(cases: [LoadCase], anchor: Level) -> Envelope {
     analyses,
   }
 }
+
+pub spec fn are_among(cases: [LoadCase], others: [LoadCase]) -> Bool {
+  every case in cases {
+    any other in others { identical(case, other) }
+  }
+}
+
+// The same cases, in any order, have only one right pile and one pair of worst forces.
+pub proof fn is_unique(
+  cases: [LoadCase],
+  others: [LoadCase],
+  anchor: Level,
+  envelope: Envelope,
+  other: Envelope,
+) {
+  require are_among(cases, others), are_among(others, cases)
+  require is_right(cases, anchor, envelope), is_right(others, anchor, other)
+  claim envelope.length == other.length
+  claim envelope.anchor_force == other.anchor_force
+  claim envelope.peak_bending == other.peak_bending
+}
+
+pub proof fn no_reason_to_reject(
+  cases: [LoadCase],
+  others: [LoadCase],
+  anchor: Level,
+  envelope: Envelope,
+  rejected: Rejected,
+) {
+  require are_among(cases, others), are_among(others, cases), is_right(cases, anchor, envelope)
+  claim not is_justified(others, anchor, rejected)
+}

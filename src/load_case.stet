@@ -14,3 +14,5 @@ pub type LoadCase {
 pub fn LoadCase.new(take name: Name, take wall: Wall) -> LoadCase {
   LoadCase { diagrams: diagram.build(wall), name, wall }
 }
+
+pub fn all_of(wall: Wall) -> List<LoadCase> { [LoadCase("Main", wall)] }

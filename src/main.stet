@@ -5,7 +5,7 @@ import cli
 import io
 import system
 import ./design
-import ./diagram
+import ./load_case
 import ./report
 import ./wall
 
@@ -29,15 +29,15 @@ fn main() -> u8 {
   }
 
   described = wall.parse(source) catch e { return complain(exit_bad_input, e.message) }
-  diagrams = diagram.build(described) catch e {
+  cases = load_case.all_of(described) catch e {
     depth = report.metres(e.slice)
     return complain(exit_bad_input, "the pressure at {depth} m is too great to calculate with")
   }
 
-  solution = design.solve(described, diagrams)
+  solution = design.solve(described, cases)
   text = match solution.best {
-    some(best) => report.design_text(described, diagrams, solution.trials, best)
-    none => report.refusal_text(described, solution.trials)
+    some(best) => report.design_text(cases, solution.trials, best)
+    none => report.refusal_text(cases, solution.trials)
   }
 
   io.write_stdout(text) catch e {

@@ -169,8 +169,9 @@ test "the demands at the balance depth are printed when they're the worse ones" 
     length_increment: wall.Metres.units(increment),
   }
 
-  best = design.solve(described, diagram.build(described)).best else panic("the wall was refused")
-  (first, second) = (best.analysis.at_balance, best.analysis.as_ordered)
+  best =
+    design.solve(described, load_case.all_of(described)).best else panic("the wall was refused")
+  (first, second) = (best.envelope.analyses[0].at_balance, best.envelope.analyses[0].as_ordered)
   expect first.anchor_force.ceil_div(100) > second.anchor_force.ceil_div(100)
     or first.peak_bending.ceil_div(100) > second.peak_bending.ceil_div(100)
 

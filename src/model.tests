@@ -4,6 +4,7 @@ import math { pi }
 import ./design { Outcome }
 import ./diagram
 import ./forces { Forces }
+import ./load_case
 import ./loads { Load }
 import ./one_case { Analysis }
 import ./random_walls
@@ -214,15 +215,17 @@ fn model_rejection(wall: Wall, points: [Point], anchor: F64) -> Rejection? {
 }
 
 fn expect_same_outcome(wall: Wall, points: [Point], anchor: F64, outcome: Outcome) {
-  rejection: Rejection? = if outcome is :rejected(why) { why } else { none }
+  rejection: Rejection? = if outcome is :rejected(rejected) { rejected.why } else { none }
   expect rejection == model_rejection(wall, points, anchor)
 
   match outcome {
-    :designed(design) => expect_same_analysis(wall, points, anchor, design.analysis)
-    :no_section(analysis) => expect_same_analysis(wall, points, anchor, analysis)
-    :rejected(:needs_deeper_soil) => expect_no_length_holds(wall, points, anchor)
-    :rejected(:pushed_back) => expect wall.water is some(water) and water.front < water.behind
-    :rejected(:anchor_too_low | :nothing_to_hold | :anchor_would_push) => {}
+    :designed(design) => expect_same_analysis(wall, points, anchor, design.envelope.analyses[0])
+    :no_section(envelope) => expect_same_analysis(wall, points, anchor, envelope.analyses[0])
+    :rejected(rejected) => match rejected.why {
+      :needs_deeper_soil => expect_no_length_holds(wall, points, anchor)
+      :pushed_back => expect wall.water is some(water) and water.front < water.behind
+      :anchor_too_low | :nothing_to_hold | :anchor_would_push => {}
+    }
   }
 }
 
@@ -238,7 +241,7 @@ fn kind_of(outcome: Outcome) -> Text {
   match outcome {
     :designed(_) => "designed"
     :no_section(_) => "no_section"
-    :rejected(why) => why.name
+    :rejected(rejected) => rejected.why.name
   }
 }
 
@@ -248,9 +251,9 @@ test "random walls match the model, and every outcome comes up" {
   var counts = Map<Text, Int>()
   for seed in 0..400 {
     wall = family.wall(seed)
-    (points, diagrams) = (model_points(wall), diagram.build(wall))
-    expect_same_diagrams(points, diagrams)
-    for trial in design.solve(wall, diagrams).trials {
+    (points, cases) = (model_points(wall), load_case.all_of(wall))
+    expect_same_diagrams(points, cases[0].diagrams)
+    for trial in design.solve(wall, cases).trials {
       expect_same_outcome(wall, points, F64(trial.anchor) / 1000.0, trial.outcome)
       counts.increment(kind_of(trial.outcome))
     }
@@ -262,13 +265,13 @@ test "random walls match the model, and every outcome comes up" {
 test "the printed table has each boundary of a random wall" {
   for seed in 0..100 {
     wall = random_walls.Family.scattered.wall(seed)
-    diagrams = diagram.build(wall)
-    solution = design.solve(wall, diagrams)
+    cases = load_case.all_of(wall)
+    solution = design.solve(wall, cases)
     best = solution.best else continue
-    lines = report.design_text(wall, diagrams, solution.trials, best).lines()
+    lines = report.design_text(cases, solution.trials, best).lines()
     printed =
       lines.filter(line => line.contains("layer bottom")).filter_map(line => line.words().first())
-    reached = wall.layers.filter(layer => layer.bottom.units <= best.analysis.length())
+    reached = wall.layers.filter(layer => layer.bottom.units <= best.envelope.length)
     expect printed.join(" ") == reached.map(layer => layer.bottom.text()).join(" ")
   }
 }

@@ -1,7 +1,7 @@
 // Random walls for other tests. A seed always gives the same wall.
 import random
 import ./design
-import ./diagram
+import ./load_case
 import ./loads { Line, Load, Strip, Uniform }
 import ./samples { clay, dry_sand_wall, sand }
 import ./wall { Layer, Metres, Section, Thousandths, Wall, Water }
@@ -131,8 +131,8 @@ fn awkward_wall(edit rng: random.Rng) -> Wall {
 
 // Puts mud under the toe or the balance depth, or a millimetre from there, or ends the soil there.
 fn with_boundary_at_toe(edit rng: random.Rng, wall: Wall) -> Wall {
-  best = design.solve(wall, diagram.build(wall)).best else return wall
-  (balance, toe) = (best.analysis.balance_depth(), best.analysis.length())
+  best = design.solve(wall, load_case.all_of(wall)).best else return wall
+  (balance, toe) = (best.envelope.analyses[0].balance_depth(), best.envelope.length)
   depth = one_of(edit rng, [toe, toe, toe, balance, toe - 1, toe + 1])
   split = split_at(wall, depth, clay(20, 0.0))
   if rng.chance(0.6) { return split }
@@ -145,8 +145,8 @@ test "awkward walls that get a design have each awkward feature" {
   var counts = Map<Text, Int>()
   for seed in 0..200 {
     wall = Family.awkward.wall(seed)
-    best = design.solve(wall, diagram.build(wall)).best else continue
-    toe = best.analysis.length()
+    best = design.solve(wall, load_case.all_of(wall)).best else continue
+    toe = best.envelope.length
     reached = wall.layers.filter(layer => layer.bottom.units <= toe)
     boundaries = reached.map(layer => Int(layer.bottom.units))
     water = wall.water else Water { behind: 1000, front: 1000 }
@@ -162,8 +162,11 @@ test "awkward walls that get a design have each awkward feature" {
       ("a boundary at the floor", boundaries.has(wall.excavation_depth.units)),
       ("a boundary at the water behind", boundaries.has(water.behind.units)),
       ("a boundary at the water in front", boundaries.has(water.front.units)),
-      ("a boundary at the anchor", boundaries.has(best.analysis.anchor())),
-      ("a boundary at the balance depth", boundaries.has(best.analysis.balance_depth())),
+      ("a boundary at the anchor", boundaries.has(best.envelope.anchor)),
+      (
+        "a boundary at the balance depth",
+        boundaries.has(best.envelope.analyses[0].balance_depth()),
+      ),
       ("a boundary at the toe", boundaries.has(toe) and toe < wall.soil_depth().units),
       ("soil that ends at the toe", toe == wall.soil_depth().units),
       (
@@ -172,7 +175,8 @@ test "awkward walls that get a design have each awkward feature" {
       ),
       (
         "a pile that's longer for its embedment",
-        wall.least_toe() > best.analysis.balance_depth().round_up(wall.length_increment.units),
+        wall.least_toe()
+          > best.envelope.analyses[0].balance_depth().round_up(wall.length_increment.units),
       ),
     ]
 

@@ -2,8 +2,8 @@
 // that lays out the report.
 import server/scenarios { CommandResult }
 import ./design { Design, Trial }
-import ./diagram
 import ./forces { Forces }
+import ./load_case
 import ./model { Point }
 import ./one_case { Analysis }
 import ./samples { is_near }
@@ -109,8 +109,8 @@ fn demands(analysis: Analysis) -> (Int, Int) {
 
 fn expect_summary(wall: Wall, best: Design, report: Str) {
   (pile, section, floor) =
-    (best.analysis.as_ordered.pile, best.section, wall.excavation_depth.units)
-  (force, bending) = demands(best.analysis)
+    (best.envelope.analyses[0].as_ordered.pile, best.section, wall.excavation_depth.units)
+  (force, bending) = demands(best.envelope.analyses[0])
   stress = rounded_up(bending * 1000, section.modulus.units)
   (mass, allowed) = (F64(section.mass), F64(section.allowable_stress))
   (depth, height) = (in_metres(pile.anchor), in_metres(floor - pile.anchor))
@@ -174,13 +174,14 @@ fn expect_trials(wall: Wall, trials: [Trial], report: Str) {
   for i, trial in trials {
     row = printed[1 + i]
     match trial.outcome {
-      :designed(Design { analysis, section }) => {
+      :designed(Design { envelope, section }) => {
+        analysis = envelope.analyses[0]
         expect row[1..4] == demand_cells(analysis) and row[5] == section.name
         expect shows(row[4], F64(section.mass) * F64(analysis.as_ordered.pile.toe) / 1000.0)
       }
-      :no_section(analysis) =>
-        expect row[1..] == demand_cells(analysis) + ["-", "no section is strong enough"]
-      :rejected(why) => expect row[1..] == ["-", "-", "-", "-", Text(why.reason)]
+      :no_section(envelope) =>
+        expect row[1..] == demand_cells(envelope.analyses[0]) + ["-", "no section is strong enough"]
+      :rejected(rejected) => expect row[1..] == ["-", "-", "-", "-", Text(rejected.why.reason)]
     }
   }
 }
@@ -225,7 +226,7 @@ fn expect_checks(wall: Wall, points: [Point], analysis: Analysis, report: Str) {
 
 // The solution itself is compared with the model in model.tests.
 pub fn expect_right_report(wall: Wall, run: CommandResult) {
-  solution = design.solve(wall, diagram.build(wall))
+  solution = design.solve(wall, load_case.all_of(wall))
   expect_conditions(wall, run.stdout)
   expect_soil(wall, run.stdout)
   expect_trials(wall, solution.trials, run.stdout)
@@ -243,6 +244,6 @@ pub fn expect_right_report(wall: Wall, run: CommandResult) {
   expect titles == "DESIGN CONDITIONS SOIL ANCHOR CHECKS PRESSURES"
   points = model.model_points(wall)
   expect_summary(wall, best, run.stdout)
-  expect_checks(wall, points, best.analysis, run.stdout)
-  expect_pressures(wall, points, best.analysis, run.stdout)
+  expect_checks(wall, points, best.envelope.analyses[0], run.stdout)
+  expect_pressures(wall, points, best.envelope.analyses[0], run.stdout)
 }

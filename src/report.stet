@@ -2,27 +2,30 @@
 import unicode
 import ./design { Design, Trial }
 import ./diagram { Diagrams }
+import ./envelope { Envelope }
 import ./forces { Forces, whole_share }
+import ./load_case { LoadCase }
 import ./loads { Load }
 import ./one_case { Analysis }
 import ./pressure { Ground }
 import ./stations { Station }
 import ./wall { Metres, Section, Wall }
 
-pub fn design_text(wall: Wall, diagrams: Diagrams, trials: [Trial], best: Design) -> Text {
+pub fn design_text(cases: [LoadCase], trials: [Trial], best: Design) -> Text {
+  (wall, analysis) = (cases[0].wall, best.envelope.analyses[0])
   [
     summary(wall, best),
     conditions(wall),
     soil_table(wall),
     trial_table(trials),
-    check_table(wall, diagrams, best.analysis),
-    pressure_table(wall, best.analysis),
+    check_table(wall, cases[0].diagrams, analysis),
+    pressure_table(wall, analysis),
   ].join("\n")
 }
 
 // Shows what was tried, so that the engineer can see what to change.
-pub fn refusal_text(wall: Wall, trials: [Trial]) -> Text {
-  [conditions(wall), soil_table(wall), trial_table(trials)].join("\n")
+pub fn refusal_text(cases: [LoadCase], trials: [Trial]) -> Text {
+  [conditions(cases[0].wall), soil_table(cases[0].wall), trial_table(trials)].join("\n")
 }
 
 // Gives each different reason once.
@@ -32,7 +35,7 @@ pub fn refusal_reason(trials: [Trial]) -> Text {
     match trial.outcome {
       :designed(_) => {}
       :no_section(_) => reasons.push_unique(no_section)
-      :rejected(why) => reasons.push_unique(why.reason)
+      :rejected(rejected) => reasons.push_unique(rejected.why.reason)
     }
   }
 
@@ -72,14 +75,14 @@ fn tenths(count: Int) -> Text { Tenths.units(count).text() }
 
 fn summary(wall: Wall, best: Design) -> Text {
   // Each figure that the engineer orders from follows its own label.
-  claim result.contains("Pile length   {metres(best.analysis.length())} m,")
-  claim result.contains("Anchor        {metres(best.analysis.anchor())} m below the top")
-  claim result.contains("Anchor force  {kilo(best.analysis.anchor_force())} kN")
-  claim result.contains("Peak bending  {kilo(best.analysis.peak_bending())} kNm")
+  claim result.contains("Pile length   {metres(best.envelope.length)} m,")
+  claim result.contains("Anchor        {metres(best.envelope.anchor)} m below the top")
+  claim result.contains("Anchor force  {kilo(best.envelope.anchor_force)} kN")
+  claim result.contains("Peak bending  {kilo(best.envelope.peak_bending)} kNm")
   claim result.contains("Section       {best.section.name},")
-  claim result.contains("stressed to {stress(best.section, best.analysis.peak_bending())} of")
+  claim result.contains("stressed to {stress(best.section, best.envelope.peak_bending)} of")
 
-  analysis = best.analysis
+  envelope = best.envelope
   floor = wall.excavation_depth.units
   section = best.section
   allowed = section.allowable_stress.text().without_trailing_zeros()
@@ -87,11 +90,11 @@ fn summary(wall: Wall, best: Design) -> Text {
 
   """
     DESIGN (for each metre of wall)
-    Pile length   {metres(analysis.length())} m, of which {metres(analysis.length() - floor)} m is below the floor
-    Anchor        {metres(analysis.anchor())} m below the top, {metres(floor - analysis.anchor())} m above the floor
-    Anchor force  {kilo(analysis.anchor_force())} kN
-    Peak bending  {kilo(analysis.peak_bending())} kNm
-    Section       {section.name}, {mass} kg/m2, stressed to {stress(section, analysis.peak_bending())} of {allowed} MPa
+    Pile length   {metres(envelope.length)} m, of which {metres(envelope.length - floor)} m is below the floor
+    Anchor        {metres(envelope.anchor)} m below the top, {metres(floor - envelope.anchor)} m above the floor
+    Anchor force  {kilo(envelope.anchor_force)} kN
+    Peak bending  {kilo(envelope.peak_bending)} kNm
+    Section       {section.name}, {mass} kg/m2, stressed to {stress(section, envelope.peak_bending)} of {allowed} MPa
 
     """
 }
@@ -144,9 +147,9 @@ fn trial_table(trials: [Trial]) -> Text {
 
   for trial in trials {
     cells: List<Text> = match trial.outcome {
-      :designed(design) => demand_cells(design.analysis) + [kilograms(design), design.section.name]
-      :no_section(analysis) => demand_cells(analysis) + ["-", no_section]
-      :rejected(why) => ["-", "-", "-", "-", why.reason]
+      :designed(design) => demand_cells(design.envelope) + [kilograms(design), design.section.name]
+      :no_section(envelope) => demand_cells(envelope) + ["-", no_section]
+      :rejected(rejected) => ["-", "-", "-", "-", rejected.why.reason]
     }
 
     rows.push([metres(trial.anchor)] + cells)
@@ -155,8 +158,8 @@ fn trial_table(trials: [Trial]) -> Text {
   "ANCHOR LEVELS TRIED\n" + unicode.format_table(rows, [:right, :right, :right, :right, :right])
 }
 
-fn demand_cells(analysis: Analysis) -> List<Text> {
-  [metres(analysis.length()), kilo(analysis.anchor_force()), kilo(analysis.peak_bending())]
+fn demand_cells(envelope: Envelope) -> List<Text> {
+  [metres(envelope.length), kilo(envelope.anchor_force), kilo(envelope.peak_bending)]
 }
 
 fn kilograms(design: Design) -> Text { (F64(design.steel()) / 1e6).to_fixed(1) }
