@@ -30,8 +30,8 @@ fn main() -> u8 {
 
   described = wall.parse(source) catch e { return complain(exit_bad_input, e.message) }
   cases = load_case.all_of(described) catch e {
-    depth = report.metres(e.slice)
-    return complain(exit_bad_input, "the pressure at {depth} m is too great to calculate with")
+    fault = "the pressure at {report.metres(e.slice)} m is too great to calculate with"
+    return complain(exit_bad_input, described.complaint(e.case_name, fault).message)
   }
 
   solution = design.solve(described, cases)

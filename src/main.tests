@@ -111,6 +111,16 @@ test "an absurd pressure exits with 2" with scenarios {
   })
 }
 
+test "an absurd pressure in a case is blamed on that case" with scenarios {
+  crane = `{"name": "Crane", "loads": [{"type": "uniform", "pressure": 1e300}]}`
+  with_tool(() => {
+    expect run_command("", input: samples.with_cases(quay, crane)) == CommandResult {
+      exit_code: 2,
+      stderr: "sheetpile: case \"Crane\": the pressure at 0.000 m is too great to calculate with\n",
+    }
+  })
+}
+
 // Returns the rows of the pressure table, with one space between words.
 fn pressure_rows(input: Str) -> List<Text> {
   (_, table_text) = run_command("", input: input).stdout.cut_text("PRESSURES")

@@ -57,6 +57,23 @@ pub fn full_quay() -> Text {
     .replace(`"width": 2}`, `"width": 2}, {"type": "line", "force": 15, "distance": 4}`)
 }
 
+// Adds to the end of a file's names.
+pub fn with_cases(file: Str, cases: Str) -> Text {
+  "{file.trim().trim_suffix("}")}, \"cases\": [{cases}]}"
+}
+
+// That file again, with a case that gives every name that a case may have.
+pub fn quay_with_full_case() -> Text {
+  with_cases(
+    full_quay(),
+    `{"name": "Storm", "excavation_depth": 7.5, "passive_factor": 1.2, "layers": [{"name": "Silt", `
+      + `"bottom": 30, "unit_weight": 17, "saturated_unit_weight": 19.5, "friction_angle": 28, `
+      + `"cohesion": 3, "ka": 0.35, "kp": 3.5}], "loads": [{"type": "uniform", "pressure": 4}], `
+      + `"water": {"behind": 1.5, "front": 2.25, "unit_weight": 10.2}, `
+      + `"least_pressure_gradient": 7, "least_embedment": 2}`,
+  )
+}
+
 pub fn is_near(actual: F64, expected: F64, tolerance: F64 = 1e-9) -> Bool {
   (actual - expected).abs() <= tolerance
 }

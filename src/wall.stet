@@ -39,7 +39,9 @@ pub data Layer {
 pub fn Layer.weight_when_wet(self) -> F64 { @saturated_unit_weight else @unit_weight }
 
 // Both levels are required, since soil that's wrongly taken to be dry resists too much.
-pub data Water { behind: Depth, front: Depth, unit_weight: Positive = 9.81 }
+pub data Water { behind: Depth, front: Depth, unit_weight: Positive = fresh_water_weight }
+
+const fresh_water_weight = 9.81
 
 pub data Section {
   name: Name,
@@ -57,11 +59,31 @@ pub type AnchorDepths = List<Depth> where it.size > 0, "needs at least one depth
 
 pub type Sections = List<Section>
   where it.size > 0, "needs at least one section",
-    has_distinct_names(it), "two sections have the same name"
+    are_distinct(it.map(section => Text(section.name))), "two sections have the same name"
 
-fn has_distinct_names(sections: [Section]) -> Bool {
-  Set.of(sections.map(section => Text(section.name))).size == sections.size
+fn are_distinct(names: [Text]) -> Bool { Set.of(names).size == names.size }
+
+// The name of the case that the file's own conditions make.
+pub const main_case = "Main"
+
+// Another set of conditions for the same wall. What it leaves out is Main's.
+pub data ListedCase {
+  name: Name,
+  excavation_depth: Length? = none,
+  layers: Layers? = none,
+  water: CaseWater? = none,
+  loads: List<Load>? = none,
+  passive_factor: AtLeastOne? = none,
+  least_pressure_gradient: NotNegative? = none,
+  least_embedment: Depth? = none,
 }
+
+pub data CaseWater { behind: Depth, front: Depth, unit_weight: Positive? = none }
+
+pub type ListedCases = List<ListedCase>
+  where it.size <= 20, "can have at most 20 cases",
+    are_distinct(it.map(case => Text(case.name))), "two cases have the same name",
+    it.all(case => case.name != main_case), "Main is the name of the file's own conditions"
 
 pub data Wall {
   excavation_depth: Length,
@@ -74,13 +96,35 @@ pub data Wall {
   least_embedment: Depth = 1,                  // This one is measured from the floor.
   length_increment: Length,
   sections: Sections,
+  cases: ListedCases = [],
 }
-  where anchor_depths.all(depth => depth < excavation_depth),
-    "every anchor depth must be less than the excavation depth"
 
 // A null is often a value that went missing, so it isn't the same as leaving a name out.
 pub Wall is Json { null_is_none = false }
 pub Layer is Json { null_is_none = false }
+pub ListedCase is Json { null_is_none = false }
+pub CaseWater is Json { null_is_none = false }
+
+// The wall as it would be entered if this case were run by itself.
+pub fn Wall.in_case(self, case: ListedCase) -> Wall {
+  water = case.water.map(given => Water {
+    behind: given.behind,
+    front: given.front,
+    unit_weight: given.unit_weight else @water?.unit_weight else fresh_water_weight,
+  })
+
+  Wall {
+    ..self,
+    excavation_depth: case.excavation_depth else @excavation_depth,
+    layers: case.layers else @layers,
+    water: water else @water,
+    loads: case.loads else @loads,
+    passive_factor: case.passive_factor else @passive_factor,
+    least_pressure_gradient: case.least_pressure_gradient else @least_pressure_gradient,
+    least_embedment: case.least_embedment else @least_embedment,
+    cases: [],
+  }
+}
 
 // The bottom of the deepest layer.
 pub fn Wall.soil_depth(self) -> Length { @layers[@layers.size - 1].bottom }
@@ -103,24 +147,48 @@ fn Wall.floating_layer(self) -> read Layer? {
 
 pub data InvalidWall { message: Text }
 
+// A complaint only names its case if the file has several.
+pub fn Wall.complaint(self, case_name: Str, fault: Str) -> InvalidWall {
+  InvalidWall { message: if @cases.is_empty() { fault } else { "case \"{case_name}\": {fault}" } }
+}
+
+// Every anchor is above the floor. Water only fills a soil's pores, so no layer is lighter for
+// being wet.
+spec fn is_plausible(wall: Wall) -> Bool {
+  (every depth in wall.anchor_depths { depth < wall.excavation_depth })
+    and every layer in wall.layers { layer.weight_when_wet() >= layer.unit_weight }
+}
+
+// Says what's wrong with one case's conditions, if anything.
+fn Wall.fault(self) -> Text? {
+  claim if result is none { is_plausible(self) }
+
+  if @anchor_depths.any(depth => depth >= @excavation_depth) {
+    return "every anchor depth must be less than the excavation depth"
+  }
+
+  if @layers.first_where(layer => layer.weight_when_wet() < layer.unit_weight) is some(layer) {
+    return "layer \"{layer.name}\" has a saturated_unit_weight that's less than its unit_weight"
+  }
+
+  layer = try @floating_layer()
+  "layer \"{layer.name}\" is under water, and is lighter than water"
+}
+
 pub fn parse(source: [u8]) -> Wall {
-  // Water only fills a soil's pores, so no layer is lighter for being wet.
   claim if succeeds {
-    every layer in result.layers { layer.weight_when_wet() >= layer.unit_weight }
+    is_plausible(result) and every case in result.cases { is_plausible(result.in_case(case)) }
   }
 
   wall = json.decode_strict<Wall>(source, accepts_non_finite: false) catch e {
-    fail InvalidWall { message: "{e}" }
+    // The library's text leaves out a stray name, which in a case may be a real one that's shared.
+    is_in_a_case = e.path.starts_with("cases[")
+    fail InvalidWall { message: if is_in_a_case { "\"{e.path}\": {e.reason}" } else { "{e}" } }
   }
 
-  if wall.layers.first_where(layer => layer.weight_when_wet() < layer.unit_weight) is some(layer) {
-    fail InvalidWall {
-      message: "layer \"{layer.name}\" has a saturated_unit_weight that's less than its unit_weight",
-    }
-  }
-
-  if wall.floating_layer() is some(layer) {
-    fail InvalidWall { message: "layer \"{layer.name}\" is under water, and is lighter than water" }
+  if wall.fault() is some(fault) { fail wall.complaint(main_case, fault) }
+  for case in wall.cases {
+    if wall.in_case(case).fault() is some(fault) { fail wall.complaint(case.name, fault) }
   }
 
   wall

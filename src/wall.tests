@@ -1,4 +1,4 @@
-import ./samples { dry_sand_wall, full_quay, sand }
+import ./samples { dry_sand_wall, full_quay, quay_with_full_case, sand, with_cases }
 
 const quay: Str = embed "../examples/quay.json"
 
@@ -142,19 +142,19 @@ fn value_after(text: Str, colon: Int) -> Text {
 }
 
 test "a stray name is refused in every object" {
-  file = full_quay()
+  file = quay_with_full_case()
   at = each(positions(file, '{'))
   expect parse("{file[..at + 1]}\"note\": 1, {file[at + 1..]}") fails InvalidWall { .. }
 }
 
 test "every name is refused if it's misspelled" {
-  file = full_quay()
+  file = quay_with_full_case()
   colon = each(positions(file, ':'))
   expect parse("{file[..colon - 1]}x{file[colon - 1..]}") fails InvalidWall { .. }
 }
 
 test "every name is refused if it's null" {
-  file = full_quay()
+  file = quay_with_full_case()
   accepted = positions(file, ':').filter(colon => {
     rest = file[colon + 1 + value_after(file, colon).size..]
     _ = parse("{file[..colon]}: null{rest}") catch e {
@@ -169,7 +169,7 @@ test "every name is refused if it's null" {
 }
 
 test "every named number is refused if it's repeated, negative, endless or not a number" {
-  file = full_quay()
+  file = quay_with_full_case()
   colon = each(positions(file, ':').filter(at => file[at + 2].is_digit()))
   (name, value) = (name_before(file, colon), value_after(file, colon))
   wrong = each("{value}, \"{name}\":{value}", "-0.001", "1e999", `"NaN"`, `"2 m"`, "true", "[1]")
@@ -199,4 +199,91 @@ test "a number that's just out of range is refused" {
 
 test "water that's null is refused, and not taken to be dry" {
   expect complaint(`{"behind": 2.0, "front": 3.0}`, "null") == `"water": is null`
+}
+
+// The wall as it is in the file's first listed case.
+fn first_case(file: Str) -> Wall {
+  wall = parse(file)
+  wall.in_case(wall.cases[0])
+}
+
+test "what a case leaves out is Main's" {
+  expect first_case(with_cases(full_quay(), `{"name": "Same"}`)) == parse(full_quay())
+}
+
+test "what a case gives replaces Main's whole" {
+  wall = first_case(quay_with_full_case())
+  expect wall.excavation_depth == 7.5 and wall.layers.map(layer => layer.name) == ["Silt"]
+  expect wall.water == Water { behind: 1.5, front: 2.25, unit_weight: 10.2 }
+  expect wall.loads is [:uniform(uniform)] and uniform.pressure == 4.0
+  expect wall.passive_factor == 1.2 and wall.least_pressure_gradient == 7.0
+  expect wall.least_embedment == 2
+  expect first_case(with_cases(quay, `{"name": "Bare", "loads": []}`)).loads.is_empty()
+}
+
+const low_tide = `{"name": "Low tide", "water": {"behind": 2, "front": 4}}`
+
+test "a case's water keeps Main's weight, if Main has water" {
+  expect first_case(with_cases(full_quay(), low_tide)).water?.unit_weight == 10.1
+
+  dry = json.encode(Wall { ..parse(quay), water: none }).replace(`,"cases":[]`, "")
+  expect first_case(with_cases(dry, low_tide)).water?.unit_weight == 9.81
+}
+
+fn complaint_about(cases: Str, file: Str = quay) -> Text {
+  _ = parse(with_cases(file, cases)) catch e { return e.message }
+  "accepted"
+}
+
+test "a case can't replace what the cases share, or give half of the water" {
+  (name, value) = each(
+    ("anchor_depths", "[1]"),
+    ("length_increment", "0.1"),
+    ("sections", `[{"name": "S", "mass": 1, "modulus": 1, "allowable_stress": 1}]`),
+    ("cases", "[]"),
+  )
+
+  expect complaint_about("\{\"name\": \"A\", \"{name}\": {value}}")
+    == "\"cases[0].{name}\": line 21: the name at column 27 isn't allowed here"
+  expect complaint_about(`{"name": "A", "water": {"front": 4}}`)
+    == `"cases[0].water.behind": is needed`
+}
+
+test "cases have names of their own, and there are at most 20" {
+  expect complaint_about("\{}") == `"cases[0].name": is needed`
+  expect complaint_about(`{"name": " "}`)
+    == `"cases[0].name": can't be blank or hold control characters`
+  expect complaint_about(`{"name": "A"}, {"name": "B"}, {"name": "A"}`)
+    == `"cases": two cases have the same name`
+  expect complaint_about(`{"name": "A"}, {"name": "Main"}`)
+    == `"cases": Main is the name of the file's own conditions`
+  expect complaint_about(`{"name": "main"}, {"name": "Main "}`) == "accepted"
+
+  many = List.filled_by(21, i => "\{\"name\": \"C{i}\"}")
+  expect complaint_about(many[..20].join(",")) == "accepted"
+  expect complaint_about(many.join(",")) == `"cases": can have at most 20 cases`
+}
+
+test "a case is checked as a whole wall, and named" {
+  expect complaint_about(low_tide + `, {"name": "Shallow", "excavation_depth": 2}`)
+    == `case "Shallow": every anchor depth must be less than the excavation depth`
+  expect complaint_about(`{"name": "Shallow", "excavation_depth": 2.001}`) == "accepted"
+
+  peat = `{"name": "Bog", "layers": [{"name": "Peat", "bottom": 20, "friction_angle": 20, `
+  expect complaint_about(peat + `"unit_weight": 12, "saturated_unit_weight": 11}]}`)
+    == `case "Bog": layer "Peat" has a saturated_unit_weight that's less than its unit_weight`
+  expect complaint_about(peat + `"unit_weight": 9}]}`)
+    == `case "Bog": layer "Peat" is under water, and is lighter than water`
+
+  // Main's light fill is dry until this case wets it.
+  light_fill = quay.replace(`"unit_weight": 18, "saturated_unit_weight": 20`, `"unit_weight": 4`)
+  expect complaint_about(low_tide, light_fill.replace(`"behind": 2.0`, `"behind": 2.5`))
+    == `case "Low tide": layer "Fill" is under water, and is lighter than water`
+}
+
+test "Main is named too, but only if there are other cases" {
+  shallow = quay.replace(`"excavation_depth": 7.0`, `"excavation_depth": 2`)
+  fault = "every anchor depth must be less than the excavation depth"
+  expect complaint_about(low_tide, shallow) == "case \"Main\": {fault}"
+  expect complaint_about("", shallow) == fault
 }
