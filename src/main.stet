@@ -45,7 +45,8 @@ fn main() -> u8 {
   }
 
   if solution.best is none {
-    return complain(exit_refused, "the wall is refused: {report.refusal_reason(solution.trials)}")
+    reasons = report.refusal_reason(cases, solution.trials)
+    return complain(exit_refused, "the wall is refused: {reasons}")
   }
 
   0

@@ -240,3 +240,43 @@ test "extreme weights don't crash where there's no saturated weight to limit the
   file = quay.replace(`"saturated_unit_weight": 20, `, "")
   expect_extremes_are_handled(file, `"unit_weight": 18`)
 }
+
+fn crust_wall_with(cases: Str) -> Text {
+  json.encode(wall.Wall {
+    ..samples.crust_wall(),
+    cases: json.decode<wall.ListedCases>("[{cases}]"),
+  })
+}
+
+test "cases govern by their printed figures, so several may" with scenarios {
+  // The feather adds a few newtons, which don't show.
+  input = crust_wall_with(
+    `{"name": "Feather", "loads": [{"type": "uniform", "pressure": 0.001}]}, `
+      + `{"name": "Flooded", "water": {"behind": 6, "front": 3, "unit_weight": 9.8}, "least_embedment": 2}`
+  )
+
+  case_table = """
+    CASES (forces are for the chosen anchor and pile)
+    Case     Floor (m)  Length alone (m)  Force (kN)  Bending (kNm)  Governs
+    Main         6.000             7.000        57.6          110.6  force, bending
+    Feather      6.000             7.000        57.6          110.6  force, bending
+    Flooded      6.000             8.000        35.1           44.9
+    No shorter pile holds in every case.
+    """
+
+  with_tool(() => {
+    output = run_command("", input: input).stdout
+    expect output.contains(case_table) and not output.contains("made longer")
+  })
+}
+
+test "a refusal gives each case's reason once, after its name" with scenarios {
+  cases = `{"name": "Dig", "excavation_depth": 5.5}, {"name": "Scour", "excavation_depth": 19}`
+  input = samples.with_cases(sand_wall(layer("Sand", 20.0, 30), "0, 1, 4, 5"), cases)
+  with_tool(() => {
+    expect run_command("", input: input).stderr
+      == "sheetpile: the wall is refused: Scour: needs soil below the deepest described layer; "
+        + "Dig: anchor too low: the wall would tip over it; "
+        + "Main: anchor too low: the wall would tip over it\n"
+  })
+}

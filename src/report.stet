@@ -2,7 +2,7 @@
 import unicode
 import ./design { Design, Trial }
 import ./diagram { Diagrams }
-import ./envelope { Envelope }
+import ./envelope { Envelope, Rejected }
 import ./forces { Forces, whole_share }
 import ./load_case { LoadCase }
 import ./loads { Load }
@@ -12,34 +12,67 @@ import ./stations { Station }
 import ./wall { Metres, Section, Wall }
 
 pub fn design_text(cases: [LoadCase], trials: [Trial], best: Design) -> Text {
-  (wall, analysis) = (cases[0].wall, best.envelope.analyses[0])
-  [
-    summary(wall, best),
-    conditions(wall),
-    soil_table(wall),
-    trial_table(trials),
-    check_table(wall, cases[0].diagrams, analysis),
-    pressure_table(wall, analysis),
-  ].join("\n")
+  analyses = best.envelope.analyses
+  if cases is [only] {
+    return [
+      summary(cases, best),
+      inputs(only.wall),
+      trial_table(cases, trials),
+      workings(only, analyses[0]),
+    ].join("\n")
+  }
+
+  var parts: List<Text> = [
+    summary(cases, best),
+    case_table(cases, best.envelope),
+    trial_table(cases, trials),
+  ]
+  for i, case in cases {
+    parts += [heading(case), inputs(case.wall), workings(case, analyses[i])]
+  }
+
+  parts.join("\n")
 }
 
 // Shows what was tried, so that the engineer can see what to change.
 pub fn refusal_text(cases: [LoadCase], trials: [Trial]) -> Text {
-  [conditions(cases[0].wall), soil_table(cases[0].wall), trial_table(trials)].join("\n")
+  if cases is [only] {
+    return [inputs(only.wall), trial_table(cases, trials)].join("\n")
+  }
+
+  var parts: List<Text> = [trial_table(cases, trials)]
+  for case in cases { parts += [heading(case), inputs(case.wall)] }
+  parts.join("\n")
+}
+
+fn heading(case: LoadCase) -> Text { "CASE {case.name}\n" }
+
+fn inputs(wall: Wall) -> Text { [conditions(wall), soil_table(wall)].join("\n") }
+
+fn workings(case: LoadCase, analysis: Analysis) -> Text {
+  [check_table(case.wall, case.diagrams, analysis), pressure_table(case.wall, analysis)].join("\n")
 }
 
 // Gives each different reason once.
-pub fn refusal_reason(trials: [Trial]) -> Text {
+pub fn refusal_reason(cases: [LoadCase], trials: [Trial]) -> Text {
   var reasons = List<Text>()
   for trial in trials {
     match trial.outcome {
       :designed(_) => {}
       :no_section(_) => reasons.push_unique(no_section)
-      :rejected(rejected) => reasons.push_unique(rejected.why.reason)
+      :rejected(rejected) => reasons.push_unique(reason(cases, rejected))
     }
   }
 
   reasons.join("; ")
+}
+
+fn reason(cases: [LoadCase], rejected: Rejected) -> Text {
+  if cases.size > 1 and rejected.blamed is some(at) {
+    return "{cases[at].name}: {rejected.why.reason}"
+  }
+
+  rejected.why.reason
 }
 
 const no_section = "no section is strong enough"
@@ -73,7 +106,7 @@ type Tenths = Decimal(1)
 
 fn tenths(count: Int) -> Text { Tenths.units(count).text() }
 
-fn summary(wall: Wall, best: Design) -> Text {
+fn summary(cases: [LoadCase], best: Design) -> Text {
   // Each figure that the engineer orders from follows its own label.
   claim result.contains("Pile length   {metres(best.envelope.length)} m,")
   claim result.contains("Anchor        {metres(best.envelope.anchor)} m below the top")
@@ -83,7 +116,7 @@ fn summary(wall: Wall, best: Design) -> Text {
   claim result.contains("stressed to {stress(best.section, best.envelope.peak_bending)} of")
 
   envelope = best.envelope
-  floor = wall.excavation_depth.units
+  floor = cases.map(case => case.wall.excavation_depth.units).max() else panic("there's no case")
   section = best.section
   allowed = section.allowable_stress.text().without_trailing_zeros()
   mass = section.mass.text().without_trailing_zeros()
@@ -97,6 +130,37 @@ fn summary(wall: Wall, best: Design) -> Text {
     Section       {section.name}, {mass} kg/m2, stressed to {stress(section, envelope.peak_bending)} of {allowed} MPa
 
     """
+}
+
+fn case_table(cases: [LoadCase], envelope: Envelope) -> Text {
+  var rows: List<List<Text>> = [
+    ["Case", "Floor (m)", "Length alone (m)", "Force (kN)", "Bending (kNm)", "Governs"],
+  ]
+
+  design_cells = demand_cells(envelope)
+  for i, case in cases {
+    analysis = envelope.analyses[i]
+    cells: List<Text> = [
+      metres(analysis.length_alone()),
+      kilo(analysis.anchor_force()),
+      kilo(analysis.peak_bending()),
+    ]
+
+    var governs = List<Text>()
+    for column, demand in ["length", "force", "bending"] {
+      if cells[column] == design_cells[column] { governs.push(demand) }
+    }
+
+    rows.push([Text(case.name), "{case.wall.excavation_depth}"] + cells + [governs.join(", ")])
+  }
+
+  var text = "CASES (forces are for the chosen anchor and pile)\n"
+  text.add(unicode.format_table(rows, [:left, :right, :right, :right, :right]))
+  if envelope.analyses.all(analysis => analysis.length_alone() < envelope.length) {
+    text.add("No shorter pile holds in every case.\n")
+  }
+
+  text
 }
 
 // Repeats the conditions, so that one that was left out of the file is noticed.
@@ -140,7 +204,7 @@ fn soil_table(wall: Wall) -> Text {
   "SOIL\n" + unicode.format_table(rows, [:left, :right, :right, :right])
 }
 
-fn trial_table(trials: [Trial]) -> Text {
+fn trial_table(cases: [LoadCase], trials: [Trial]) -> Text {
   var rows: List<List<Text>> = [
     ["Depth (m)", "Length (m)", "Force (kN)", "Bending (kNm)", "Steel (kg)", "Section"],
   ]
@@ -149,7 +213,7 @@ fn trial_table(trials: [Trial]) -> Text {
     cells: List<Text> = match trial.outcome {
       :designed(design) => demand_cells(design.envelope) + [kilograms(design), design.section.name]
       :no_section(envelope) => demand_cells(envelope) + ["-", no_section]
-      :rejected(rejected) => ["-", "-", "-", "-", rejected.why.reason]
+      :rejected(rejected) => ["-", "-", "-", "-", reason(cases, rejected)]
     }
 
     rows.push([metres(trial.anchor)] + cells)
@@ -180,7 +244,7 @@ fn check_table(wall: Wall, diagrams: Diagrams, analysis: Analysis) -> Text {
   }
 
   rounded = max(for_balance, for_embedment)
-  if analysis.length() > rounded {
+  if analysis.length_alone() > rounded {
     text.add(
       "Rounded up to {metres(rounded)} m, the toe didn't hold, so the pile was made longer.\n"
     )
