@@ -3,6 +3,7 @@
 import math { pi }
 import ./design { Outcome }
 import ./diagram
+import ./envelope { Envelope, Rejected }
 import ./forces { Forces }
 import ./load_case
 import ./loads { Load }
@@ -206,12 +207,15 @@ fn model_rejection(wall: Wall, points: [Point], anchor: F64) -> Rejection? {
 
   ordered = lengths.first_where(toe => can_order(wall, toe)) else return :needs_deeper_soil
   for toe in [lengths[0], ordered] {
-    (share, pull) = equilibrium(points[..toe], anchor)
-    if share <= 0.0 { return :pushed_back }
-    if pull < 0.0 { return :anchor_would_push }
+    if unsuited(points[..toe], anchor) is some(why) { return why }
   }
 
   none
+}
+
+fn unsuited(pile: [Point], anchor: F64) -> Rejection? {
+  (share, pull) = equilibrium(pile, anchor)
+  if share <= 0.0 { :pushed_back } else if pull < 0.0 { :anchor_would_push } else { none }
 }
 
 fn expect_same_outcome(wall: Wall, points: [Point], anchor: F64, outcome: Outcome) {
@@ -274,4 +278,108 @@ test "the printed table has each boundary of a random wall" {
     reached = wall.layers.filter(layer => layer.bottom.units <= best.envelope.length)
     expect printed.join(" ") == reached.map(layer => layer.bottom.text()).join(" ")
   }
+}
+
+// Each case as a wall by itself, with Main first.
+pub fn separate_walls(main: Wall) -> List<Wall> {
+  var walls: List<Wall> = [main]
+  for case in main.cases {
+    var wall = main
+    if case.excavation_depth is some(depth) { wall.excavation_depth = depth }
+    if case.layers is some(layers) { wall.layers = layers }
+    if case.loads is some(loads) { wall.loads = loads }
+    if case.passive_factor is some(factor) { wall.passive_factor = factor }
+    if case.least_pressure_gradient is some(gradient) { wall.least_pressure_gradient = gradient }
+    if case.least_embedment is some(least) { wall.least_embedment = least }
+    if case.water is some(water) {
+      unit_weight = water.unit_weight else water_of(main).unit_weight
+      wall.water = Water { behind: water.behind, front: water.front, unit_weight }
+    }
+
+    walls.push(wall)
+  }
+
+  walls
+}
+
+data ModelCase { wall: Wall, points: List<Point> }
+
+// Every length that the case could have by itself, from the shortest up.
+fn ModelCase.lengths(self, anchor: F64) -> List<Int> {
+  lengths_that_hold(@wall, @points, anchor).filter(toe => can_order(@wall, toe))
+}
+
+// Fails as the level is rejected.
+fn model_shared_length(cases: [ModelCase], anchor: F64) -> Int {
+  for i, case in cases {
+    if model_rejection(case.wall, case.points, anchor) is some(why) {
+      fail Rejected { why, blamed: i }
+    }
+  }
+
+  choices = cases.map(case => Set.of(case.lengths(anchor)))
+  length = cases[0].lengths(anchor).first_where(toe => choices.all(lengths => lengths.has(toe)))
+    else fail Rejected { why: :needs_deeper_soil, blamed: none }
+
+  for i, case in cases {
+    if unsuited(case.points[..length], anchor) is some(why) { fail Rejected { why, blamed: i } }
+  }
+
+  length
+}
+
+fn expect_same_envelope(cases: [ModelCase], anchor: F64, envelope: Envelope) {
+  var found = List<Forces>()
+  for i, case in cases {
+    analysis = envelope.analyses[i]
+    expect analysis.balance_depth() == lengths_that_hold(case.wall, case.points, anchor)[0]
+    expect analysis.length_alone() == case.lengths(anchor)[0]
+    expect analysis.length() == envelope.length
+    for forces in [analysis.at_balance, analysis.as_ordered] {
+      pile = case.points[..forces.pile.toe]
+      expect_same_forces(pile, anchor, F64(case.wall.excavation_depth), forces)
+      found.push(forces)
+    }
+  }
+
+  expect found.map(forces => forces.anchor_force).max() == envelope.anchor_force
+  expect found.map(forces => forces.peak_bending).max() == envelope.peak_bending
+}
+
+// Compares one level with the model, and says what kind of outcome it has.
+fn compare_level(cases: [ModelCase], anchor: F64, outcome: Outcome) -> Text {
+  length = model_shared_length(cases, anchor) catch rejected {
+    expect outcome == :rejected(rejected)
+    case = cases[rejected.blamed else return "no shared pile"]
+    is_alone = model_rejection(case.wall, case.points, anchor) is not none
+    return if is_alone { "rejected alone" } else { "rejected at the shared length" }
+  }
+
+  envelope = match outcome {
+    :designed(design) => design.envelope
+    :no_section(envelope) => envelope
+    :rejected(_) => panic("the model has a pile for a level that was rejected")
+  }
+
+  expect envelope.length == length
+  expect_same_envelope(cases, anchor, envelope)
+  is_longer = envelope.analyses.all(analysis => analysis.length_alone() < length)
+  if is_longer { "longer than any case's" } else { "one case's length" }
+}
+
+test "random walls with load cases match the model, and every outcome comes up" {
+  set_time_limit(120s)
+  var counts = Map<Text, Int>()
+  for seed in 0..200 {
+    wall = random_walls.with_listed_cases(seed)
+    modelled =
+      separate_walls(wall).map(each => ModelCase { wall: each, points: model_points(each) })
+    cases = load_case.all_of(wall)
+    for i, case in modelled { expect_same_diagrams(case.points, cases[i].diagrams) }
+    for trial in design.solve(wall, cases).trials {
+      counts.increment(compare_level(modelled, F64(trial.anchor) / 1000.0, trial.outcome))
+    }
+  }
+
+  expect counts.size == 5 and counts.all((_, count) => count >= 5)
 }

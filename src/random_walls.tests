@@ -3,8 +3,8 @@ import random
 import ./design
 import ./load_case
 import ./loads { Line, Load, Strip, Uniform }
-import ./samples { clay, dry_sand_wall, sand }
-import ./wall { Layer, Metres, Section, Thousandths, Wall, Water }
+import ./samples { clay, crust_wall, dry_sand_wall, sand }
+import ./wall { CaseWater, Layer, ListedCase, Metres, Section, Thousandths, Wall, Water }
 
 // A scattered wall's levels fall anywhere. An awkward wall's levels coincide, and it uses every
 // optional part of the input.
@@ -138,6 +138,47 @@ fn with_boundary_at_toe(edit rng: random.Rng, wall: Wall) -> Wall {
   if rng.chance(0.6) { return split }
 
   Wall { ..split, layers: split.layers.filter(layer => layer.bottom.units <= depth) }
+}
+
+// A wall with up to four listed cases. A crust over soft clay, or high water behind stiff clay,
+// makes it likely that one case's pile doesn't suit another.
+pub fn with_listed_cases(seed: Int) -> Wall {
+  var rng = random.new(seed)
+  var wall = awkward_wall(edit rng)
+  if rng.chance(0.4) {
+    wall = Wall { ..crust_wall(), anchor_depths: [0, 1, 2.5], sections: wall.sections }
+    if rng.chance(0.3) { wall.layers = [sand(6), clay(20, 200.0)] }
+    if rng.chance(0.3) {
+      wall.water = Water { behind: 20, front: 6, unit_weight: 10.0 }
+    }
+  }
+
+  Wall { ..wall, cases: List.filled_by(1 + rng.below(4), i => listed_case(edit rng, wall, "C{i}")) }
+}
+
+// Takes each part from another random wall, or leaves it out.
+fn listed_case(edit rng: random.Rng, main: Wall, name: Str) -> ListedCase {
+  other = scattered_wall(edit rng)
+  var case = ListedCase { name }
+  floor = Metres.units(main.excavation_depth.units + rng.between(-1000, 1500))
+  if rng.chance(0.3) and floor > 0 and main.anchor_depths.all(depth => depth < floor) {
+    case.excavation_depth = floor
+  }
+
+  if rng.chance(0.2) { case.layers = other.layers }
+  if rng.chance(0.3) and other.water is some(water) {
+    case.water = CaseWater {
+      behind: water.behind,
+      front: water.front,
+      unit_weight: if rng.chance(0.5) { between(edit rng, 9.0, 13.0) } else { none },
+    }
+  }
+
+  if rng.chance(0.3) { case.loads = other.loads }
+  if rng.chance(0.3) { case.passive_factor = other.passive_factor }
+  if rng.chance(0.3) { case.least_pressure_gradient = other.least_pressure_gradient }
+  if rng.chance(0.3) { case.least_embedment = other.least_embedment }
+  case
 }
 
 test "awkward walls that get a design have each awkward feature" {
