@@ -169,6 +169,33 @@ test "every figure that's printed for a random wall is right" with scenarios {
   )
 }
 
+test "every figure that's printed for a random wall with load cases is right" with scenarios {
+  set_time_limit(120s)
+  with_tool(
+    () => for seed in 0..150 {
+      described = random_walls.with_listed_cases(seed)
+      read_back.expect_right_report(described, run_command("", input: json.encode(described)))
+    }
+  )
+}
+
+// The exit code, and the DESIGN block if there is one.
+fn printed_design(described: wall.Wall) -> (Int, Text?) {
+  run = run_command("", input: json.encode(described))
+  (run.exit_code, if run.exit_code == 0 { run.stdout.cut_text("\n\n").0 } else { none })
+}
+
+test "reordering the listed cases never changes the printed design" with scenarios {
+  set_time_limit(120s)
+  with_tool(
+    () => for seed in 0..100 {
+      described = random_walls.with_listed_cases(seed)
+      reordered = wall.Wall { ..described, cases: described.cases.reversed() }
+      expect printed_design(reordered) == printed_design(described)
+    }
+  )
+}
+
 test "the demands at the balance depth are printed when they're the worse ones" with scenarios {
   // That's rare in the random walls. The first of these has the worse force there, and the second
   // has the worse bending.

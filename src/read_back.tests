@@ -2,6 +2,7 @@
 // that lays out the report.
 import server/scenarios { CommandResult }
 import ./design { Design, Trial }
+import ./envelope { Envelope }
 import ./forces { Forces }
 import ./load_case
 import ./model { Point }
@@ -107,10 +108,20 @@ fn demands(analysis: Analysis) -> (Int, Int) {
   (max(first.anchor_force, second.anchor_force), max(first.peak_bending, second.peak_bending))
 }
 
-fn expect_summary(wall: Wall, best: Design, report: Str) {
-  (pile, section, floor) =
-    (best.envelope.analyses[0].as_ordered.pile, best.section, wall.excavation_depth.units)
-  (force, bending) = demands(best.envelope.analyses[0])
+fn worst_demands(envelope: Envelope) -> (Int, Int) {
+  var force = 0, bending = 0
+  for (case_force, case_bending) in envelope.analyses.map(demands) {
+    force = max(force, case_force)
+    bending = max(bending, case_bending)
+  }
+
+  (force, bending)
+}
+
+fn expect_summary(walls: [Wall], best: Design, report: Str) {
+  (pile, section) = (best.envelope.analyses[0].as_ordered.pile, best.section)
+  floor = walls.map(wall => wall.excavation_depth.units).sorted()[walls.size - 1]
+  (force, bending) = worst_demands(best.envelope)
   stress = rounded_up(bending * 1000, section.modulus.units)
   (mass, allowed) = (F64(section.mass), F64(section.allowable_stress))
   (depth, height) = (in_metres(pile.anchor), in_metres(floor - pile.anchor))
@@ -163,9 +174,40 @@ fn expect_soil(wall: Wall, report: Str) {
   }
 }
 
-fn demand_cells(analysis: Analysis) -> List<Text> {
-  (force, bending) = demands(analysis)
-  [in_metres(analysis.as_ordered.pile.toe), rounded_up(force, 1000), rounded_up(bending, 1000)]
+fn demand_cells(envelope: Envelope) -> List<Text> {
+  (force, bending) = worst_demands(envelope)
+  length = envelope.analyses[0].as_ordered.pile.toe
+  [in_metres(length), rounded_up(force, 1000), rounded_up(bending, 1000)]
+}
+
+fn case_names(wall: Wall) -> List<Text> { [Text("Main")] + wall.cases.map(case => Text(case.name)) }
+
+fn expect_cases(walls: [Wall], envelope: Envelope, report: Str) {
+  (printed, ordered) = (rows(report, "CASES")[1..], demand_cells(envelope))
+  var expected = List<List<Text>>()
+  for i, name in case_names(walls[0]) {
+    (force, bending) = demands(envelope.analyses[i])
+    var row: List<Text> = [
+      name,
+      in_metres(walls[i].excavation_depth.units),
+      in_metres(envelope.analyses[i].alone.pile.toe),
+      rounded_up(force, 1000),
+      rounded_up(bending, 1000),
+    ]
+
+    var governs = List<Text>()
+    if row[2] == ordered[0] { governs.push("length") }
+    if row[3] == ordered[1] { governs.push("force") }
+    if row[4] == ordered[2] { governs.push("bending") }
+    if not governs.is_empty() { row.push(governs.join(", ")) }
+    expected.push(row)
+  }
+
+  if expected.all(row => row[2] != ordered[0]) {
+    expected.push(["No shorter pile holds in every case."])
+  }
+
+  expect printed == expected
 }
 
 fn expect_trials(wall: Wall, trials: [Trial], report: Str) {
@@ -175,13 +217,19 @@ fn expect_trials(wall: Wall, trials: [Trial], report: Str) {
     row = printed[1 + i]
     match trial.outcome {
       :designed(Design { envelope, section }) => {
-        analysis = envelope.analyses[0]
-        expect row[1..4] == demand_cells(analysis) and row[5] == section.name
-        expect shows(row[4], F64(section.mass) * F64(analysis.as_ordered.pile.toe) / 1000.0)
+        expect row[1..4] == demand_cells(envelope) and row[5] == section.name
+        expect shows(row[4], F64(section.mass) * F64(envelope.length) / 1000.0)
       }
       :no_section(envelope) =>
-        expect row[1..] == demand_cells(envelope.analyses[0]) + ["-", "no section is strong enough"]
-      :rejected(rejected) => expect row[1..] == ["-", "-", "-", "-", Text(rejected.why.reason)]
+        expect row[1..] == demand_cells(envelope) + ["-", "no section is strong enough"]
+      :rejected(rejected) => {
+        var reason = Text(rejected.why.reason)
+        if rejected.blamed is some(at) and not wall.cases.is_empty() {
+          reason = "{case_names(wall)[at]}: {reason}"
+        }
+
+        expect row[1..] == ["-", "-", "-", "-", reason]
+      }
     }
   }
 }
@@ -215,7 +263,7 @@ fn expect_checks(wall: Wall, points: [Point], analysis: Analysis, report: Str) {
     notes.push("The least embedment needs a pile of {in_metres(first_try)} m.")
   }
 
-  if analysis.length() != first_try {
+  if analysis.length_alone() != first_try {
     notes.push(
       "Rounded up to {in_metres(first_try)} m, the toe didn't hold, so the pile was made longer."
     )
@@ -224,26 +272,53 @@ fn expect_checks(wall: Wall, points: [Point], analysis: Analysis, report: Str) {
   expect printed[8..].map(row => row[0]) == notes
 }
 
+// The part of the report that's about each case.
+fn case_reports(wall: Wall, report: Str) -> List<Text> {
+  if wall.cases.is_empty() { return [report] }
+
+  parts = report.split_text("\nCASE ").list()[1..].map(part => Text(part))
+  expect parts.map(part => Text(part.cut('\n').0)) == case_names(wall)
+  parts
+}
+
 // The solution itself is compared with the model in model.tests.
 pub fn expect_right_report(wall: Wall, run: CommandResult) {
   solution = design.solve(wall, load_case.all_of(wall))
-  expect_conditions(wall, run.stdout)
-  expect_soil(wall, run.stdout)
+  (walls, reports) = (model.separate_walls(wall), case_reports(wall, run.stdout))
   expect_trials(wall, solution.trials, run.stdout)
+  for i, report in reports {
+    expect_conditions(walls[i], report)
+    expect_soil(walls[i], report)
+  }
 
   titles = run.stdout.split_text("\n\n").filter_map(text => text.words().first()).join(" ")
   best = solution.best else {
     var reasons = List<Text>()
     for row in rows(run.stdout, "ANCHOR LEVELS TRIED")[1..] { reasons.push_unique(row[5]) }
     expect run.stderr == "sheetpile: the wall is refused: {reasons.join("; ")}\n"
-    expect run.exit_code == 1 and titles == "CONDITIONS SOIL ANCHOR"
+    expect run.exit_code == 1
+    if wall.cases.is_empty() {
+      expect titles == "CONDITIONS SOIL ANCHOR"
+    } else {
+      expect titles == "ANCHOR" + " CASE CONDITIONS SOIL".repeat(walls.size)
+    }
+
     return
   }
 
   expect (run.exit_code, run.stderr) == (0, "")
-  expect titles == "DESIGN CONDITIONS SOIL ANCHOR CHECKS PRESSURES"
-  points = model.model_points(wall)
-  expect_summary(wall, best, run.stdout)
-  expect_checks(wall, points, best.envelope.analyses[0], run.stdout)
-  expect_pressures(wall, points, best.envelope.analyses[0], run.stdout)
+  expect_summary(walls, best, run.stdout)
+  if wall.cases.is_empty() {
+    expect titles == "DESIGN CONDITIONS SOIL ANCHOR CHECKS PRESSURES"
+  } else {
+    expect titles
+      == "DESIGN CASES ANCHOR" + " CASE CONDITIONS SOIL CHECKS PRESSURES".repeat(walls.size)
+    expect_cases(walls, best.envelope, run.stdout)
+  }
+
+  for i, report in reports {
+    points = model.model_points(walls[i])
+    expect_checks(walls[i], points, best.envelope.analyses[i], report)
+    expect_pressures(walls[i], points, best.envelope.analyses[i], report)
+  }
 }
