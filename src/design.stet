@@ -103,6 +103,24 @@ spec fn can_bear(design: Design, case: LoadCase, pile: forces.Pile) -> Bool {
     and forces.anchor_force_of(case.diagrams, pile) <= design.envelope.anchor_force * forces.newton
 }
 
+proof fn a_fair_design_bears_every_case(
+  wall: Wall,
+  cases: [LoadCase],
+  trial: Trial,
+  design: Design,
+) {
+  require is_fair(wall, cases, trial), trial.outcome == :designed(design)
+  claim every i, case in cases {
+    can_bear(design, case, design.envelope.analyses[i].as_ordered.pile)
+      and can_bear(design, case, design.envelope.analyses[i].at_balance.pile)
+  } by {
+    analysis = design.envelope.analyses[i]
+    prove one_case.is_right(case.wall, case.diagrams, trial.anchor, analysis)
+    prove analysis.peak_bending() <= design.envelope.peak_bending
+    prove analysis.anchor_force() <= design.envelope.anchor_force
+  }
+}
+
 // With no best design, the wall is refused.
 pub data Solution { trials: List<Trial>, best: Design? }
 
@@ -218,6 +236,19 @@ pub fn solve(wall: Wall, cases: [LoadCase]) -> Solution {
   } by {
     if trial.outcome is :rejected(Rejected { blamed: some(at), .. }) {
       one_case.the_soil_is_lacking(cases[at].wall, cases[at].diagrams, trial.anchor)
+    }
+  }
+
+  prove every trial in trials {
+    if trial.outcome is :designed(design) {
+      every i, case in cases {
+        can_bear(design, case, design.envelope.analyses[i].as_ordered.pile)
+          and can_bear(design, case, design.envelope.analyses[i].at_balance.pile)
+      }
+    }
+  } by {
+    if trial.outcome is :designed(design) {
+      a_fair_design_bears_every_case(wall, cases, trial, design)
     }
   }
 

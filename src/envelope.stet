@@ -1,6 +1,5 @@
 // The one pile that all the load cases share at an anchor level, and the worst forces in it.
 import ./diagram { Level }
-import ./embedment { balances_at }
 import ./forces
 import ./load_case { LoadCase }
 import ./one_case { Analysis }
@@ -17,15 +16,8 @@ pub data Envelope {
 // `blamed` is the case's position. It's none if the cases only fail to share a pile.
 pub data Rejected { why: Rejection, blamed: Size? }
 
-// True if a pile would do in this case, and reaches a depth at which its moments balance.
-pub spec fn serves(case: LoadCase, anchor: Int, length: Int) -> Bool {
-  one_case.would_do(case.wall, case.diagrams, anchor, length) and any depth in 0..=length {
-    balances_at(case.diagrams, anchor, case.wall.excavation_depth.units, depth)
-  }
-}
-
 pub spec fn serves_all(cases: [LoadCase], anchor: Int, length: Int) -> Bool {
-  every case in cases { serves(case, anchor, length) }
+  every case in cases { one_case.serves(case.wall, case.diagrams, anchor, length) }
 }
 
 pub spec fn is_shared_length(cases: [LoadCase], anchor: Int, length: Int) -> Bool {
@@ -65,6 +57,10 @@ spec fn is_first_to_reject(cases: [LoadCase], anchor: Level, at: Int, why: Rejec
     and every earlier in 0..at { stands_alone(cases[earlier], anchor) }
 }
 
+spec fn suits(case: LoadCase, anchor: Level, length: Level) -> Bool {
+  every why: Rejection { not forces.is_unsuited(case.diagrams, anchor, length, why) }
+}
+
 spec fn is_first_unsuited(
   cases: [LoadCase],
   anchor: Level,
@@ -74,11 +70,7 @@ spec fn is_first_unsuited(
 ) -> Bool {
   0 <= at < cases.size
     and forces.is_unsuited(cases[at].diagrams, anchor, length, why)
-    and every earlier in 0..at {
-      every other: Rejection {
-        not forces.is_unsuited(cases[earlier].diagrams, anchor, length, other)
-      }
-    }
+    and every earlier in 0..at { suits(cases[earlier], anchor, length) }
 }
 
 // A level is rejected by the first case that would do so alone. Failing that, it's rejected if no
@@ -109,10 +101,17 @@ fn analyse_alone(cases: [LoadCase], anchor: Level) -> List<Analysis> {
 
   var analyses = List<Analysis>()
   for i, case in cases {
+    invariant analyses.size == i
+    invariant every done in 0..i { stands_alone(cases[done], anchor) }
+    invariant every done in 0..i {
+      one_case.is_right(cases[done].wall, cases[done].diagrams, anchor, analyses[done])
+    }
+
     analysis = one_case.analyse(case.wall, case.diagrams, anchor) catch why {
       fail Rejected { why, blamed: i }
     }
 
+    proof one_case.no_reason_to_reject(case.wall, case.diagrams, anchor, analysis)
     analyses.push(analysis)
   }
 
@@ -163,10 +162,19 @@ pub fn analyse(cases: [LoadCase], anchor: Level) -> Envelope {
 
   var analyses = List<Analysis>()
   for i, case in cases {
+    invariant analyses.size == i
+    invariant every done in 0..i { suits(cases[done], anchor, length) }
+    invariant every done in 0..i {
+      one_case.is_right(cases[done].wall, cases[done].diagrams, anchor, analyses[done])
+        and analyses[done].length() == length
+    }
+
     analysis = one_case.lengthened(case.diagrams, alone[i], length) catch why {
+      prove is_first_unsuited(cases, anchor, length, i, why)
       fail Rejected { why, blamed: i }
     }
 
+    proof one_case.no_reason_to_reject(case.wall, case.diagrams, anchor, analysis)
     analyses.push(analysis)
   }
 
@@ -185,6 +193,33 @@ pub spec fn are_among(cases: [LoadCase], others: [LoadCase]) -> Bool {
   }
 }
 
+proof fn the_same_lengths_serve(cases: [LoadCase], others: [LoadCase], anchor: Level) {
+  require are_among(cases, others), are_among(others, cases)
+  claim every length: Int {
+    serves_all(cases, anchor, length) == serves_all(others, anchor, length)
+  }
+}
+
+proof fn more_cases_are_no_better(
+  cases: [LoadCase],
+  others: [LoadCase],
+  anchor: Level,
+  envelope: Envelope,
+  other: Envelope,
+) {
+  require are_among(cases, others), envelope.length == other.length
+  require is_right(cases, anchor, envelope), is_right(others, anchor, other)
+  claim envelope.anchor_force <= other.anchor_force and envelope.peak_bending <= other.peak_bending
+
+  prove every i, analysis in envelope.analyses {
+    analysis.anchor_force() <= other.anchor_force and analysis.peak_bending() <= other.peak_bending
+  } by {
+    if others.find_where(case => identical(cases[i], case)) is some(at) {
+      one_case.is_unique(cases[i].wall, cases[i].diagrams, anchor, analysis, other.analyses[at])
+    }
+  }
+}
+
 // The same cases, in any order, have only one right pile and one pair of worst forces.
 pub proof fn is_unique(
   cases: [LoadCase],
@@ -198,6 +233,10 @@ pub proof fn is_unique(
   claim envelope.length == other.length
   claim envelope.anchor_force == other.anchor_force
   claim envelope.peak_bending == other.peak_bending
+
+  the_same_lengths_serve(cases, others, anchor)
+  more_cases_are_no_better(cases, others, anchor, envelope, other)
+  more_cases_are_no_better(others, cases, anchor, other, envelope)
 }
 
 pub proof fn no_reason_to_reject(
@@ -209,4 +248,20 @@ pub proof fn no_reason_to_reject(
 ) {
   require are_among(cases, others), are_among(others, cases), is_right(cases, anchor, envelope)
   claim not is_justified(others, anchor, rejected)
+
+  the_same_lengths_serve(cases, others, anchor)
+  prove every i, case in cases {
+    stands_alone(case, anchor) and suits(case, anchor, envelope.length)
+  } by {
+    one_case.no_reason_to_reject(case.wall, case.diagrams, anchor, envelope.analyses[i])
+  }
+
+  prove every case in others {
+    stands_alone(case, anchor) and suits(case, anchor, envelope.length)
+  }
+
+  prove is_shared_length(others, anchor, envelope.length)
+  prove every length: Level {
+    if is_shared_length(others, anchor, length) { length == envelope.length }
+  }
 }

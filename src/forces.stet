@@ -101,10 +101,11 @@ pub proof fn equilibrium_is_unique(diagrams: Diagrams, pile: Pile, other: Pile) 
   claim pile == other
 }
 
-pub proof fn the_peak_is_unique(diagrams: Diagrams, forces: Forces, other: Forces) {
+pub proof fn the_figures_are_unique(diagrams: Diagrams, forces: Forces, other: Forces) {
   require forces.pile.anchor == other.pile.anchor, forces.pile.toe == other.pile.toe
   require are_right(diagrams, forces), are_right(diagrams, other)
   claim forces.peak_bending == other.peak_bending
+  claim forces.anchor_force == other.anchor_force
 
   equilibrium_is_unique(diagrams, forces.pile, other.pile)
 }

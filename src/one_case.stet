@@ -24,7 +24,7 @@ pub fn Analysis.peak_bending(self) -> Int {
 }
 
 // True if the toe would hold at a length that can be ordered.
-pub spec fn would_do(wall: Wall, diagrams: Diagrams, anchor: Int, length: Int) -> Bool {
+spec fn would_do(wall: Wall, diagrams: Diagrams, anchor: Int, length: Int) -> Bool {
   wall.excavation_depth.units < length <= diagrams.soil_depth()
     and length - wall.excavation_depth.units >= wall.least_embedment.units
     and length % wall.length_increment.units == 0
@@ -37,6 +37,14 @@ pub fn will_do(wall: Wall, diagrams: Diagrams, anchor: Level, length: Level) -> 
   length % wall.length_increment.units == 0
     and wall.shortest_pile() <= length <= diagrams.soil_depth()
     and embedment.holds(diagrams, anchor, length)
+}
+
+// True if a pile would do, and reaches a depth at which the moments balance. That makes it at least
+// as long as this case needs alone.
+pub spec fn serves(wall: Wall, diagrams: Diagrams, anchor: Int, length: Int) -> Bool {
+  would_do(wall, diagrams, anchor, length) and any depth in 0..=length {
+    balances_at(diagrams, anchor, wall.excavation_depth.units, depth)
+  }
 }
 
 pub spec fn no_length_would_do(wall: Wall, diagrams: Diagrams, anchor: Int, shortest: Int) -> Bool {
@@ -160,6 +168,41 @@ pub fn lengthened(diagrams: Diagrams, analysis: Analysis, length: Level) -> Anal
   Analysis { ..analysis, as_ordered: forces.analyse(diagrams, analysis.anchor(), length) }
 }
 
+pub proof fn is_unique(
+  wall: Wall,
+  diagrams: Diagrams,
+  anchor: Level,
+  analysis: Analysis,
+  other: Analysis,
+) {
+  require is_right(wall, diagrams, anchor, analysis), is_right(wall, diagrams, anchor, other)
+  require analysis.length() == other.length()
+  claim analysis.anchor_force() == other.anchor_force()
+  claim analysis.peak_bending() == other.peak_bending()
+
+  forces.the_figures_are_unique(diagrams, analysis.at_balance, other.at_balance)
+  forces.the_figures_are_unique(diagrams, analysis.as_ordered, other.as_ordered)
+}
+
+pub proof fn no_reason_to_reject(
+  wall: Wall,
+  diagrams: Diagrams,
+  anchor: Level,
+  analysis: Analysis,
+) {
+  require is_right(wall, diagrams, anchor, analysis)
+  claim every why: Rejection { not is_justified(wall, diagrams, anchor, why) } by {
+    forces.no_reason_to_reject(diagrams, analysis.at_balance.pile, why)
+    forces.no_reason_to_reject(diagrams, analysis.alone.pile, why)
+  }
+
+  claim every why: Rejection {
+    not forces.is_unsuited(diagrams, anchor, analysis.length(), why)
+  } by {
+    forces.no_reason_to_reject(diagrams, analysis.as_ordered.pile, why)
+  }
+}
+
 // Once the toe kicks out at some depth, it does so at every longer length that can be ordered.
 pub spec fn no_length_stops_the_toe(wall: Wall, diagrams: Diagrams, anchor: Int) -> Bool {
   every length in 0..=diagrams.soil_depth() {
@@ -184,7 +227,12 @@ pub proof fn the_soil_is_lacking(wall: Wall, diagrams: Diagrams, anchor: Level) 
 // at one length stays so at every longer one.
 pub proof fn something_pushes_back(wall: Wall, diagrams: Diagrams, anchor: Level) {
   require diagram.resists_only_below(diagrams, wall.excavation_depth.units)
-  require anchor < wall.excavation_depth.units, is_justified(wall, diagrams, anchor, :pushed_back)
+  require anchor < wall.excavation_depth.units
+  require is_justified(wall, diagrams, anchor, :pushed_back) or any length: Level {
+    serves(wall, diagrams, anchor, length)
+      and forces.is_unsuited(diagrams, anchor, length, :pushed_back)
+  }
+
   claim any pressure in diagrams.pushing.pressures { pressure < 0 }
 
   (pushing, floor) = (diagrams.pushing.pressures, wall.excavation_depth.units)
