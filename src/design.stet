@@ -1,4 +1,6 @@
 // Tries each permitted anchor level, and chooses among them.
+part reordering
+
 import ./diagram { Level }
 import ./embedment { is_held }
 import ./envelope { Envelope, Rejected }

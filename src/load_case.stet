@@ -21,19 +21,28 @@ pub fn LoadCase.new(take name: Name, take wall: Wall) -> LoadCase {
   LoadCase { name, wall, diagrams }
 }
 
+spec fn is_made_from(case: LoadCase, name: Str, wall: Wall) -> Bool {
+  case.name == name
+    and identical(case.wall, wall)
+    and diagram.build(wall) returns diagrams
+    and identical(case.diagrams, diagrams)
+}
+
 pub fn all_of(wall: Wall) -> List<LoadCase> {
   // Main comes first, and no listed case is left out.
   claim if succeeds {
     result.size == 1 + wall.cases.size
-      and identical(result[0].wall, wall)
-      and every i, listed in wall.cases { identical(result[1 + i].wall, wall.in_case(listed)) }
+      and is_made_from(result[0], main_case, Wall { ..wall, cases: [] })
+      and every i, listed in wall.cases {
+        is_made_from(result[1 + i], listed.name, wall.in_case(listed))
+      }
   }
 
   claim if succeeds {
     every case in result { case.wall.length_increment == wall.length_increment }
   }
 
-  var cases: List<LoadCase> = [LoadCase(main_case, wall)]
+  var cases: List<LoadCase> = [LoadCase(main_case, Wall { ..wall, cases: [] })]
   for listed in wall.cases { cases.push(LoadCase(listed.name, wall.in_case(listed))) }
   cases
 }

@@ -59,9 +59,11 @@ pub type AnchorDepths = List<Depth> where it.size > 0, "needs at least one depth
 
 pub type Sections = List<Section>
   where it.size > 0, "needs at least one section",
-    are_distinct(it.map(section => Text(section.name))), "two sections have the same name"
+    has_distinct_names(it), "two sections have the same name"
 
-fn are_distinct(names: [Text]) -> Bool { Set.of(names).size == names.size }
+fn has_distinct_names(sections: [Section]) -> Bool {
+  Set.of(sections.map(section => Text(section.name))).size == sections.size
+}
 
 // The name of the case that the file's own conditions make.
 pub const main_case = "Main"
@@ -82,7 +84,9 @@ pub data CaseWater { behind: Depth, front: Depth, unit_weight: Positive? = none 
 
 pub type ListedCases = List<ListedCase>
   where it.size <= 20, "can have at most 20 cases",
-    are_distinct(it.map(case => Text(case.name))), "two cases have the same name",
+    every i in 0..it.size {
+      every before in 0..i { it[before].name != it[i].name }
+    }, "two cases have the same name",
     it.all(case => case.name != main_case), "Main is the name of the file's own conditions"
 
 pub data Wall {

@@ -1,0 +1,155 @@
+// The proof that the order of the load cases never changes the design.
+part of design
+
+// All that the engineer orders from.
+spec fn are_alike(design: Design, other: Design) -> Bool {
+  design.section == other.section
+    and design.envelope.anchor == other.envelope.anchor
+    and design.envelope.length == other.envelope.length
+    and design.envelope.anchor_force == other.envelope.anchor_force
+    and design.envelope.peak_bending == other.envelope.peak_bending
+}
+
+spec fn design_of(trial: Trial) -> Design? {
+  if trial.outcome is :designed(design) { design } else { none }
+}
+
+spec fn agree(design: Design?, other: Design?) -> Bool {
+  match design {
+    some(first) => other is some(second) and are_alike(first, second)
+    none => other is none
+  }
+}
+
+proof fn a_level_ignores_the_order(
+  wall: Wall,
+  cases: [LoadCase],
+  others: [LoadCase],
+  trial: Trial,
+  other: Trial,
+) {
+  require envelope.are_among(cases, others), envelope.are_among(others, cases)
+  require trial.anchor == other.anchor, is_fair(wall, cases, trial), is_fair(wall, others, other)
+  claim if trial.outcome is :designed(design) {
+    other.outcome is :designed(second) and are_alike(design, second)
+  }
+
+  if trial.outcome is :designed(design) {
+    match other.outcome {
+      :designed(Design { envelope: shared, .. }) | :no_section(shared) =>
+        envelope.is_unique(cases, others, trial.anchor, design.envelope, shared)
+      :rejected(rejected) =>
+        envelope.no_reason_to_reject(cases, others, trial.anchor, design.envelope, rejected)
+    }
+  }
+}
+
+// These are the claims of `solve` that leave it no choice.
+spec fn is_solution(wall: Wall, cases: [LoadCase], solution: Solution) -> Bool {
+  solution.trials.size == wall.anchor_depths.size
+    and is_chosen(solution)
+    and every i, trial in solution.trials {
+      trial.anchor == wall.anchor_depths[i].units and is_fair(wall, cases, trial)
+    }
+}
+
+spec fn is_chosen(solution: Solution) -> Bool {
+  best = solution.best else return every trial in solution.trials { design_of(trial) is none }
+
+  wins_its_ties(best, solution.trials)
+    and (any trial in solution.trials { trial.outcome == :designed(best) })
+    and every trial in solution.trials {
+      if trial.outcome is :designed(other) { steel_of(best) <= steel_of(other) }
+    }
+}
+
+proof fn like_trials_give_like_designs(first: Solution, second: Solution) {
+  require is_chosen(first), is_chosen(second), first.trials.size == second.trials.size
+  require every i, trial in first.trials { agree(design_of(trial), design_of(second.trials[i])) }
+  claim agree(first.best, second.best)
+
+  if first.best is some(best) and second.best is some(other) {
+    at = first.trials.find_where(trial => trial.outcome == :designed(best)) else return
+    other_at = second.trials.find_where(trial => trial.outcome == :designed(other)) else return
+    prove agree(best, design_of(second.trials[at]))
+    prove agree(design_of(first.trials[other_at]), other)
+    prove steel_of(best) == steel_of(other)
+    prove best.envelope.anchor_force == other.envelope.anchor_force
+    prove at == other_at
+  }
+}
+
+proof fn solutions_agree(
+  wall: Wall,
+  cases: [LoadCase],
+  others: [LoadCase],
+  first: Solution,
+  second: Solution,
+) {
+  require envelope.are_among(cases, others), envelope.are_among(others, cases)
+  require is_solution(wall, cases, first), is_solution(wall, others, second)
+  claim agree(first.best, second.best)
+
+  prove every i, trial in first.trials { agree(design_of(trial), design_of(second.trials[i])) } by {
+    a_level_ignores_the_order(wall, cases, others, trial, second.trials[i])
+    a_level_ignores_the_order(wall, others, cases, second.trials[i], trial)
+  }
+
+  like_trials_give_like_designs(first, second)
+}
+
+// Two walls with the same levels, sections and cases get the same design, or are both refused.
+pub proof fn the_order_is_ignored(
+  wall: Wall,
+  cases: [LoadCase],
+  reordered: Wall,
+  others: [LoadCase],
+) {
+  require wall.anchor_depths == reordered.anchor_depths, wall.sections == reordered.sections
+  require cases.size > 0, envelope.are_among(cases, others), envelope.are_among(others, cases)
+  require every case in cases {
+    every depth in wall.anchor_depths { depth < case.wall.excavation_depth }
+  }
+
+  claim if solve(wall, cases) returns first {
+    if solve(reordered, others) returns second { agree(first.best, second.best) }
+  }
+
+  if solve(wall, cases) returns first {
+    if solve(reordered, others) returns second {
+      solutions_agree(wall, cases, others, first, second)
+    }
+  }
+}
+
+// Listing a file's cases in another order gives the same cases, as the lemma above requires.
+pub proof fn the_cases_are_kept(wall: Wall, reordered: Wall) {
+  require identical(reordered, Wall { ..wall, cases: reordered.cases })
+  require every case in wall.cases {
+    any other in reordered.cases { identical(case, other) }
+  }
+
+  claim if load_case.all_of(wall) returns cases {
+    if load_case.all_of(reordered) returns others { envelope.are_among(cases, others) }
+  }
+
+  if load_case.all_of(wall) returns cases {
+    if load_case.all_of(reordered) returns others {
+      prove identical(cases[0], others[0])
+      prove every i, listed in wall.cases {
+        any other in others { identical(cases[1 + i], other) }
+      } by {
+        if reordered.cases.find_where(other => identical(listed, other)) is some(at) {
+          prove identical(wall.in_case(listed), reordered.in_case(reordered.cases[at]))
+          prove identical(cases[1 + i], others[1 + at])
+        }
+      }
+
+      prove every i in 1..cases.size {
+        any other in others { identical(cases[i], other) }
+      } by {
+        prove wall.cases[i - 1].name == cases[i].name
+      }
+    }
+  }
+}
