@@ -35,9 +35,39 @@ of the wall, with at most three decimal places, down to 1000 m. The ground behin
 | `least_embedment` | Optional: the least length of pile below the floor, from 0 to 1000 m, else 1 |
 | `length_increment` | Piles are ordered in multiples of this (m) |
 | `sections` | `name`, `mass` (kg/m² of wall), `modulus` (cm³/m) and `allowable_stress` (MPa) |
+| `cases` | Optional: up to 20 more [load cases](#load-cases) that the same wall has to stand in |
 
 For undrained clay, give a friction angle of 0 and its shear strength as `cohesion`. Give total
 weights and not buoyant ones, since the command takes off the water's weight itself.
+
+## Load cases
+Don't run each set of conditions separately and take the worst figures, because the longest pile
+changes the others' forces. List them as `cases`, and they share one anchor level, length and section.
+[examples/quay_cases.json](examples/quay_cases.json) adds these to the quay:
+
+    "cases": [
+      {"name": "No loads", "loads": []},
+      {"name": "No least pressure", "least_pressure_gradient": 0},
+      {"name": "Low tide", "water": {"behind": 2.0, "front": 3.4}}
+    ]
+
+`tmp/main examples/quay_cases.json` prints [examples/quay_cases.txt](examples/quay_cases.txt). Low tide
+moves the anchor down to 2 m, and this follows the design:
+
+    CASES (forces are for the chosen anchor and pile)
+    Case               Floor (m)  Length alone (m)  Force (kN)  Bending (kNm)  Governs
+    Main                   7.000            11.000       149.3          232.0  length
+    No loads               7.000            10.500       107.6          196.9
+    No least pressure      7.000            11.000       149.3          232.0  length
+    Low tide               7.000            11.000       159.5          257.7  length, force, bending
+
+Then come the levels tried, and each case's conditions, checks and pressures.
+
+The file's own conditions are the first case, `Main`. Each listed case has a `name` of its own, and may
+give `excavation_depth`, `layers`, `water`, `loads`, `passive_factor`, `least_pressure_gradient` and
+`least_embedment`. What it leaves out is Main's, and what it gives replaces Main's whole, except that
+water with no `unit_weight` keeps Main's. For a dry case of a wet wall, put both levels below the soil.
+Cases aren't combined with each other, so a crane at low tide needs a case that has both.
 
 ## The method
 It uses free earth support, with one row of horizontal anchors.
@@ -57,39 +87,46 @@ It uses free earth support, with one row of horizontal anchors.
    just balance, and the larger of each is used.
 5. The level that needs the least steel wins. If no level works, the wall is refused.
 
+With load cases, a level is rejected if any case would reject it alone. The pile is the shortest that's
+as long as each case needs, is within every case's soil and holds in every case. Step 4 then uses each
+case's own balance depth and that shared length, and the largest force and bending are the level's.
+
 It doesn't check seepage, piping, base heave, overall stability, deflection, corrosion, driving or
 the anchorage itself. A crack in clay gets no water above the level behind, beyond the least
 pressure, and the default gradient is about half that of a flooded crack.
-All the loads act together, and one near the wall can shorten the pile, so run the wall without them too.
-The least pressure above a low anchor can also shorten the pile and lower the bending, so run such a
-wall with a gradient of 0 too.
+All of a case's loads act together, and one near the wall can shorten the pile, so add a
+[case](#load-cases) with `"loads": []`. The least pressure above a low anchor can also shorten the pile
+and lower the bending. To design for that too, add a case with `"least_pressure_gradient": 0`.
 
 ## What's proved, and what's tested
-It's proved that no layer that's accepted has a saturated weight below its unit weight. It's also
+It's proved that no layer that's accepted, in any case, has a saturated weight below its unit weight. It's also
 proved that the active earth pressure is never negative or below the least pressure, and that soil
 with no cohesion keeps its plain active pressure, unless the arithmetic overflows. The stress and the
 water pressure that those are worked out from are only tested.
 
-The other proofs start from the two pressure diagrams, in whole pascals for each millimetre. For every
-input that gets an answer:
+The other proofs start from each case's two pressure diagrams, in whole pascals for each millimetre.
+For every input that gets an answer, and in each of its cases:
 
-- The pile can be ordered: it's a whole number of increments, has the least embedment, and is within
-  the described soil. It's at least as long as the balance depth. Its toe holds at that length, and at
-  no shorter one that can be ordered and reaches the balance depth.
+- The pile can be ordered: it's a whole number of increments, has the case's least embedment, and is
+  within the case's soil. It's at least as long as the balance depth, and its toe holds at that length.
+  No shorter pile does all of that in every case.
 - If the moments balance anywhere below the floor in the described soil, the first such depth is found.
 - No resistance is counted above the floor.
 - The anchor force and peak bending are those of a pile in equilibrium, rounded up, and the anchor
-  never has to push.
-- At both lengths, the section isn't overstressed at any millimetre, and no lighter one would do.
-  A level is only left without a section when none is strong enough.
-- A level is only rejected for a reason that's true of it, by the rules in NOTES.md. It lacks soil
-  only if, once the toe kicks out, no longer pile that can be ordered within the soil holds. That's
-  always the reason if every pile that can be ordered kicks out. The water in front is only blamed if
-  the pushing pressure is negative somewhere.
+  never has to push. The design's are the largest of any case, so no case pulls more.
+- At both lengths, the section isn't overstressed at any millimetre, and no lighter one would do
+  for all the cases. A level is only left without a section when none is strong enough.
+- A level is only rejected for a reason that's true of it, and the case that's blamed is the first, by
+  the rules in NOTES.md. A case lacks soil only if, once the toe kicks out, no longer pile that can be
+  ordered within the soil holds. That's always the reason if every pile that can be ordered kicks out,
+  unless an earlier case rejects the level. With no case blamed, a level lacks soil only if no pile
+  does for all of them. The water in front is only blamed if the pushing pressure is negative somewhere.
 - Just the permitted anchor levels are tried. If the method above has a design at any of them, the
   wall isn't refused, and the chosen design needs no more steel than that one. This compares each
   level's shortest pile, and not longer ones.
 - Ties between sections, and between levels, are broken as NOTES.md says.
+- No listed case is left out. Reordering them never changes the anchor level, length, force, bending or
+  section, or whether the wall is refused.
 - The text of the DESIGN block has the design's length, anchor depth and section name, each after
   its own label. The same goes for the force, bending and stress, which are rounded up to a tenth.
 - The list of depths for the pressure table has every layer boundary that the pile reaches.
@@ -101,11 +138,16 @@ These are only tested:
   the forces and each reason for a rejection. Half of those walls draw on every optional input, and
   put boundaries exactly at the floor, the water levels, the anchor and the toe. The model shares the
   method's assumptions, and nothing has been compared with a published design.
+- **What a case takes from Main.** Examples check it, and 200 more random walls, with up to four
+  listed cases each, are compared with the model.
 - **The rest of the report, the wording of the reasons, and that the command prints the chosen design
-  and exits with the right code.** 400 of those walls go through the command, and every printed
-  figure is read back, including each row of the pressure table.
+  and exits with the right code.** 550 of those walls go through the command, and every printed
+  figure is read back, including each row of the CASES and pressure tables.
 - **Reading the file.** Every name is tried misspelled and null, and every named number repeated,
   negative and of the wrong type. Weights on each side of the rule above, and equal ones, are tried
-  in each layer, wet and dry.
+  in each layer, wet and dry. The limits on cases, and naming the case at fault, have examples.
 
 The input's ranges, overflow, and that no resistance is negative, are checked at run time.
+
+Time and memory grow with the number of cases. slow/largest_cases.sh, which the gate doesn't run, has 21
+cases in 1000 m of soil with 100 anchor levels, and takes about two minutes and 2 GB.

@@ -6,6 +6,9 @@ examples=$(dirname "$0")/../examples
 "$PROGRAM" "$examples/quay.json" > out
 diff "$examples/quay.txt" out
 
+"$PROGRAM" "$examples/quay_cases.json" > out
+diff "$examples/quay_cases.txt" out
+
 # The quay needs 11 m of soil.
 code=0
 sed 's/"bottom": 20/"bottom": 10.9/' "$examples/quay.json" | "$PROGRAM" > out 2> err || code=$?
