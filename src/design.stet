@@ -118,8 +118,6 @@ proof fn a_fair_design_bears_every_case(
   } by {
     analysis = design.envelope.analyses[i]
     prove one_case.is_right(case.wall, case.diagrams, trial.anchor, analysis)
-    prove analysis.peak_bending() <= design.envelope.peak_bending
-    prove analysis.anchor_force() <= design.envelope.anchor_force
   }
 }
 

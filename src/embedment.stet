@@ -86,6 +86,7 @@ pub fn balance_depth(diagrams: Diagrams, anchor: Level, floor: Level) -> Level {
   prove every toe in floor..=diagrams.soil_depth() {
     if not is_held(diagrams, anchor, floor) { not is_held(diagrams, anchor, toe) }
   } by {
+    // If a deeper toe held, the moments would have balanced on the way there.
     a_balance_lies_between(diagrams, anchor, floor, floor, toe)
   }
 

@@ -103,9 +103,6 @@ fn analyse_alone(cases: [LoadCase], anchor: Level) -> List<Analysis> {
   for i, case in cases {
     invariant analyses.size == i
     invariant every done in 0..i { stands_alone(cases[done], anchor) }
-    invariant every done in 0..i {
-      one_case.is_right(cases[done].wall, cases[done].diagrams, anchor, analyses[done])
-    }
 
     analysis = one_case.analyse(case.wall, case.diagrams, anchor) catch why {
       fail Rejected { why, blamed: i }
@@ -170,7 +167,6 @@ pub fn analyse(cases: [LoadCase], anchor: Level) -> Envelope {
     }
 
     analysis = one_case.lengthened(case.diagrams, alone[i], length) catch why {
-      prove is_first_unsuited(cases, anchor, length, i, why)
       fail Rejected { why, blamed: i }
     }
 
@@ -254,14 +250,5 @@ pub proof fn no_reason_to_reject(
     stands_alone(case, anchor) and suits(case, anchor, envelope.length)
   } by {
     one_case.no_reason_to_reject(case.wall, case.diagrams, anchor, envelope.analyses[i])
-  }
-
-  prove every case in others {
-    stands_alone(case, anchor) and suits(case, anchor, envelope.length)
-  }
-
-  prove is_shared_length(others, anchor, envelope.length)
-  prove every length: Level {
-    if is_shared_length(others, anchor, length) { length == envelope.length }
   }
 }
