@@ -1,11 +1,13 @@
 # Notes
 
 ## Open questions about the spec
-- **Should a case be able to be dry when Main is wet?** It can't say so now, since what it leaves out
-  is Main's and a `null` is refused. It gets the same figures by putting both levels below its soil.
+- **Should the embedment factor also apply where the moments balance a second time?** It multiplies
+  the embedment at the first balance depth only. If the longer pile kicks out in a weak layer, it grows
+  until it holds again, and gets no margin beyond that depth.
 
 ## Rules that must always hold
 Rules 1 to 9 hold in every load case, and a length or a section only "would do" if it does in all.
+A length that falls short of rule 13 wouldn't do.
 
 1. The pile that I order is a whole number of increments, and is never shorter than the depth that
    balances the moments.
@@ -25,12 +27,16 @@ Rules 1 to 9 hold in every load case, and a length or a section only "would do" 
     within that case's soil.
 11. No case overstresses the section or pulls more than the printed anchor force.
 12. Reordering my listed cases never changes the design.
+13. In every case, the pile that I order goes below the floor by at least that case's factor times its
+    embedment at balance.
 
 ## Other rules
 The owner has settled these:
 
-- The method is free earth support, with Rankine pressures and one safety factor, which divides the
+- The method is free earth support, with Rankine pressures and a safety factor that divides the
   passive earth pressure. The anchor force has no factor of its own.
+- The embedment factor multiplies the distance from the floor to the balance depth, exactly, which
+  gives the factored depth. The passive factor still applies, and the least embedment isn't multiplied.
 - Water doesn't seep under the wall. Each side is hydrostatic from its own level.
 - Anchors are entered as depths below the top of the wall, like every other level. The result gives
   the height above the floor too.
@@ -38,10 +44,11 @@ The owner has settled these:
 - All of a case's surface loads act together.
 - A wall needn't also stand without the least pressure. Whoever wants that adds a case with a
   gradient of 0.
+- A case needs no way to say "no water". Putting both levels below its soil is enough.
 - The level that needs the least steel wins: pile length times section mass. Only each level's
   shortest pile is compared, even if a longer one would bend less and so weigh less.
 - A pile can be ordered if it's a whole number of increments, ends below the floor and within the
-  soil, and has the least embedment. The shortest one that reaches the balance depth and holds is
+  soil, and has the least embedment. The shortest one that reaches the factored depth and holds is
   used, with the larger force and bending of those at balance and as ordered.
 - A level is rejected if its anchor would have to push, or the wall is pushed back, even if that only
   happens as ordered. No longer pile is tried.
@@ -68,11 +75,14 @@ And these fill in the details:
 - A level is also rejected if, at either length, "the anchor would have to push". That can happen
   with no water, as in clay that has no least pressure and almost stands by itself.
 - If the soil has no room for a pile that can be ordered, or every such pile kicks out, the level
-  "needs soil", whatever else is wrong with it.
-- CONDITIONS always ends with the least pressure and the least embedment.
-- The balance depth, and the floor plus the least embedment, are each rounded up to an increment. If
-  the second is longer, a line after CHECKS gives it. The "Rounded up to" line follows only if the
-  pile is longer than both, and gives the longer of the two.
+  "needs soil", whatever else is wrong with it. So does a level with a balance depth, if no such pile
+  reaches the factored depth and holds. The margin is never cut to fit the soil.
+- CONDITIONS always ends with the least pressure and the least embedment. An embedment factor of more
+  than 1 comes just before them, without trailing zeros.
+- The balance depth, the factored depth, and the floor plus the least embedment, are each rounded up to
+  an increment. The second and the third each get a line after CHECKS, in that order, if they're longer
+  than the first. The "Rounded up to" line follows only if the pile is longer than all three, and gives
+  the longest of them.
 - A refused wall still prints its conditions and the levels tried, but no design or pressure table.
 - The toe may rest exactly on the bottom of the deepest layer.
 - A tie in steel goes to the smaller anchor force, and then to the level that's listed first. A tie
