@@ -119,6 +119,56 @@ test "a level needs soil if the only piles that hold have too little embedment" 
     == rejected_for(:needs_deeper_soil)
 }
 
+test "the embedment at balance is multiplied exactly, and then rounded up" {
+  // The embedment at balance is 2307 mm. Times 1.001 that's 2309.307 mm.
+  (factor, length) = each((1000, 8307), (1001, 8310), (2000, 10_614), (3000, 12_921))
+  described = Wall {
+    ..dry_sand_wall(),
+    embedment_factor: wall.Thousandths.units(factor),
+    length_increment: 0.001,
+    sections: [Section { ..heavy, modulus: 3000 }],
+  }
+
+  analysis = best_of(described).envelope.analyses[0]
+  expect (analysis.balance_depth(), analysis.length()) == (8307, length)
+}
+
+test "a level needs soil just if there's no room for the factored embedment" {
+  // 2.307 m times 1.3 is 2.9991 m, and times 1.301 it's 3.0014 m.
+  wall = Wall { ..dry_sand_wall(), layers: [sand(9)], embedment_factor: 1.3 }
+  expect best_of(wall).envelope.length == 9000
+
+  cramped = each(Wall { ..wall, embedment_factor: 1.301 }, Wall { ..wall, layers: [sand(8.999)] })
+  expect solved(cramped).trials[0].outcome == rejected_for(:needs_deeper_soil)
+}
+
+test "a factored depth that's beyond the deepest soil allowed needs soil" {
+  wall = Wall {
+    ..dry_sand_wall(),
+    excavation_depth: 600,
+    layers: [sand(1000)],
+    embedment_factor: 3,
+  }
+
+  expect solved(wall).trials[0].outcome == rejected_for(:needs_deeper_soil)
+}
+
+test "the least embedment isn't multiplied" {
+  // 234 mm times 3 is 702 mm.
+  (least, length) = each((0, 7000), (1000, 7000), (1001, 7500))
+  described = Wall { ..sand_over_stiff_clay(20, wall.Metres.units(least)), embedment_factor: 3 }
+  expect best_of(described).envelope.length == length
+}
+
+test "levels are compared with their factored piles" {
+  // Both levels need 8.5 m with no factor, so the smaller force wins.
+  wall = Wall { ..dry_sand_wall(), anchor_depths: [1, 2.5] }
+  expect best_of(wall).envelope.anchor == 1000
+
+  best = best_of(Wall { ..wall, embedment_factor: 1.1 })
+  expect (best.envelope.anchor, best.envelope.length) == (2500, 8500)
+}
+
 test "a section has to do for the worst case, which needn't be the longest" {
   // By itself, each case could have the heavy section.
   wall = Wall {

@@ -73,6 +73,49 @@ test "a failed second check is reported" with scenarios {
   })
 }
 
+// Adds to the start of a file's names.
+fn with_names(file: Str, names: Str) -> Text { "\{{names}, {file[1..]}" }
+
+// The lines between the CHECKS table and PRESSURES.
+fn lines_after_checks(input: Str) -> List<Text> {
+  (_, rest) = run_command("", input: input).stdout.cut_text("Depth of peak")
+  (rest else panic("there are no checks")).cut_text("\n\n").0.lines()[1..].map(line => Text(line))
+}
+
+test "an embedment factor is among the conditions only if it's more than 1" with scenarios {
+  with_tool(() => {
+    expect run_command("", input: with_names(quay, `"embedment_factor": 1.000`))
+      == run_command("", input: quay)
+
+    for (given, shown) in [("1.001", "1.001"), ("1.250", "1.25"), ("2.0", "2")] {
+      output = run_command("", input: with_names(quay, "\"embedment_factor\": {given}")).stdout
+      expect output.contains("Passive factor    1.5\nEmbedment factor  {shown}\nLeast pressure")
+    }
+  })
+}
+
+test "the least embedment keeps its line when the factor needs a longer pile" with scenarios {
+  names = `"embedment_factor": 1.5, "least_embedment": 3`
+  with_tool(() => {
+    expect lines_after_checks(with_names(sand_wall(layer("Sand", 20.0, 30)), names)) == [
+      "The embedment factor needs a pile of 9.500 m.",
+      "The least embedment needs a pile of 9.000 m.",
+    ]
+  })
+}
+
+test "a factored pile is checked again, and grows if it kicks out" with scenarios {
+  layers = [layer("Sand", 8.5, 30), layer("Mud", 9.2, 0), layer("Sand", 20.0, 30)].join(",")
+  file = sand_wall(layers, modulus: 3000)
+  with_tool(() => {
+    expect lines_after_checks(file) == []
+    expect lines_after_checks(with_names(file, `"embedment_factor": 1.2`)) == [
+      "The embedment factor needs a pile of 9.000 m.",
+      "Rounded up to 9.000 m, the toe didn't hold, so the pile was made longer.",
+    ]
+  })
+}
+
 test "a refused wall exits with 1, and gets no design" with scenarios {
   (input, reason) = each(
     (sand_wall(layer("Sand", 8.4, 30), "0, 1"), "needs soil below the deepest described layer"),
@@ -259,6 +302,7 @@ test "extreme numbers in the optional parts don't crash either" with scenarios {
     `"distance": 4`,
     `"least_pressure_gradient": 6.5`,
     `"least_embedment": 1.25`,
+    `"embedment_factor": 1.15`,
   )
   expect_extremes_are_handled(samples.full_quay(), field)
 }

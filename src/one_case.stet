@@ -144,7 +144,8 @@ pub fn analyse(wall: Wall, diagrams: Diagrams, anchor: Level) -> Analysis {
   _ = embedment.ordered_length(diagrams, anchor, shortest, increment)
 
   balance = embedment.balance_depth(diagrams, anchor, floor)
-  length = embedment.ordered_length(diagrams, anchor, max(balance, shortest), increment)
+  needed = max(wall.factored_toe(balance), shortest)
+  length = embedment.ordered_length(diagrams, anchor, needed, increment)
   at_balance = forces.analyse(diagrams, anchor, balance)
   alone = forces.analyse(diagrams, anchor, length)
   Analysis { at_balance, alone, as_ordered: alone }

@@ -173,12 +173,20 @@ fn conditions(wall: Wall) -> Text {
 
   loads = if wall.loads.is_empty() { "none" } else { wall.loads.map(describe_load).join("; ") }
 
-  """
+  var text: Text = """
     CONDITIONS (depths are below the top of the wall)
     Excavation floor  {wall.excavation_depth} m
     Water             {water}
     Surface loads     {loads}
     Passive factor    {wall.passive_factor}
+
+    """
+
+  if wall.embedment_factor > 1 {
+    text.add("Embedment factor  {wall.embedment_factor.text().without_trailing_zeros()}\n")
+  }
+
+  text + """
     Least pressure    {wall.least_pressure_gradient} kPa for each metre of depth, in soil with cohesion
     Least embedment   {wall.least_embedment} m
 
@@ -238,12 +246,17 @@ fn check_table(wall: Wall, diagrams: Diagrams, analysis: Analysis) -> Text {
   text.add(unicode.format_table(rows, [:left, :right, :right]))
 
   for_balance = analysis.balance_depth().round_up(wall.length_increment.units)
+  for_factor = wall.factored_toe(analysis.balance_depth()).round_up(wall.length_increment.units)
+  if for_factor > for_balance {
+    text.add("The embedment factor needs a pile of {metres(for_factor)} m.\n")
+  }
+
   for_embedment = wall.least_toe().round_up(wall.length_increment.units)
   if for_embedment > for_balance {
     text.add("The least embedment needs a pile of {metres(for_embedment)} m.\n")
   }
 
-  rounded = max(for_balance, for_embedment)
+  rounded = max(for_factor, for_embedment)
   if analysis.length_alone() > rounded {
     text.add(
       "Rounded up to {metres(rounded)} m, the toe didn't hold, so the pile was made longer.\n"

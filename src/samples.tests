@@ -53,6 +53,7 @@ pub fn full_quay() -> Text {
     .replace(`"friction_angle": 36`, `"friction_angle": 36, "ka": 0.25, "kp": 4.5`)
     .replace(`"passive_factor"`, `"least_pressure_gradient": 6.5, "passive_factor"`)
     .replace(`"length_increment"`, `"least_embedment": 1.25, "length_increment"`)
+    .replace(`"anchor_depths"`, `"embedment_factor": 1.15, "anchor_depths"`)
     .replace(`"front": 3.0`, `"front": 3.0, "unit_weight": 10.1`)
     .replace(`"width": 2}`, `"width": 2}, {"type": "line", "force": 15, "distance": 4}`)
 }

@@ -14,6 +14,9 @@ pub type Length = Metres where 0 < it <= 1000, "must be more than 0 and at most 
 pub type Thousandths = Decimal(3)
 pub type Property = Thousandths where it > 0, "must be more than 0"
 
+// This is exact too, since a pile that ends just on an increment mustn't be rounded up to the next.
+pub type EmbedmentFactor = Thousandths where 1 <= it <= 3, "must be from 1 to 3"
+
 pub type Positive = F64 where it > 0.0, "must be more than 0"
 pub type NotNegative = F64 where it >= 0.0, "can't be negative"
 pub type FrictionAngle = F64 where 0.0 <= it < 90.0, "must be at least 0 and under 90 degrees"
@@ -96,6 +99,7 @@ pub data Wall {
   loads: List<Load> = [],
   anchor_depths: AnchorDepths,
   passive_factor: AtLeastOne,
+  embedment_factor: EmbedmentFactor = 1,
   least_pressure_gradient: NotNegative = 5.0,  // kPa for each metre of depth
   least_embedment: Depth = 1,                  // This one is measured from the floor.
   length_increment: Length,
@@ -135,6 +139,15 @@ pub fn Wall.soil_depth(self) -> Length { @layers[@layers.size - 1].bottom }
 
 // The depth in millimetres that the toe has to reach, to have the least embedment.
 pub fn Wall.least_toe(self) -> Size { @excavation_depth.units + @least_embedment.units }
+
+// The depth in millimetres that the toe has to reach, to have the factor times the embedment at
+// `balance`. Piles come in whole millimetres, so rounding up to one changes no length.
+pub fn Wall.factored_toe(self, balance: Int) -> Size {
+  require @excavation_depth.units <= balance <= max_depth_mm
+
+  floor = @excavation_depth.units
+  floor + ((balance - floor) * @embedment_factor.units).ceil_div(1000)
+}
 
 // In millimetres. A pile has to end below the floor, even with no least embedment.
 pub fn Wall.shortest_pile(self) -> Size { max(@excavation_depth.units + 1, @least_toe()) }

@@ -16,6 +16,7 @@ test "the example is read, with its defaults" {
   expect wall.layers[1].weight_when_wet() == 19.0
   expect wall.water?.unit_weight == 9.81
   expect wall.least_pressure_gradient == 5.0 and wall.least_embedment == 1
+  expect wall.embedment_factor == 1
 }
 
 test "a misspelled, missing or repeated name is refused" {
@@ -113,6 +114,7 @@ test "the optional names are read" {
   expect wall.layers[2].ka == 0.25 and wall.layers[2].kp == 4.5
   expect wall.water?.unit_weight == 10.1
   expect wall.least_pressure_gradient == 6.5 and wall.least_embedment == 1.25
+  expect wall.embedment_factor == 1.15
   expect wall.loads[2] is :line(line) and line.force == 15.0 and line.distance == 4.0
 }
 
@@ -195,6 +197,21 @@ test "a number that's just out of range is refused" {
   )
 
   expect parse(full_quay().replace(field, "{field.cut(':').0}: {wrong}")) fails InvalidWall { .. }
+}
+
+fn complaint_about_factor(factor: Str) -> Text {
+  complaint(`"passive_factor"`, "\"embedment_factor\": {factor}, \"passive_factor\"")
+}
+
+test "an embedment factor is from 1 to 3, in thousandths, and anything else is refused by name" {
+  for factor in ["1", "1.001", "2.999", "3"] { expect complaint_about_factor(factor) == "accepted" }
+  for factor in ["0.999", "3.001", "0", "-1.2", "20"] {
+    expect complaint_about_factor(factor) == `"embedment_factor": must be from 1 to 3`
+  }
+
+  for factor in ["1.0001", "1e999", "null", "true", `"20%"`, "[1.2]"] {
+    expect complaint_about_factor(factor).starts_with(`"embedment_factor": `)
+  }
 }
 
 test "water that's null is refused, and not taken to be dry" {
