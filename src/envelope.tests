@@ -18,6 +18,27 @@ test "a pile that one case makes longer carries more in another" {
   expect shared.analyses[0].peak_bending() > analysed([dry_sand_wall()]).peak_bending
 }
 
+test "each case's factor multiplies its own embedment, from its own floor" {
+  // The moments balance 2.307 m below the first floor, and 1.083 m below the second.
+  shallow = Wall { ..dry_sand_wall(), excavation_depth: 3, embedment_factor: 3 }
+  shared = analysed([Wall { ..dry_sand_wall(), embedment_factor: 1.2 }, shallow])
+  expect shared.analyses.map(analysis => Int(analysis.balance_depth())) == [8307, 4083]
+  expect shared.length == 9000 and lengths_alone(shared) == [9000, 6500]
+}
+
+test "a case is blamed for lacking soil only if its own factor needs more" {
+  cramped = Wall { ..dry_sand_wall(), layers: [sand(8.5)] }
+  expect analysed([cramped, Wall { ..cramped, embedment_factor: 1.2 }]) fails Rejected {
+    why: :needs_deeper_soil,
+    blamed: 1,
+  }
+
+  expect analysed([cramped, Wall { ..dry_sand_wall(), embedment_factor: 1.2 }]) fails Rejected {
+    why: :needs_deeper_soil,
+    blamed: none,
+  }
+}
+
 fn flooded(wall: Wall) -> Wall {
   Wall { ..wall, water: Water { behind: 6, front: 3 }, least_embedment: 2 }
 }

@@ -71,7 +71,7 @@ pub fn quay_with_full_case() -> Text {
       + `"bottom": 30, "unit_weight": 17, "saturated_unit_weight": 19.5, "friction_angle": 28, `
       + `"cohesion": 3, "ka": 0.35, "kp": 3.5}], "loads": [{"type": "uniform", "pressure": 4}], `
       + `"water": {"behind": 1.5, "front": 2.25, "unit_weight": 10.2}, `
-      + `"least_pressure_gradient": 7, "least_embedment": 2}`,
+      + `"least_pressure_gradient": 7, "least_embedment": 2, "embedment_factor": 1.3}`,
   )
 }
 

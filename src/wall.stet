@@ -79,6 +79,7 @@ pub data ListedCase {
   water: CaseWater? = none,
   loads: List<Load>? = none,
   passive_factor: AtLeastOne? = none,
+  embedment_factor: EmbedmentFactor? = none,
   least_pressure_gradient: NotNegative? = none,
   least_embedment: Depth? = none,
 }
@@ -128,6 +129,7 @@ pub fn Wall.in_case(self, case: ListedCase) -> Wall {
     water: water else @water,
     loads: case.loads else @loads,
     passive_factor: case.passive_factor else @passive_factor,
+    embedment_factor: case.embedment_factor else @embedment_factor,
     least_pressure_gradient: case.least_pressure_gradient else @least_pressure_gradient,
     least_embedment: case.least_embedment else @least_embedment,
     cases: [],

@@ -234,7 +234,7 @@ test "what a case gives replaces Main's whole" {
   expect wall.water == Water { behind: 1.5, front: 2.25, unit_weight: 10.2 }
   expect wall.loads is [:uniform(uniform)] and uniform.pressure == 4.0
   expect wall.passive_factor == 1.2 and wall.least_pressure_gradient == 7.0
-  expect wall.least_embedment == 2
+  expect wall.least_embedment == 2 and wall.embedment_factor == 1.3
   expect first_case(with_cases(quay, `{"name": "Bare", "loads": []}`)).loads.is_empty()
 }
 
@@ -264,6 +264,15 @@ test "a case can't replace what the cases share, or give half of the water" {
     == "\"cases[0].{name}\": line 21: the name at column 27 isn't allowed here"
   expect complaint_about(`{"name": "A", "water": {"front": 4}}`)
     == `"cases[0].water.behind": is needed`
+}
+
+test "a case may turn Main's embedment factor off, and has the same limits on it" {
+  plain = `{"name": "Plain", "embedment_factor": 1}`
+  expect first_case(with_cases(full_quay(), plain)).embedment_factor == 1
+  for factor in ["0.999", "3.001"] {
+    expect complaint_about(plain.replace("1", factor))
+      == `"cases[0].embedment_factor": must be from 1 to 3`
+  }
 }
 
 test "cases have names of their own, and there are at most 20" {
