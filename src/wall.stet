@@ -194,12 +194,28 @@ fn Wall.fault(self) -> Text? {
   "layer \"{layer.name}\" is under water, and is lighter than water"
 }
 
+// The library also reads an exact number from a string, which an embedment factor can't be.
+fn refuse_quoted_factors(source: [u8]) {
+  file = json.parse(source)
+  cases = file.at("cases").as_list() else json.no_items
+  for conditions in [file.root()] + cases.list() {
+    factor = conditions.at("embedment_factor")
+    if factor.as_text() is not none { fail factor.error("must be a number") }
+  }
+}
+
+fn decode(source: [u8]) -> Wall {
+  wall = json.decode_strict<Wall>(source, accepts_non_finite: false)
+  refuse_quoted_factors(source)
+  wall
+}
+
 pub fn parse(source: [u8]) -> Wall {
   claim if succeeds {
     is_plausible(result) and every case in result.cases { is_plausible(result.in_case(case)) }
   }
 
-  wall = json.decode_strict<Wall>(source, accepts_non_finite: false) catch e {
+  wall = decode(source) catch e {
     // The library's text leaves out a stray name, which in a case may be a real one that's shared.
     is_in_a_case = e.path.starts_with("cases[")
     fail InvalidWall { message: if is_in_a_case { "\"{e.path}\": {e.reason}" } else { "{e}" } }

@@ -275,6 +275,12 @@ test "a case may turn Main's embedment factor off, and has the same limits on it
   }
 }
 
+test "an embedment factor in quotes is refused, as a passive factor is" {
+  expect complaint_about_factor(`"1.2"`) == `"embedment_factor": must be a number`
+  expect complaint_about(low_tide + `, {"name": "Scour", "embedment_factor": "1.2"}`)
+    == `"cases[1].embedment_factor": must be a number`
+}
+
 test "cases have names of their own, and there are at most 20" {
   expect complaint_about("\{}") == `"cases[0].name": is needed`
   expect complaint_about(`{"name": " "}`)
