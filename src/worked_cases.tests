@@ -12,7 +12,7 @@ const catalogue = """
   """
 
 // `members` is all of the file but its sections.
-fn expect_run(members: Str, expected: CommandResult) {
+pub fn expect_run(members: Str, expected: CommandResult) {
   scenarios.run(main.main, autostart: false, () => {
     expect run_command("", input: "\{{members}, {catalogue}}") == expected
   })
