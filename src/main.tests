@@ -214,9 +214,10 @@ test "every figure that's printed for a random wall is right" with scenarios {
 
 test "every figure that's printed for a random wall with load cases is right" with scenarios {
   set_time_limit(120s)
+  has_factors = each(false, true)
   with_tool(
     () => for seed in 0..150 {
-      described = random_walls.with_listed_cases(seed)
+      described = random_walls.with_listed_cases(seed, has_factors)
       read_back.expect_right_report(described, run_command("", input: json.encode(described)))
     }
   )
@@ -230,9 +231,10 @@ fn printed_design(described: wall.Wall) -> (Int, Text?) {
 
 test "reordering the listed cases never changes the printed design" with scenarios {
   set_time_limit(120s)
+  has_factors = each(false, true)
   with_tool(
     () => for seed in 0..100 {
-      described = random_walls.with_listed_cases(seed)
+      described = random_walls.with_listed_cases(seed, has_factors)
       reordered = wall.Wall { ..described, cases: described.cases.reversed() }
       expect printed_design(reordered) == printed_design(described)
     }

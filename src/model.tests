@@ -148,13 +148,20 @@ fn can_order(wall: Wall, toe: Int) -> Bool {
   buried > 0 and buried >= wall.least_embedment.units and toe % wall.length_increment.units == 0
 }
 
+pub fn has_margin(wall: Wall, balance: Int, toe: Int) -> Bool {
+  floor = wall.excavation_depth.units
+  1000 * (toe - floor) >= wall.embedment_factor.units * (balance - floor)
+}
+
 // A toe only counts as held once a shorter one has kicked out.
 fn expect_no_length_holds(wall: Wall, points: [Point], anchor: F64) {
+  balance = lengths_that_hold(wall, points, anchor).first()
   var spare = 0.0, has_kicked_out = false
   for toe in 1..=points.size {
     spare += spare_moment(points[toe - 1..toe], anchor)
     if toe >= wall.excavation_depth.units and spare < 0.0 { has_kicked_out = true }
     if not has_kicked_out or not can_order(wall, toe) { continue }
+    if balance is some(depth) and toe >= depth and not has_margin(wall, depth, toe) { continue }
     expect spare <= moment_slack(points[..toe])
   }
 }
@@ -167,6 +174,7 @@ fn expect_same_analysis(wall: Wall, points: [Point], anchor: F64, analysis: Anal
   }
 
   expect can_order(wall, analysis.length())
+  expect has_margin(wall, analysis.balance_depth(), analysis.length())
   too_short = points[..analysis.balance_depth() - 1]
   expect spare_moment(too_short, anchor) <= moment_slack(too_short)
   expect_no_length_holds(wall, points[..analysis.length() - 1], anchor)
@@ -205,7 +213,8 @@ fn model_rejection(wall: Wall, points: [Point], anchor: F64) -> Rejection? {
     return if pushing_moment(exposed, 0.0) > 0.0 { :anchor_too_low } else { :pushed_back }
   }
 
-  ordered = lengths.first_where(toe => can_order(wall, toe)) else return :needs_deeper_soil
+  ordered = lengths.first_where(toe => can_order(wall, toe) and has_margin(wall, lengths[0], toe))
+    else return :needs_deeper_soil
   for toe in [lengths[0], ordered] {
     if unsuited(points[..toe], anchor) is some(why) { return why }
   }
@@ -289,6 +298,7 @@ pub fn separate_walls(main: Wall) -> List<Wall> {
     if case.layers is some(layers) { wall.layers = layers }
     if case.loads is some(loads) { wall.loads = loads }
     if case.passive_factor is some(factor) { wall.passive_factor = factor }
+    if case.embedment_factor is some(factor) { wall.embedment_factor = factor }
     if case.least_pressure_gradient is some(gradient) { wall.least_pressure_gradient = gradient }
     if case.least_embedment is some(least) { wall.least_embedment = least }
     if case.water is some(water) {
@@ -306,7 +316,8 @@ data ModelCase { wall: Wall, points: List<Point> }
 
 // Every length that the case could have by itself, from the shortest up.
 fn ModelCase.lengths(self, anchor: F64) -> List<Int> {
-  lengths_that_hold(@wall, @points, anchor).filter(toe => can_order(@wall, toe))
+  held = lengths_that_hold(@wall, @points, anchor)
+  held.filter(toe => can_order(@wall, toe) and has_margin(@wall, held[0], toe))
 }
 
 // Fails as the level is rejected.
@@ -369,9 +380,10 @@ fn compare_level(cases: [ModelCase], anchor: F64, outcome: Outcome) -> Text {
 
 test "random walls with load cases match the model, and every outcome comes up" {
   set_time_limit(120s)
+  has_factors = each(false, true)
   var counts = Map<Text, Int>()
   for seed in 0..200 {
-    wall = random_walls.with_listed_cases(seed)
+    wall = random_walls.with_listed_cases(seed, has_factors)
     modelled =
       separate_walls(wall).map(each => ModelCase { wall: each, points: model_points(each) })
     cases = load_case.all_of(wall)

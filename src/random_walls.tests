@@ -4,18 +4,30 @@ import ./design
 import ./load_case
 import ./loads { Line, Load, Strip, Uniform }
 import ./samples { clay, crust_wall, dry_sand_wall, sand }
-import ./wall { CaseWater, Layer, ListedCase, Metres, Section, Thousandths, Wall, Water }
+import ./wall {
+  CaseWater, EmbedmentFactor, Layer, ListedCase, Metres, Section, Thousandths, Wall, Water,
+}
 
 // A scattered wall's levels fall anywhere. An awkward wall's levels coincide, and it uses every
-// optional part of the input.
-pub type Family = scattered | awkward
+// optional part of the input but the embedment factor. A factored wall is an awkward one with that
+// too.
+pub type Family = scattered | awkward | factored
 
 pub fn Family.wall(self, seed: Int) -> Wall {
   var rng = random.new(seed)
   match self {
     :scattered => scattered_wall(edit rng)
     :awkward => awkward_wall(edit rng)
+    :factored => {
+      factor = embedment_factor(edit rng)
+      awkward_wall(edit rng, factor)
+    }
   }
+}
+
+fn embedment_factor(edit rng: random.Rng) -> EmbedmentFactor {
+  (usual, unusual) = (rng.between(1100, 1500), rng.between(1000, 3000))
+  Thousandths.units(one_of(edit rng, [1001, 1200, usual, usual, unusual, 3000]))
 }
 
 fn between(edit rng: random.Rng, low: F64, high: F64) -> F64 { low + (high - low) * rng.float() }
@@ -93,7 +105,7 @@ fn split_at(wall: Wall, depth: Int, below: Layer) -> Wall {
   Wall { ..wall, layers }
 }
 
-fn awkward_wall(edit rng: random.Rng) -> Wall {
+fn awkward_wall(edit rng: random.Rng, factor: EmbedmentFactor = 1) -> Wall {
   plain = scattered_wall(edit rng)
   floor = plain.excavation_depth.units.round_up(one_of(edit rng, [1, 1000]))
   anchor = plain.anchor_depths[1].units
@@ -116,6 +128,7 @@ fn awkward_wall(edit rng: random.Rng) -> Wall {
     layers,
     water: if rng.chance(0.2) { none } else { water },
     anchor_depths: rng.sample(plain.anchor_depths, 3),
+    embedment_factor: factor,
     length_increment: Metres.units(one_of(edit rng, [1, 250, 500, 1000, 3000])),
     sections: catalogue(edit rng),
   }
@@ -142,7 +155,7 @@ fn with_boundary_at_toe(edit rng: random.Rng, wall: Wall) -> Wall {
 
 // A wall with up to four listed cases. A crust over soft clay, or high water behind stiff clay,
 // makes it likely that one case's pile doesn't suit another.
-pub fn with_listed_cases(seed: Int) -> Wall {
+pub fn with_listed_cases(seed: Int, has_factors: Bool) -> Wall {
   var rng = random.new(seed)
   var wall = awkward_wall(edit rng)
   if rng.chance(0.4) {
@@ -153,7 +166,23 @@ pub fn with_listed_cases(seed: Int) -> Wall {
     }
   }
 
-  Wall { ..wall, cases: List.filled_by(1 + rng.below(4), i => listed_case(edit rng, wall, "C{i}")) }
+  wall.cases = List.filled_by(1 + rng.below(4), i => listed_case(edit rng, wall, "C{i}"))
+  if has_factors { with_factors(edit rng, wall) } else { wall }
+}
+
+// Main may get an embedment factor, and each case may keep it, replace it or turn it off.
+fn with_factors(edit rng: random.Rng, wall: Wall) -> Wall {
+  cases = wall.cases.map(case => match rng.below(3) {
+    0 => case
+    1 => ListedCase { ..case, embedment_factor: embedment_factor(edit rng) }
+    else => ListedCase { ..case, embedment_factor: 1 }
+  })
+
+  Wall {
+    ..wall,
+    cases,
+    embedment_factor: if rng.chance(0.6) { embedment_factor(edit rng) } else { 1 },
+  }
 }
 
 // Takes each part from another random wall, or leaves it out.

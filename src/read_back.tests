@@ -154,7 +154,7 @@ fn expect_conditions(wall: Wall, report: Str) {
     }
   }
 
-  expect paragraph(report, "CONDITIONS").map(line => numbers_in(line)) == [
+  var expected: List<List<F64>> = [
     [F64(wall.excavation_depth)],
     water,
     loads,
@@ -162,6 +162,9 @@ fn expect_conditions(wall: Wall, report: Str) {
     [F64(wall.least_pressure_gradient)],
     [F64(wall.least_embedment)],
   ]
+
+  if wall.embedment_factor != 1 { expected.insert(4, [F64(wall.embedment_factor)]) }
+  expect paragraph(report, "CONDITIONS").map(line => numbers_in(line)) == expected
 }
 
 fn expect_soil(wall: Wall, report: Str) {
@@ -255,6 +258,15 @@ fn expect_checks(wall: Wall, points: [Point], analysis: Analysis, report: Str) {
 
   increment = wall.length_increment.units
   var first_try = analysis.balance_depth().ceil_div(increment) * increment, notes = List<Text>()
+  var with_margin = first_try
+  while not model.has_margin(wall, analysis.balance_depth(), with_margin) {
+    with_margin += increment
+  }
+
+  if with_margin != first_try {
+    notes.push("The embedment factor needs a pile of {in_metres(with_margin)} m.")
+  }
+
   if first_try - wall.excavation_depth.units < wall.least_embedment.units {
     while first_try - wall.excavation_depth.units < wall.least_embedment.units {
       first_try += increment
@@ -263,6 +275,7 @@ fn expect_checks(wall: Wall, points: [Point], analysis: Analysis, report: Str) {
     notes.push("The least embedment needs a pile of {in_metres(first_try)} m.")
   }
 
+  first_try = max(first_try, with_margin)
   if analysis.length_alone() != first_try {
     notes.push(
       "Rounded up to {in_metres(first_try)} m, the toe didn't hold, so the pile was made longer."
