@@ -152,7 +152,7 @@ pub fn solve(wall: Wall, cases: [LoadCase]) -> Solution {
   // unless an earlier case has already rejected the level.
   claim every trial in result.trials {
     every i, case in cases {
-      if one_case.no_length_would_do(case.wall, case.diagrams, trial.anchor, 0) {
+      if one_case.no_length_would_do(case.wall, case.diagrams, trial.anchor) {
         trial.outcome is :rejected(Rejected { why, blamed: some(at) })
           and (at < i or (at == i and why is :needs_deeper_soil))
       }
@@ -195,6 +195,18 @@ pub fn solve(wall: Wall, cases: [LoadCase]) -> Solution {
       length - case.wall.excavation_depth.units >= case.wall.least_embedment.units
         and length <= case.wall.layers[case.wall.layers.size - 1].bottom.units
         and is_held(case.diagrams, anchor, length)
+    }
+  }
+
+  // In every case, the pile goes below the floor by at least the factor times the embedment at the
+  // first depth that balances the moments. Both sides are in thousandths of a millimetre.
+  claim if result.best is some(best) {
+    every i, case in cases {
+      floor = case.wall.excavation_depth.units
+      balance = best.envelope.analyses[i].at_balance.pile.toe
+      one_case.is_balance_depth(case.wall, case.diagrams, best.envelope.anchor, balance)
+        and 1000 * (best.envelope.length - floor)
+          >= case.wall.embedment_factor.units * (balance - floor)
     }
   }
 

@@ -3,7 +3,7 @@ import ./diagram { Diagrams, Level, moment_of }
 import ./embedment { balances_at, is_held }
 import ./forces { Forces }
 import ./rejection { Rejection }
-import ./wall { Wall }
+import ./wall { Wall, has_margin }
 
 // The forces for one anchor level. Either the balance depth or the ordered length can give the
 // larger ones, so both count. `alone` is the pile that would be ordered if there were no other
@@ -39,23 +39,37 @@ pub fn will_do(wall: Wall, diagrams: Diagrams, anchor: Level, length: Level) -> 
     and embedment.holds(diagrams, anchor, length)
 }
 
-// True if a pile would do, and reaches a depth at which the moments balance. That makes it at least
-// as long as this case needs alone.
+// True if a pile would do, and has its margin past a depth at which the moments balance. That makes
+// it at least as long as this case needs alone.
 pub spec fn serves(wall: Wall, diagrams: Diagrams, anchor: Int, length: Int) -> Bool {
   would_do(wall, diagrams, anchor, length) and any depth in 0..=length {
     balances_at(diagrams, anchor, wall.excavation_depth.units, depth)
+      and has_margin(wall, depth, length)
   }
 }
 
-pub spec fn no_length_would_do(wall: Wall, diagrams: Diagrams, anchor: Int, shortest: Int) -> Bool {
-  every length in shortest..=diagrams.soil_depth() { not would_do(wall, diagrams, anchor, length) }
+pub spec fn no_length_would_do(wall: Wall, diagrams: Diagrams, anchor: Int) -> Bool {
+  every length in 0..=diagrams.soil_depth() { not would_do(wall, diagrams, anchor, length) }
 }
 
-spec fn is_balance_depth(wall: Wall, diagrams: Diagrams, anchor: Int, depth: Int) -> Bool {
+pub spec fn is_balance_depth(wall: Wall, diagrams: Diagrams, anchor: Int, depth: Int) -> Bool {
   floor = wall.excavation_depth.units
 
   balances_at(diagrams, anchor, floor, depth)
     and every above in 0..depth { not balances_at(diagrams, anchor, floor, above) }
+}
+
+// True if no pile up to `longest` both would do and has its margin past `balance`.
+spec fn none_has_the_margin(
+  wall: Wall,
+  diagrams: Diagrams,
+  anchor: Int,
+  balance: Int,
+  longest: Int,
+) -> Bool {
+  every length in balance..=longest {
+    not (would_do(wall, diagrams, anchor, length) and has_margin(wall, balance, length))
+  }
 }
 
 spec fn is_ordered_length(
@@ -67,7 +81,8 @@ spec fn is_ordered_length(
 ) -> Bool {
   balance <= length
     and would_do(wall, diagrams, anchor, length)
-    and every shorter in balance..length { not would_do(wall, diagrams, anchor, shorter) }
+    and has_margin(wall, balance, length)
+    and none_has_the_margin(wall, diagrams, anchor, balance, length - 1)
 }
 
 // The report and the choice of section go through these methods, so the claims can't just trust
@@ -105,9 +120,10 @@ pub spec fn is_right(wall: Wall, diagrams: Diagrams, anchor: Int, analysis: Anal
 }
 
 // A level is rejected for `why` if no length that can be ordered holds, if it has no balance depth,
-// if none holds from there down, or if the pile doesn't suit the method at one of its two lengths.
+// if none holds from its factored depth down, or if the pile doesn't suit the method at one of its
+// two lengths.
 pub spec fn is_justified(wall: Wall, diagrams: Diagrams, anchor: Level, why: Rejection) -> Bool {
-  if no_length_would_do(wall, diagrams, anchor, 0) { return why is :needs_deeper_soil }
+  if no_length_would_do(wall, diagrams, anchor) { return why is :needs_deeper_soil }
 
   embedment.cannot_balance(diagrams, anchor, wall.excavation_depth.units, why)
     or any balance: Level {
@@ -123,7 +139,9 @@ spec fn fails_second_check(
   balance: Level,
   why: Rejection,
 ) -> Bool {
-  if why is :needs_deeper_soil { return no_length_would_do(wall, diagrams, anchor, balance) }
+  if why is :needs_deeper_soil {
+    return none_has_the_margin(wall, diagrams, anchor, balance, diagrams.soil_depth())
+  }
 
   any length: Level {
     is_ordered_length(wall, diagrams, anchor, balance, length)
@@ -204,11 +222,16 @@ pub proof fn no_reason_to_reject(
   }
 }
 
-// Once the toe kicks out at some depth, it does so at every longer length that can be ordered.
+// Once the toe kicks out at some depth, it does so at every longer length that can be ordered,
+// unless that's short of the margin past each depth where it holds again.
 pub spec fn no_length_stops_the_toe(wall: Wall, diagrams: Diagrams, anchor: Int) -> Bool {
   every length in 0..=diagrams.soil_depth() {
     every toe in wall.excavation_depth.units..length {
-      if not is_held(diagrams, anchor, toe) { not would_do(wall, diagrams, anchor, length) }
+      every held in toe..=length {
+        if not is_held(diagrams, anchor, toe) and is_held(diagrams, anchor, held) {
+          not (would_do(wall, diagrams, anchor, length) and has_margin(wall, held, length))
+        }
+      }
     }
   }
 }
@@ -217,10 +240,14 @@ pub proof fn the_soil_is_lacking(wall: Wall, diagrams: Diagrams, anchor: Level) 
   require is_justified(wall, diagrams, anchor, :needs_deeper_soil)
   claim every length in 0..=diagrams.soil_depth() {
     every toe in wall.excavation_depth.units..length {
-      if not is_held(diagrams, anchor, toe) { not would_do(wall, diagrams, anchor, length) }
+      every held in toe..=length {
+        if not is_held(diagrams, anchor, toe) and is_held(diagrams, anchor, held) {
+          not (would_do(wall, diagrams, anchor, length) and has_margin(wall, held, length))
+        }
+      }
     }
   } by {
-    embedment.a_balance_lies_between(diagrams, anchor, wall.excavation_depth.units, toe, length)
+    embedment.a_balance_lies_between(diagrams, anchor, wall.excavation_depth.units, toe, held)
   }
 }
 
