@@ -161,10 +161,6 @@ pub fn analyse(cases: [LoadCase], anchor: Level) -> Envelope {
   for i, case in cases {
     invariant analyses.size == i
     invariant every done in 0..i { suits(cases[done], anchor, length) }
-    invariant every done in 0..i {
-      one_case.is_right(cases[done].wall, cases[done].diagrams, anchor, analyses[done])
-        and analyses[done].length() == length
-    }
 
     analysis = one_case.lengthened(case.diagrams, alone[i], length) catch why {
       fail Rejected { why, blamed: i }

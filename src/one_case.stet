@@ -247,6 +247,7 @@ pub proof fn the_soil_is_lacking(wall: Wall, diagrams: Diagrams, anchor: Level) 
       }
     }
   } by {
+    // The moments balance at `held` or above it, and a shallower balance needs no longer a pile.
     embedment.a_balance_lies_between(diagrams, anchor, wall.excavation_depth.units, toe, held)
   }
 }
