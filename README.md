@@ -31,6 +31,7 @@ of the wall, with at most three decimal places, down to 1000 m. The ground behin
 | `loads` | Optional. Each has a `type`: `uniform` with `pressure` (kPa); `strip` with `pressure`, `distance` from the wall to its near edge and `width` (m); or `line` with `force` (kN/m) and `distance` |
 | `anchor_depths` | The permitted anchor levels, all above the floor |
 | `passive_factor` | The safety factor that divides the passive earth pressure, 1 or more |
+| `embedment_factor` | Optional: multiplies the distance from the floor to the balance depth, so 1.2 adds 20 percent. From 1 to 3, with at most three decimal places, else 1 |
 | `least_pressure_gradient` | Optional: the least pressure in soil with cohesion, in kPa for each metre of depth. 0 or more, else 5 |
 | `least_embedment` | Optional: the least length of pile below the floor, from 0 to 1000 m, else 1 |
 | `length_increment` | Piles are ordered in multiples of this (m) |
@@ -64,9 +65,10 @@ moves the anchor down to 2 m, and this follows the design:
 Then come the levels tried, and each case's conditions, checks and pressures.
 
 The file's own conditions are the first case, `Main`. Each listed case has a `name` of its own, and may
-give `excavation_depth`, `layers`, `water`, `loads`, `passive_factor`, `least_pressure_gradient` and
-`least_embedment`. What it leaves out is Main's, and what it gives replaces Main's whole, except that
-water with no `unit_weight` keeps Main's. For a dry case of a wet wall, put both levels below the soil.
+give `excavation_depth`, `layers`, `water`, `loads`, `passive_factor`, `embedment_factor`,
+`least_pressure_gradient` and `least_embedment`. What it leaves out is Main's, and what it gives
+replaces Main's whole, except that water with no `unit_weight` keeps Main's. For a dry case of a wet
+wall, put both levels below the soil.
 Cases aren't combined with each other, so a crane at low tide needs a case that has both.
 
 ## The method
@@ -80,11 +82,12 @@ It uses free earth support, with one row of horizontal anchors.
    without its cohesion, uniform loads included.
 2. For each anchor level, the balance depth is the first one below the floor where the resisting
    moment about the anchor catches up with the pushing one, having been less just above.
-3. That, or the floor plus the least embedment if it's deeper, is rounded up to a whole increment
-   and checked again. If the toe no longer holds, the pile grows by increments until it does. A level
-   whose pile would leave the described soil is rejected.
-4. The anchor force and bending are worked out at both lengths, with the resistance scaled down to
-   just balance, and the larger of each is used.
+3. The distance from the floor to that depth is multiplied by the embedment factor, exactly. The pile
+   goes that far below the floor, or the least embedment if that's more. Its length is rounded up to a
+   whole increment and checked again. If the toe no longer holds, the pile grows by increments until
+   it does. A level whose pile would leave the described soil is rejected.
+4. The anchor force and bending are worked out at the balance depth and at that length, with the
+   resistance scaled down to just balance, and the larger of each is used.
 5. The level that needs the least steel wins. If no level works, the wall is refused.
 
 With load cases, a level is rejected if any case would reject it alone. The pile is the shortest that's
@@ -97,6 +100,8 @@ pressure, and the default gradient is about half that of a flooded crack.
 All of a case's loads act together, and one near the wall can shorten the pile, so add a
 [case](#load-cases) with `"loads": []`. The least pressure above a low anchor can also shorten the pile
 and lower the bending. To design for that too, add a case with `"least_pressure_gradient": 0`.
+The embedment factor adds length, which isn't always strength: a toe that it takes into a weak layer
+may only just hold. "Resistance used" in CHECKS shows what's left.
 
 ## What's proved, and what's tested
 It's proved that no layer that's accepted, in any case, has a saturated weight below its unit weight. It's also
@@ -108,8 +113,9 @@ The other proofs start from each case's two pressure diagrams, in whole pascals 
 For every input that gets an answer, and in each of its cases:
 
 - The pile can be ordered: it's a whole number of increments, has the case's least embedment, and is
-  within the case's soil. It's at least as long as the balance depth, and its toe holds at that length.
-  No shorter pile does all of that in every case.
+  within the case's soil. It goes below the floor by at least the case's embedment factor times its
+  embedment at balance, and its toe holds at that length. No shorter pile does all of that in every case.
+- A factor of 1 adds nothing to the balance depth, and no factor takes anything off it.
 - If the moments balance anywhere below the floor in the described soil, the first such depth is found.
 - No resistance is counted above the floor.
 - The anchor force and peak bending are those of a pile in equilibrium, rounded up, and the anchor
@@ -118,9 +124,10 @@ For every input that gets an answer, and in each of its cases:
   for all the cases. A level is only left without a section when none is strong enough.
 - A level is only rejected for a reason that's true of it, and the case that's blamed is the first, by
   the rules in NOTES.md. A case lacks soil only if, once the toe kicks out, no longer pile that can be
-  ordered within the soil holds. That's always the reason if every pile that can be ordered kicks out,
-  unless an earlier case rejects the level. With no case blamed, a level lacks soil only if no pile
-  does for all of them. The water in front is only blamed if the pushing pressure is negative somewhere.
+  ordered within the soil both holds and has the factored embedment. That's always the reason if every
+  pile that can be ordered kicks out, unless an earlier case rejects the level. With no case blamed, a
+  level lacks soil only if no pile does for all of them. The water in front is only blamed if the
+  pushing pressure is negative somewhere.
 - Just the permitted anchor levels are tried. If the method above has a design at any of them, the
   wall isn't refused, and the chosen design needs no more steel than that one. This compares each
   level's shortest pile, and not longer ones.
@@ -133,19 +140,21 @@ For every input that gets an answer, and in each of its cases:
 
 These are only tested:
 
-- **The rest of the pressures, and the units of force and moment.** Hand calculations check them, and 800 random
+- **The rest of the pressures, and the units of force and moment.** Hand calculations check them, and 1200 random
   walls are compared with a separately written model: the diagrams at every millimetre, the lengths,
-  the forces and each reason for a rejection. Half of those walls draw on every optional input, and
-  put boundaries exactly at the floor, the water levels, the anchor and the toe. The model shares the
-  method's assumptions, and nothing has been compared with a published design.
-- **What a case takes from Main.** Examples check it, and 200 more random walls, with up to four
-  listed cases each, are compared with the model.
+  the forces and each reason for a rejection. 800 of those walls draw on the optional inputs, and
+  put boundaries exactly at the floor, the water levels, the anchor and the toe. Half of those have an
+  embedment factor. The model shares the method's assumptions, and nothing has been compared with a
+  published design.
+- **What a case takes from Main,** including its embedment factor. Examples check it, and 200 more
+  random walls, with up to four listed cases each, are compared with the model, with factors and without.
 - **The rest of the report, the wording of the reasons, and that the command prints the chosen design
-  and exits with the right code.** 550 of those walls go through the command, and every printed
+  and exits with the right code.** 900 of those walls go through the command, and every printed
   figure is read back, including each row of the CASES and pressure tables.
 - **Reading the file.** Every name is tried misspelled and null, and every named number repeated,
   negative and of the wrong type. Weights on each side of the rule above, and equal ones, are tried
-  in each layer, wet and dry. The limits on cases, and naming the case at fault, have examples.
+  in each layer, wet and dry. The limits on cases and on the embedment factor, and naming the case at
+  fault, have examples.
 
 The input's ranges, overflow, and that no resistance is negative, are checked at run time.
 
