@@ -104,39 +104,53 @@ The embedment factor adds length, which isn't always strength: a toe that it tak
 may only just hold. "Resistance used" in CHECKS shows what's left.
 
 ## What's proved, and what's tested
-It's proved that no layer that's accepted, in any case, has a saturated weight below its unit weight. It's also
-proved that the active earth pressure is never negative or below the least pressure, and that soil
-with no cohesion keeps its plain active pressure, unless the arithmetic overflows. The stress and the
-water pressure that those are worked out from are only tested.
+Two things are proved about the soil, in every load case:
 
-The other proofs start from each case's two pressure diagrams, in whole pascals for each millimetre.
-For every input that gets an answer, and in each of its cases:
+- No layer is accepted with a saturated weight below its unit weight.
+- The active earth pressure is never negative or below the least pressure, and the least pressure never
+  changes soil with no cohesion. The stress, Ka and water pressure that go into it are only tested.
 
-- The pile can be ordered: it's a whole number of increments, has the case's least embedment, and is
-  within the case's soil. It goes below the floor by at least the case's embedment factor times its
-  embedment at balance, and its toe holds at that length. No shorter pile does all of that in every case.
-- A factor of 1 adds nothing to the balance depth, and no factor takes anything off it.
-- If the moments balance anywhere below the floor in the described soil, the first such depth is found.
-- No resistance is counted above the floor.
-- The anchor force and peak bending are those of a pile in equilibrium, rounded up, and the anchor
-  never has to push. The design's are the largest of any case, so no case pulls more.
-- At both lengths, the section isn't overstressed at any millimetre, and no lighter one would do
-  for all the cases. A level is only left without a section when none is strong enough.
-- A level is only rejected for a reason that's true of it, and the case that's blamed is the first, by
-  the rules in NOTES.md. A case lacks soil only if, once the toe kicks out, no longer pile that can be
-  ordered within the soil both holds and has the factored embedment. That's always the reason if every
-  pile that can be ordered kicks out, unless an earlier case rejects the level. With no case blamed, a
-  level lacks soil only if no pile does for all of them. The water in front is only blamed if the
-  pushing pressure is negative somewhere.
-- Just the permitted anchor levels are tried. If the method above has a design at any of them, the
-  wall isn't refused, and the chosen design needs no more steel than that one. This compares each
-  level's shortest pile, and not longer ones.
-- Ties between sections, and between levels, are broken as NOTES.md says.
+The other proofs start from each case's pushing and resisting pressures (step 1 of the method). Reading
+your file, working out those pressures, and the units of force and moment are only tested, so a slip
+there could still give a wrong design. Given those, this is proved for every wall that gets an answer.
+
+**The pile,** in every case:
+
+- It's a whole number of increments, has the least embedment, and stays within the described soil.
+- It goes below the floor by at least the embedment factor times the embedment at balance. A factor of 1
+  adds nothing. That's measured to the first depth where the moments balance, which is never missed. If
+  they balance again below a weak layer, no margin is promised past that.
+- Its toe holds: the resisting moment about the anchor is at least the pushing one. No resistance is
+  counted above the floor.
+- No shorter pile, with the same anchor, does all of that in every case.
+
+**The forces and the section,** in every case, both at the balance depth and at the ordered length:
+
+- The anchor force and peak bending are those of a pile in equilibrium, rounded up. The design has the
+  largest of each, and its anchor never has to push.
+- The section isn't overstressed in bending at any millimetre, and no lighter one would do for all the
+  cases. A level is only left without a section when none is strong enough.
+
+**The anchor level:**
+
+- Every level that you permit is tried, and no other. If the method has a design at any of them, the
+  wall isn't refused, and the one with the least steel wins. Only each level's shortest pile is compared.
+- A level is only rejected for a reason that's true of it, as NOTES.md defines them. If any case rejects
+  it, the first such case is blamed.
+- Ties between levels, and between sections, are broken as NOTES.md says.
+- A level "needs soil" only if no pile within the described soil meets the rules for the pile above. A
+  shorter pile, without the margin, may still hold, and deeper soil may not help.
+- If every pile that could be ordered kicks out in a case, the reason is "needs soil", unless an earlier
+  case rejects the level.
+- The water in front is only blamed if, at some depth, it outweighs all that pushes from behind.
 - No listed case is left out. Reordering them never changes the anchor level, length, force, bending or
   section, or whether the wall is refused.
-- The text of the DESIGN block has the design's length, anchor depth and section name, each after
-  its own label. The same goes for the force, bending and stress, which are rounded up to a tenth.
-- The list of depths for the pressure table has every layer boundary that the pile reaches.
+
+**The report:**
+
+- The DESIGN block gives the design's pile length, anchor depth and section name. It gives the force,
+  bending and stress rounded up to a tenth. Its two distances from the floor are only tested.
+- The depths that are chosen for the pressure table include every layer boundary that the pile reaches.
 
 These are only tested:
 
