@@ -48,3 +48,46 @@ Soil is given as (unit weight, friction angle, cohesion if any), and sand is (18
 6. **"No shorter pile holds in every case." leaves out the margin.** Give Main sand to 25 m and a factor
    of 1.4, and a case the soil of item 1 and a factor of 1. That line is printed for an 11.9 m pile.
    An 8.8 m pile holds in both, and only lacks Main's margin. The length is right.
+
+## 2027-01-07, a second look at the same code (a1f4c48)
+**No bug found.** I tried these on the built command, where the review above hadn't looked:
+
+- 1,500 everyday walls with no embedment factor, and with a factor of 1, against the build from before
+  that ticket (edba66b). The output and the exit code were the same, byte for byte.
+- 1,500 more, each described in other ways: layers and loads split in two, water below the soil for
+  none, every weight and strength doubled, each case given twice, and all soil cut off at the toe.
+  The designs agreed. Each case, run by itself, gave its "Length alone" and its lines after CHECKS.
+- 2,000 walls, each made a little worse in up to seven ways, looking for a design that got easier.
+  That led to item 2. A dry wall matches the closed form, and a far line load matches a narrow strip.
+- 8,000 walls with two to five extreme numbers at once: no panic, and no NaN or infinity was printed.
+- About 100 odd loads, cases, numbers and command lines. A depth or a section's figure in quotes, such
+  as `"7"`, is read as that number. `"7,0"` and `"7 m"` are refused.
+- The quay with 21 cases, 40 anchor levels and its last layer down to 1000 m: 2.5 s and 1.7 GB.
+
+### For the owner to decide
+These also follow README.md and NOTES.md, and the worst is first. The wall and the soils are as above.
+
+1. **Water in front cancels the least pressure.** Clay (19, 0, 46) gets 43.0 kN and 75.8 kNm when dry.
+   With water at 1 m on both sides, as at a quay, it gets 5.1 kN and 0.9 kNm, and nothing pushes below
+   2.04 m. The water behind counts toward the least pressure, and the water in front then takes it
+   away. That's close to the 1.6 kN anchor that the least pressure was added to rule out. Should it be
+   a least *net* pressure, or should the report warn?
+2. **A front water level that's too deep makes the wall lighter.** Take sand that's 20 when saturated,
+   with water at 2 m behind. Pumped down to the floor, it needs 12.7 m, 154.0 kN and 492.0 kNm. With
+   `"front": 1000`, to mean "the pit is dry", it gets 11.3 m, 132.9 kN and 391.6 kNm, since the soil in
+   front is then dry all the way down. README.md's advice for a dry case could suggest that entry.
+   Should README.md say that a pumped pit's level is its floor, or the report warn of one that's below it?
+3. **The way a load is entered can hide it.**
+   - Clay (19, 0, 60) gets 41.1 kN with or without a uniform 20 kPa, because the least pressure governs
+     both times. The same 20 kPa on only a 3 m strip beside the wall gives 72.9 kN.
+   - In sand, a line load of 100 kN/m at 0.5 m gives 108.8 kN. The same load on a 0.2 m strip there
+     gives 128.4 kN, though with less bending. The line is moved back to 2.4 m, which only NOTES.md
+     says. CONDITIONS still gives the distance that was entered.
+4. **A case that only deepens the floor keeps Main's water in front.** Take soil of (20, 32), with water
+   at 2 m behind and pumped to the floor. A case with just `"excavation_depth": 6.5` is held up by 0.5 m
+   of water in the pit, and gets 13.7 m and 631.0 kNm. Pumped to 6.5 m, it needs 14.0 m and 683.6 kNm.
+   That's right for scour, but not for digging too deep. Should README.md warn of it?
+5. **Wrong units are accepted.** With its moduli in mm³/m, examples/quay.json gets Light, "stressed to
+   0.6 of 160 MPa", where the true stress is 504.8. The report never shows a modulus. Stresses in kPa
+   also give Light, and water of 1.025 (t/m³) gives 10 m for 11 m, but the report does show those two.
+   Should figures that are this far from any steel or water be refused?
