@@ -56,10 +56,11 @@ pub fn parts_at(wall: Wall, layer: Layer, z: F64, total: Stresses) -> Parts {
   (ka, kp) = coefficients(layer)
   passive = kp * (total.front - pore_front) + 2.0 * layer.cohesion * kp.sqrt()
   without_cohesion = ka * (total.behind - pore_behind)
+  counted = if z > height { pore_behind } else { pore_behind - min(pore_behind, pore_front) }
   candidates = [
     0.0,
     without_cohesion - 2.0 * layer.cohesion * ka.sqrt(),
-    min(wall.least_pressure_gradient * z - pore_behind, without_cohesion),
+    min(wall.least_pressure_gradient * z - counted, without_cohesion),
   ]
 
   Parts {
