@@ -22,7 +22,7 @@ A length that falls short of rule 13 wouldn't do.
 7. A mistake in my file, such as a misspelled name, is refused and never silently ignored.
 8. The figures that I order from are the design's own, and never understate a demand.
 9. Cohesion never takes the active pressure below the least pressure, and the least pressure never
-   changes a soil with no cohesion.
+   changes a soil with no cohesion. Above the floor, only unbalanced water counts toward it.
 10. In every case, the pile that I order holds at its toe, has that case's least embedment, and stays
     within that case's soil.
 11. No case overstresses the section or pulls more than the printed anchor force.

@@ -78,8 +78,9 @@ It uses free earth support, with one row of horizontal anchors.
    (never negative), plus strip and line loads, plus water behind, less water in front. Resisting is
    passive earth over the passive factor. Strip and line loads are elastic, doubled for a stiff wall.
    At no depth does cohesion take the active earth below the least pressure. That's the smaller of
-   the gradient times the depth, less the water pressure behind, and the soil's active pressure
-   without its cohesion, uniform loads included.
+   the gradient times the depth, less the water that counts, and the soil's active pressure without
+   its cohesion, uniform loads included. Above the floor, the water that counts is the amount, if any,
+   by which the pressure behind exceeds that in front. Below the floor, it's all the water behind.
 2. For each anchor level, the balance depth is the first one below the floor where the resisting
    moment about the anchor catches up with the pushing one, having been less just above.
 3. The distance from the floor to that depth is multiplied by the embedment factor, exactly. The pile
@@ -108,7 +109,8 @@ Two things are proved about the soil, in every load case:
 
 - No layer is accepted with a saturated weight below its unit weight.
 - The active earth pressure is never negative or below the least pressure, and the least pressure never
-  changes soil with no cohesion. The stress, Ka and water pressure that go into it are only tested.
+  changes soil with no cohesion. Above the floor, only unbalanced water counts toward it. The stress,
+  Ka and water pressures that go into it are only tested.
 
 The other proofs start from each case's pushing and resisting pressures (step 1 of the method). Reading
 your file, working out those pressures, and the units of force and moment are only tested, so a slip

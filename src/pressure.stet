@@ -113,12 +113,14 @@ pub fn Ground.pressures(self, slice: Int, fraction: F64) -> Pressures {
   depth = (F64(slice) + fraction) / 1000.0
   stratum = @stratum_of(slice)
   is_buried = slice >= @wall.excavation_depth.units
+  (water_behind, water_front) = (@behind.water_pressure(depth), @front.water_pressure(depth))
+  counted_water = if is_buried { water_behind } else { max(water_behind - water_front, 0.0) }
 
   Pressures {
-    active: @active(stratum, depth),
+    active: @active(stratum, depth, counted_water),
     local_loads: @wall.loads.sum(load => load.side_pressure(depth, F64(@wall.excavation_depth))),
-    water_behind: @behind.water_pressure(depth),
-    water_front: @front.water_pressure(depth),
+    water_behind,
+    water_front,
     passive: if is_buried { @passive(stratum, depth) / @wall.passive_factor } else { 0.0 },
   }
 }
@@ -128,7 +130,8 @@ fn Ground.stress_behind(self, stratum: Stratum, depth: F64) -> F64 {
   stratum.stress_behind + @behind.soil_weight(stratum.layer, stratum.top, depth)
 }
 
-fn Ground.active(self, stratum: Stratum, depth: F64) -> F64 {
+// `counted_water` is the water pressure that counts toward the least pressure.
+fn Ground.active(self, stratum: Stratum, depth: F64, counted_water: F64) -> F64 {
   claim result.is_nan() or result >= 0.0
 
   // The least pressure never changes a soil with no cohesion.
@@ -137,7 +140,7 @@ fn Ground.active(self, stratum: Stratum, depth: F64) -> F64 {
 
   without_cohesion = stratum.ka * @stress_behind(stratum, depth)
   with_cohesion = without_cohesion - 2.0 * stratum.layer.cohesion * stratum.ka.sqrt()
-  least = @wall.least_pressure_gradient * depth - @behind.water_pressure(depth)
+  least = @wall.least_pressure_gradient * depth - counted_water
 
   // Cohesive soil cracks and softens, so it doesn't pull on the wall, and it keeps a least
   // pressure.

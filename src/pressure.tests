@@ -1,7 +1,7 @@
 // The expected values here were worked out by hand.
 import ./loads { Line, Load, Uniform }
 import ./samples { clay, dry_sand_wall, is_near, sand, with_no_least_pressure }
-import ./wall { Water }
+import ./wall { Depth, Water }
 
 fn above(wall: Wall, depth_mm: Int) -> Pressures { Ground(wall).pressures(depth_mm - 1, 1.0) }
 fn below(wall: Wall, depth_mm: Int) -> Pressures { Ground(wall).pressures(depth_mm, 0.0) }
@@ -66,11 +66,22 @@ test "clay keeps the least pressure, above and below the floor, until it pushes 
   expect is_near(below(wall, 9000).passive, 54.0 + 120.0)
 }
 
-test "the water behind counts toward the least pressure, and the water in front doesn't" {
-  water = Water { behind: 2, front: 1, unit_weight: 10.0 }
-  wall = Wall { ..dry_sand_wall(), layers: [clay(20, 60.0)], water }
-  expect is_near(below(wall, 3000).active, 15.0 - 10.0)
-  expect below(wall, 5000).active == 0.0
+fn wet_clay(behind: Depth, front: Depth) -> Wall {
+  water = Water { behind, front, unit_weight: 10.0 }
+  Wall { ..dry_sand_wall(), layers: [clay(20, 60.0)], water }
+}
+
+test "above the floor, only unbalanced water counts toward the least pressure" {
+  expect is_near(below(wet_clay(2, 6), 3000).active, 15.0 - 10.0)
+  expect below(wet_clay(2, 6), 5000).active == 0.0
+  expect is_near(below(wet_clay(2, 3), 5000).active, 25.0 - 10.0)
+  expect is_near(below(wet_clay(2, 2), 5000).active, 25.0)
+  expect is_near(below(wet_clay(2, 1), 5000).active, 25.0)
+}
+
+test "below the floor, all the water behind counts toward the least pressure" {
+  wall = wet_clay(4, each(1, 4, 6))
+  expect is_near(below(wall, 6000).active, 30.0 - 20.0) and below(wall, 9000).active == 0.0
 }
 
 test "the least pressure stops at the pressure without cohesion, uniform loads included" {
