@@ -1,5 +1,5 @@
-import ./samples { clay, crust_wall, dry_sand_wall, sand, with_no_least_pressure }
-import ./wall { Wall, Water }
+import ./samples { clay, crust_wall, dry_sand_wall, sand, soft_spot_wall, with_no_least_pressure }
+import ./wall { Layer, Wall, Water }
 
 fn analysed(walls: [Wall], anchor: Level = 1000) -> Envelope {
   analyse(walls.map(wall => LoadCase("Case", wall)), anchor)
@@ -93,4 +93,24 @@ test "the first case that the shared length doesn't suit rejects the level" {
   // A case that fails by itself comes first, wherever it's listed.
   cramped = Wall { ..dry_sand_wall(), layers: [sand(8)] }
   expect analysed([deep, backed, cramped]) fails Rejected { why: :needs_deeper_soil, blamed: 2 }
+}
+
+test "a pile that another case takes past a second balance gets this case's margin from there" {
+  // 5.837 m times 1.1 is 6.4207 m.
+  firm = Wall { ..soft_spot_wall(1.4), layers: [Layer { ..sand(25), friction_angle: 32.0 }] }
+  shared = analysed([firm, soft_spot_wall(1.1)])
+  expect shared.length == 12_500 and lengths_alone(shared) == [9900, 9100]
+  expect analysed([firm, soft_spot_wall(1)]).length == 11_900
+  expect analysed([firm, soft_spot_wall(1.1, bottom: 12.499)]) fails Rejected {
+    why: :needs_deeper_soil,
+    blamed: none,
+  }
+}
+
+test "a level needs soil just if there's no room for the margin past the second balance" {
+  expect analysed([soft_spot_wall(1.4, bottom: 14.2)]).length == 14_200
+  expect analysed([soft_spot_wall(1.4, bottom: 14.199)]) fails Rejected {
+    why: :needs_deeper_soil,
+    blamed: 0,
+  }
 }

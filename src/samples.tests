@@ -1,5 +1,5 @@
 // Walls for other tests to start from.
-import ./wall { Layer, Layers, Length, Section, Wall }
+import ./wall { EmbedmentFactor, Layer, Layers, Length, Section, Wall }
 
 // Ka is 1/3 and Kp is 3.
 pub fn sand(bottom: Length) -> Layer {
@@ -43,6 +43,23 @@ pub fn crust_wall() -> Wall {
   ]
 
   Wall { ..dry_sand_wall(), layers, passive_factor: 1.5, least_embedment: 0.5 }
+}
+
+// The moments balance at 8.781 m in the sand, and again at 11.837 m, under the soft clay.
+pub fn soft_spot_wall(factor: EmbedmentFactor, bottom: Length = 25) -> Wall {
+  layers = [
+    Layer { ..sand(9), friction_angle: 32.0 },
+    Layer { ..clay(11, 10.0), unit_weight: 16.0 },
+    Layer { name: "Gravel", bottom, unit_weight: 20.0, friction_angle: 36.0 },
+  ]
+
+  Wall {
+    ..dry_sand_wall(),
+    layers,
+    passive_factor: 1.5,
+    embedment_factor: factor,
+    length_increment: 0.1,
+  }
 }
 
 const quay: Str = embed "../examples/quay.json"

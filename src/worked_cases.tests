@@ -12,9 +12,9 @@ const catalogue = """
   """
 
 // `members` is all of the file but its sections.
-pub fn expect_run(members: Str, expected: CommandResult) {
+pub fn expect_run(members: Str, expected: CommandResult, sections: Str = catalogue) {
   scenarios.run(main.main, autostart: false, () => {
-    expect run_command("", input: "\{{members}, {catalogue}}") == expected
+    expect run_command("", input: "\{{members}, {sections}}") == expected
   })
 }
 
