@@ -2,7 +2,7 @@
 part reordering
 
 import ./diagram { Level }
-import ./embedment { is_held }
+import ./embedment { balances_at, is_held }
 import ./envelope { Envelope, Rejected }
 import ./forces
 import ./load_case { LoadCase }
@@ -121,6 +121,15 @@ proof fn a_fair_design_bears_every_case(
   }
 }
 
+spec fn has_length_to_spare(case: LoadCase, anchor: Int, length: Int) -> Bool {
+  floor = case.wall.excavation_depth.units
+  every toe in floor..=length {
+    if case.wall.embedment_factor.units * (toe - floor) >= 1000 * (length - floor) {
+      is_held(case.diagrams, anchor, toe)
+    }
+  }
+}
+
 // With no best design, the wall is refused.
 pub data Solution { trials: List<Trial>, best: Design? }
 
@@ -208,6 +217,25 @@ pub fn solve(wall: Wall, cases: [LoadCase]) -> Solution {
         and 1000 * (best.envelope.length - floor)
           >= case.wall.embedment_factor.units * (balance - floor)
     }
+  }
+
+  // It has that margin past every other balance depth that it reaches, too.
+  claim if result.best is some(best) {
+    (anchor, length) = (best.envelope.anchor, best.envelope.length)
+    every case in cases {
+      floor = case.wall.excavation_depth.units
+      every depth in 0..=length {
+        if balances_at(case.diagrams, anchor, floor, depth) {
+          1000 * (length - floor) >= case.wall.embedment_factor.units * (depth - floor)
+        }
+      }
+    }
+  }
+
+  // The margin is really there to spare: the toe holds wherever the pile stops, so long as it has
+  // its embedment divided by the factor.
+  claim if result.best is some(best) {
+    every case in cases { has_length_to_spare(case, best.envelope.anchor, best.envelope.length) }
   }
 
   // No case overstresses the steel or pulls more than the anchor force, at either of its lengths.

@@ -1,7 +1,7 @@
 // Compares the design with a plain model, on random walls. The model calls none of the program's
 // code. It works down the wall in floats, from total stresses, and gets the bending from the shear.
 import math { pi }
-import ./design { Outcome }
+import ./design { Design, Outcome }
 import ./diagram
 import ./envelope { Envelope, Rejected }
 import ./forces { Forces }
@@ -154,15 +154,20 @@ pub fn has_margin(wall: Wall, balance: Int, toe: Int) -> Bool {
   1000 * (toe - floor) >= wall.embedment_factor.units * (balance - floor)
 }
 
+// Balance depths below the toe don't count.
+fn has_every_margin(wall: Wall, balances: [Int], toe: Int) -> Bool {
+  balances.all(balance => balance > toe or has_margin(wall, balance, toe))
+}
+
 // A toe only counts as held once a shorter one has kicked out.
 fn expect_no_length_holds(wall: Wall, points: [Point], anchor: F64) {
-  balance = lengths_that_hold(wall, points, anchor).first()
+  balances = balance_depths(wall, points, anchor)
   var spare = 0.0, has_kicked_out = false
   for toe in 1..=points.size {
     spare += spare_moment(points[toe - 1..toe], anchor)
     if toe >= wall.excavation_depth.units and spare < 0.0 { has_kicked_out = true }
     if not has_kicked_out or not can_order(wall, toe) { continue }
-    if balance is some(depth) and toe >= depth and not has_margin(wall, depth, toe) { continue }
+    if not has_every_margin(wall, balances, toe) { continue }
     expect spare <= moment_slack(points[..toe])
   }
 }
@@ -176,6 +181,7 @@ fn expect_same_analysis(wall: Wall, points: [Point], anchor: F64, analysis: Anal
 
   expect can_order(wall, analysis.length())
   expect has_margin(wall, analysis.balance_depth(), analysis.length())
+  expect has_every_margin(wall, balance_depths(wall, points, anchor), analysis.length())
   too_short = points[..analysis.balance_depth() - 1]
   expect spare_moment(too_short, anchor) <= moment_slack(too_short)
   expect_no_length_holds(wall, points[..analysis.length() - 1], anchor)
@@ -191,6 +197,23 @@ fn lengths_that_hold(wall: Wall, points: [Point], anchor: F64) -> List<Int> {
   }
 
   lengths
+}
+
+// The moments balance where each run of those lengths begins.
+pub fn balance_depths(wall: Wall, points: [Point], anchor: F64) -> List<Int> {
+  held = lengths_that_hold(wall, points, anchor)
+  var depths = List<Int>()
+  for i, toe in held {
+    if i == 0 or held[i - 1] < toe - 1 { depths.push(toe) }
+  }
+
+  depths
+}
+
+// Every length that the wall could have by itself, from the shortest up.
+fn lengths_that_serve(wall: Wall, points: [Point], anchor: F64) -> List<Int> {
+  (held, balances) = (lengths_that_hold(wall, points, anchor), balance_depths(wall, points, anchor))
+  held.filter(toe => can_order(wall, toe) and has_every_margin(wall, balances, toe))
 }
 
 fn every_pile_kicks_out(wall: Wall, points: [Point], anchor: F64) -> Bool {
@@ -214,8 +237,7 @@ fn model_rejection(wall: Wall, points: [Point], anchor: F64) -> Rejection? {
     return if pushing_moment(exposed, 0.0) > 0.0 { :anchor_too_low } else { :pushed_back }
   }
 
-  ordered = lengths.first_where(toe => can_order(wall, toe) and has_margin(wall, lengths[0], toe))
-    else return :needs_deeper_soil
+  ordered = lengths_that_serve(wall, points, anchor).first() else return :needs_deeper_soil
   for toe in [lengths[0], ordered] {
     if unsuited(points[..toe], anchor) is some(why) { return why }
   }
@@ -315,11 +337,7 @@ pub fn separate_walls(main: Wall) -> List<Wall> {
 
 data ModelCase { wall: Wall, points: List<Point> }
 
-// Every length that the case could have by itself, from the shortest up.
-fn ModelCase.lengths(self, anchor: F64) -> List<Int> {
-  held = lengths_that_hold(@wall, @points, anchor)
-  held.filter(toe => can_order(@wall, toe) and has_margin(@wall, held[0], toe))
-}
+fn ModelCase.lengths(self, anchor: F64) -> List<Int> { lengths_that_serve(@wall, @points, anchor) }
 
 // Fails as the level is rejected.
 fn model_shared_length(cases: [ModelCase], anchor: F64) -> Int {
@@ -395,4 +413,30 @@ test "random walls with load cases match the model, and every outcome comes up" 
   }
 
   expect counts.size == 5 and counts.all((_, count) => count >= 5)
+}
+
+test "random walls with weak seams match the model, and many piles pass several balance depths" {
+  set_time_limit(120s)
+  var counts = Map<Text, Int>()
+  for seed in 0..150 {
+    wall = random_walls.with_weak_seams(seed)
+    modelled =
+      separate_walls(wall).map(each => ModelCase { wall: each, points: model_points(each) })
+    outcome = design.solve(wall, load_case.all_of(wall)).trials[0].outcome
+    counts.increment(compare_level(modelled, 1.0, outcome))
+
+    :designed(Design { envelope, .. }) = outcome else continue
+    for i, case in modelled {
+      if case.wall.embedment_factor == 1 { continue }
+      balances = balance_depths(case.wall, case.points, 1.0)
+      alone = balances.count(depth => depth <= envelope.analyses[i].length_alone())
+      shared = balances.count(depth => depth <= envelope.length)
+      if alone == 2 { counts.increment("two balances alone") }
+      if alone > 2 { counts.increment("more balances alone") }
+      if shared > alone { counts.increment("another balance when shared") }
+      if shared < balances.size { counts.increment("a balance below the toe") }
+    }
+  }
+
+  expect counts.size == 8 and counts.all((_, count) => count >= 5)
 }

@@ -210,6 +210,41 @@ fn listed_case(edit rng: random.Rng, main: Wall, name: Str) -> ListedCase {
   case
 }
 
+// A wall with one anchor level, at 1 m, and up to two listed cases. Each case has its own factor, and
+// its own seams of soft clay in the sand below the floor.
+pub fn with_weak_seams(seed: Int) -> Wall {
+  var rng = random.new(seed)
+  Wall {
+    ..dry_sand_wall(),
+    layers: seamed_sand(edit rng),
+    embedment_factor: modest_factor(edit rng),
+    least_embedment: Metres.units(one_of(edit rng, [0, 1000, rng.below(5000)])),
+    length_increment: Metres.units(one_of(edit rng, [1, 100, 500])),
+    sections: [Section { name: "Strong", mass: 400, modulus: 20_000, allowable_stress: 200 }],
+    cases: List.filled_by(rng.below(3), i => ListedCase {
+      name: "C{i}",
+      layers: seamed_sand(edit rng),
+      embedment_factor: modest_factor(edit rng),
+    }),
+  }
+}
+
+fn modest_factor(edit rng: random.Rng) -> EmbedmentFactor {
+  Thousandths.units(one_of(edit rng, [1000, 1001, 1100, 1200, rng.between(1000, 1600)]))
+}
+
+fn seamed_sand(edit rng: random.Rng) -> List<Layer> {
+  var layers = List<Layer>(), bottom = rng.between(8200, 9000)
+  for _ in 0..rng.below(4) {
+    layers.push(sand(Metres.units(bottom)))
+    bottom += rng.between(200, 1500)
+    layers.push(clay(Metres.units(bottom), between(edit rng, 0.0, 10.0)))
+    bottom += rng.between(200, 1200)
+  }
+
+  layers + [sand(Metres.units(bottom + rng.below(10_000)))]
+}
+
 test "awkward walls that get a design have each awkward feature" {
   set_time_limit(120s)
   var counts = Map<Text, Int>()
