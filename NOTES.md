@@ -1,9 +1,7 @@
 # Notes
 
 ## Open questions about the spec
-- **Should the embedment factor also apply where the moments balance a second time?** It multiplies
-  the embedment at the first balance depth only. If the longer pile kicks out in a weak layer, it grows
-  until it holds again, and gets no margin beyond that depth.
+None.
 
 ## Rules that must always hold
 Rules 1 to 9 hold in every load case, and a length or a section only "would do" if it does in all.
@@ -27,16 +25,18 @@ A length that falls short of rule 13 wouldn't do.
     within that case's soil.
 11. No case overstresses the section or pulls more than the printed anchor force.
 12. Reordering my listed cases never changes the design.
-13. In every case, the pile that I order goes below the floor by at least that case's factor times its
-    embedment at balance.
+13. In every case, my pile has that case's margin past every balance depth that it reaches, and no
+    shorter pile would do.
 
 ## Other rules
 The owner has settled these:
 
 - The method is free earth support, with Rankine pressures and a safety factor that divides the
   passive earth pressure. The anchor force has no factor of its own.
-- The embedment factor multiplies the distance from the floor to the balance depth, exactly, which
-  gives the factored depth. The passive factor still applies, and the least embedment isn't multiplied.
+- The embedment factor multiplies the distance from the floor to a balance depth, exactly, which gives
+  its factored depth. A pile has its margin if it reaches the factored depth of every balance depth at
+  or above its toe. The passive factor still applies, and the least embedment isn't multiplied.
+- Otherwise "the balance depth" is the first one, as in "At balance", its forces and the pressure table.
 - Water doesn't seep under the wall. Each side is hydrostatic from its own level.
 - Anchors are entered as depths below the top of the wall, like every other level. The result gives
   the height above the floor too.
@@ -48,8 +48,8 @@ The owner has settled these:
 - The level that needs the least steel wins: pile length times section mass. Only each level's
   shortest pile is compared, even if a longer one would bend less and so weigh less.
 - A pile can be ordered if it's a whole number of increments, ends below the floor and within the
-  soil, and has the least embedment. The shortest one that reaches the factored depth and holds is
-  used, with the larger force and bending of those at balance and as ordered.
+  soil, and has the least embedment. The shortest one that reaches the balance depth, has its margin
+  and holds is used, with the larger force and bending of those at balance and as ordered.
 - A level is rejected if its anchor would have to push, or the wall is pushed back, even if that only
   happens as ordered. No longer pile is tried.
 - The pile goes down to the balance depth, however deep it is. So a deep weak layer may give a long
@@ -58,8 +58,8 @@ The owner has settled these:
   case names.
 - All cases share one anchor level, pile length and section. The first case that would reject a level
   by itself gives the reason, after its name. Lacking a section doesn't count there.
-- The shared pile is the shortest that's as long as each case needs alone, and that can be ordered and
-  holds in every case. If there's none, the level "needs soil", with no case named.
+- The shared pile is the shortest that's as long as each case needs alone, and that can be ordered,
+  holds and has its margin in every case. If there's none, the level "needs soil", with no case named.
 - A case's force and bending are the larger of those at its own balance depth and at the shared
   length. The first case that's pushed back there, or whose anchor would push, rejects the level.
 - With cases, DESIGN's floor is the deepest one. A case governs wherever its printed figure equals the
@@ -76,13 +76,15 @@ And these fill in the details:
   with no water, as in clay that has no least pressure and almost stands by itself.
 - If the soil has no room for a pile that can be ordered, or every such pile kicks out, the level
   "needs soil", whatever else is wrong with it. So does a level with a balance depth, if no such pile
-  reaches the factored depth and holds. The margin is never cut to fit the soil.
+  reaches that depth, has its margin and holds. The margin is never cut to fit the soil.
 - CONDITIONS always ends with the least pressure and the least embedment. An embedment factor of more
   than 1 comes just before them, without trailing zeros.
-- The balance depth, the factored depth, and the floor plus the least embedment, are each rounded up to
+- The balance depth, its factored depth, and the floor plus the least embedment, are each rounded up to
   an increment. The second and the third each get a line after CHECKS, in that order, if they're longer
-  than the first. The "Rounded up to" line follows only if the pile is longer than all three, and gives
-  the longest of them.
+  than the first. The "Rounded up to" line gives the longest of the three, and follows only if the
+  toe doesn't hold there.
+- If a case's factor is more than 1, and its pile alone reaches a later balance depth, a last line gives
+  the deepest that it reaches. One that only the shared pile reaches gets no line.
 - A refused wall still prints its conditions and the levels tried, but no design or pressure table.
 - The toe may rest exactly on the bottom of the deepest layer.
 - A tie in steel goes to the smaller anchor force, and then to the level that's listed first. A tie

@@ -31,7 +31,7 @@ of the wall, with at most three decimal places, down to 1000 m. The ground behin
 | `loads` | Optional. Each has a `type`: `uniform` with `pressure` (kPa); `strip` with `pressure`, `distance` from the wall to its near edge and `width` (m); or `line` with `force` (kN/m) and `distance` |
 | `anchor_depths` | The permitted anchor levels, all above the floor |
 | `passive_factor` | The safety factor that divides the passive earth pressure, 1 or more |
-| `embedment_factor` | Optional: multiplies the distance from the floor to the balance depth, so 1.2 adds 20 percent. From 1 to 3, with at most three decimal places, else 1 |
+| `embedment_factor` | Optional: multiplies the distance from the floor to each balance depth that the pile reaches, so 1.2 adds 20 percent. From 1 to 3, with at most three decimal places, else 1 |
 | `least_pressure_gradient` | Optional: the least pressure in soil with cohesion, in kPa for each metre of depth. 0 or more, else 5 |
 | `least_embedment` | Optional: the least length of pile below the floor, from 0 to 1000 m, else 1 |
 | `length_increment` | Piles are ordered in multiples of this (m) |
@@ -86,14 +86,16 @@ It uses free earth support, with one row of horizontal anchors.
 3. The distance from the floor to that depth is multiplied by the embedment factor, exactly. The pile
    goes that far below the floor, or the least embedment if that's more. Its length is rounded up to a
    whole increment and checked again. If the toe no longer holds, the pile grows by increments until
-   it does. A level whose pile would leave the described soil is rejected.
-4. The anchor force and bending are worked out at the balance depth and at that length, with the
+   it does. Below a weak layer the moments can balance again, and the factor applies to every balance
+   depth at or above the toe. A level whose pile would leave the described soil is rejected.
+4. The anchor force and bending are worked out at the first balance depth and at that length, with the
    resistance scaled down to just balance, and the larger of each is used.
 5. The level that needs the least steel wins. If no level works, the wall is refused.
 
 With load cases, a level is rejected if any case would reject it alone. The pile is the shortest that's
-as long as each case needs, is within every case's soil and holds in every case. Step 4 then uses each
-case's own balance depth and that shared length, and the largest force and bending are the level's.
+as long as each case needs, is within every case's soil, and holds with that case's margin in every
+case. Step 4 then uses each case's own first balance depth and that shared length, and the largest
+force and bending are the level's.
 
 It doesn't check seepage, piping, base heave, overall stability, deflection, corrosion, driving or
 the anchorage itself. A crack in clay gets no water above the level behind, beyond the least
@@ -119,14 +121,15 @@ there could still give a wrong design. Given those, this is proved for every wal
 **The pile,** in every case:
 
 - It's a whole number of increments, has the least embedment, and stays within the described soil.
-- It goes below the floor by at least the embedment factor times the embedment at balance. A factor of 1
-  adds nothing. That's measured to the first depth where the moments balance, which is never missed. If
-  they balance again below a weak layer, no margin is promised past that.
+- It reaches the first depth where the moments balance, which is never missed. It goes below the floor by
+  at least the embedment factor times the embedment at each balance depth that it reaches. So the toe
+  would also hold anywhere from its embedment divided by the factor down to its full length. A factor of
+  1 adds nothing. Nothing is promised of a pile that's driven deeper than ordered.
 - Its toe holds: the resisting moment about the anchor is at least the pushing one. No resistance is
   counted above the floor.
 - No shorter pile, with the same anchor, does all of that in every case.
 
-**The forces and the section,** in every case, both at the balance depth and at the ordered length:
+**The forces and the section,** in every case, both at the first balance depth and at the ordered length:
 
 - The anchor force and peak bending are those of a pile in equilibrium, rounded up. The design has the
   largest of each, and its anchor never has to push.
@@ -164,8 +167,9 @@ These are only tested:
   published design.
 - **What a case takes from Main,** including its embedment factor. Examples check it, and 200 more
   random walls, with up to four listed cases each, are compared with the model, with factors and without.
+  So are 150 whose weak seams give several balance depths.
 - **The rest of the report, the wording of the reasons, and that the command prints the chosen design
-  and exits with the right code.** 900 of those walls go through the command, and every printed
+  and exits with the right code.** 1000 of those walls go through the command, and every printed
   figure is read back, including each row of the CASES and pressure tables.
 - **Reading the file.** Every name is tried misspelled and null, and every named number repeated,
   negative and of the wrong type. Weights on each side of the rule above, and equal ones, are tried

@@ -130,6 +130,21 @@ spec fn has_length_to_spare(case: LoadCase, anchor: Int, length: Int) -> Bool {
   }
 }
 
+proof fn the_margin_is_spare(case: LoadCase, anchor: Int, length: Int) {
+  require one_case.serves(case.wall, case.diagrams, anchor, length)
+  claim has_length_to_spare(case, anchor, length)
+
+  floor = case.wall.excavation_depth.units
+  prove every toe in floor..=length {
+    if not is_held(case.diagrams, anchor, toe) {
+      case.wall.embedment_factor.units * (toe - floor) < 1000 * (length - floor)
+    }
+  } by {
+    // The moments balance below a toe that kicks out, and the margin counts from there.
+    embedment.a_balance_lies_between(case.diagrams, anchor, floor, toe, length)
+  }
+}
+
 // With no best design, the wall is refused.
 pub data Solution { trials: List<Trial>, best: Design? }
 
@@ -235,7 +250,9 @@ pub fn solve(wall: Wall, cases: [LoadCase]) -> Solution {
   // The margin is really there to spare: the toe holds wherever the pile stops, so long as it has
   // its embedment divided by the factor.
   claim if result.best is some(best) {
-    every case in cases { has_length_to_spare(case, best.envelope.anchor, best.envelope.length) }
+    every case in cases {
+      has_length_to_spare(case, best.envelope.anchor, best.envelope.length)
+    }
   }
 
   // No case overstresses the steel or pulls more than the anchor force, at either of its lengths.
@@ -289,6 +306,22 @@ pub fn solve(wall: Wall, cases: [LoadCase]) -> Solution {
   } by {
     if trial.outcome is :designed(design) {
       a_fair_design_bears_every_case(wall, cases, trial, design)
+    }
+  }
+
+  prove every trial in trials {
+    if trial.outcome is :designed(design) {
+      every case in cases {
+        has_length_to_spare(case, trial.anchor, design.envelope.length)
+      }
+    }
+  } by {
+    if trial.outcome is :designed(design) {
+      prove every case in cases {
+        has_length_to_spare(case, trial.anchor, design.envelope.length)
+      } by {
+        the_margin_is_spare(case, trial.anchor, design.envelope.length)
+      }
     }
   }
 

@@ -31,7 +31,7 @@ pub proof fn a_balance_lies_between(
   require floor <= short <= long
   decreases long - short
   claim if is_held(diagrams, anchor, long) and not is_held(diagrams, anchor, short) {
-    any depth in short..=long { balances_at(diagrams, anchor, floor, depth) }
+    any depth in short + 1..=long { balances_at(diagrams, anchor, floor, depth) }
   }
 
   if long > short and not balances_at(diagrams, anchor, floor, long) {
@@ -94,6 +94,24 @@ pub fn balance_depth(diagrams: Diagrams, anchor: Level, floor: Level) -> Level {
   if diagrams.pushing.force(floor) <= 0 { fail Rejection.nothing_to_hold }
   if diagrams.pushing.moment(0, floor) <= 0 { fail Rejection.pushed_back }
   fail Rejection.anchor_too_low
+}
+
+// Returns the deepest balance depth that's below `checked` and no deeper than `toe`.
+pub fn later_balance(diagrams: Diagrams, anchor: Level, checked: Level, toe: Level) -> Level? {
+  require toe <= diagrams.soil_depth()
+  claim if result is some(depth) {
+    depth <= toe and balances_at(diagrams, anchor, checked, depth)
+  }
+
+  claim every depth in 0..=toe {
+    if balances_at(diagrams, anchor, checked, depth) { result is some(last) and depth <= last }
+  }
+
+  for depth in reverse checked + 1..toe + 1 {
+    if holds(diagrams, anchor, depth) and not holds(diagrams, anchor, depth - 1) { return depth }
+  }
+
+  none
 }
 
 // Rounds a depth up to a whole increment, and checks the moments again. If the extra

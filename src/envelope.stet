@@ -1,9 +1,11 @@
 // The one pile that all the load cases share at an anchor level, and the worst forces in it.
 import ./diagram { Level }
+import ./embedment
 import ./forces
 import ./load_case { LoadCase }
 import ./one_case { Analysis }
 import ./rejection { Rejection }
+import ./wall
 
 pub data Envelope {
   anchor: Level,
@@ -115,7 +117,45 @@ fn analyse_alone(cases: [LoadCase], anchor: Level) -> List<Analysis> {
   analyses
 }
 
-// A longer pile can reach a weak layer and kick out, so the longest that any case needs may not do.
+// The depth that the toe has to reach for the balance depths that a pile passes below `checked`,
+// and below each case's own pile. It's 0 if there are none.
+fn later_margins(
+  cases: [LoadCase],
+  anchor: Level,
+  alone: [Analysis],
+  checked: Level,
+  length: Level,
+) -> Size {
+  require alone.size == cases.size
+  require every case in cases { length <= case.diagrams.soil_depth() }
+  proved require every i, case in cases {
+    case.wall.excavation_depth.units <= alone[i].length_alone()
+  }
+
+  claim every toe: Size {
+    (toe >= result) == every i, case in cases {
+      from = max(checked, alone[i].length_alone())
+      every depth in 0..=length {
+        if embedment.balances_at(case.diagrams, anchor, from, depth) {
+          wall.has_margin(case.wall, depth, toe)
+        }
+      }
+    }
+  }
+
+  var needed: Size = 0
+  for i, case in cases {
+    from = max(checked, alone[i].length_alone())
+    if embedment.later_balance(case.diagrams, anchor, from, length) is some(depth) {
+      needed = max(needed, case.wall.factored_toe(depth))
+    }
+  }
+
+  needed
+}
+
+// A longer pile can reach a weak layer and kick out, or pass another balance depth, so the longest
+// that any case needs may not do.
 fn shared_length(cases: [LoadCase], anchor: Level, alone: [Analysis]) -> Level? {
   require alone.size == cases.size > 0
   proved require every i, case in cases {
@@ -132,9 +172,18 @@ fn shared_length(cases: [LoadCase], anchor: Level, alone: [Analysis]) -> Level? 
   }
 
   longest = largest(alone.map(analysis => Int(analysis.length_alone())))
+  var needed = longest, checked: Level = 0
   for length in longest..cases[0].diagrams.soil_depth() + 1 {
+    invariant needed >= longest and checked <= length
+    invariant every shorter in 0..max(length, needed) { not serves_all(cases, anchor, shorter) }
+    invariant every case in cases {
+      one_case.has_margins(case.wall, case.diagrams, anchor, checked, needed)
+    }
+
     if cases.all(case => one_case.will_do(case.wall, case.diagrams, anchor, length)) {
-      return length
+      needed = max(needed, later_margins(cases, anchor, alone, checked, length))
+      if length >= needed { return length }
+      checked = length
     }
   }
 

@@ -112,6 +112,7 @@ test "a factored pile is checked again, and grows if it kicks out" with scenario
     expect lines_after_checks(with_names(file, `"embedment_factor": 1.2`)) == [
       "The embedment factor needs a pile of 9.000 m.",
       "Rounded up to 9.000 m, the toe didn't hold, so the pile was made longer.",
+      "The moments balance again at 9.645 m, so the margin counts from there.",
     ]
   })
 }
@@ -218,6 +219,16 @@ test "every figure that's printed for a random wall with load cases is right" wi
   with_tool(
     () => for seed in 0..150 {
       described = random_walls.with_listed_cases(seed, has_factors)
+      read_back.expect_right_report(described, run_command("", input: json.encode(described)))
+    }
+  )
+}
+
+test "every figure that's printed for a random wall with weak seams is right" with scenarios {
+  set_time_limit(120s)
+  with_tool(
+    () => for seed in 0..100 {
+      described = random_walls.with_weak_seams(seed)
       read_back.expect_right_report(described, run_command("", input: json.encode(described)))
     }
   )

@@ -438,5 +438,5 @@ test "random walls with weak seams match the model, and many piles pass several 
     }
   }
 
-  expect counts.size == 8 and counts.all((_, count) => count >= 5)
+  expect counts.size == 8 and counts.keys().filter(name => counts[name] < 5) == []
 }

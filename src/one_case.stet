@@ -39,13 +39,29 @@ pub fn will_do(wall: Wall, diagrams: Diagrams, anchor: Level, length: Level) -> 
     and embedment.holds(diagrams, anchor, length)
 }
 
-// True if a pile would do, and has its margin past a depth at which the moments balance. That makes
-// it at least as long as this case needs alone.
-pub spec fn serves(wall: Wall, diagrams: Diagrams, anchor: Int, length: Int) -> Bool {
-  would_do(wall, diagrams, anchor, length) and any depth in 0..=length {
-    balances_at(diagrams, anchor, wall.excavation_depth.units, depth)
-      and has_margin(wall, depth, length)
+// True if a pile has its margin past every depth, down to `reached`, at which the moments balance.
+pub spec fn has_margins(
+  wall: Wall,
+  diagrams: Diagrams,
+  anchor: Int,
+  reached: Int,
+  length: Int,
+) -> Bool {
+  every depth in 0..=reached {
+    if balances_at(diagrams, anchor, wall.excavation_depth.units, depth) {
+      has_margin(wall, depth, length)
+    }
   }
+}
+
+// True if a pile would do, reaches a balance depth, and has its margin past each one that it
+// reaches.
+pub spec fn serves(wall: Wall, diagrams: Diagrams, anchor: Int, length: Int) -> Bool {
+  would_do(wall, diagrams, anchor, length)
+    and (any depth in 0..=length {
+      balances_at(diagrams, anchor, wall.excavation_depth.units, depth)
+    })
+    and has_margins(wall, diagrams, anchor, length, length)
 }
 
 pub spec fn no_length_would_do(wall: Wall, diagrams: Diagrams, anchor: Int) -> Bool {
@@ -59,30 +75,12 @@ pub spec fn is_balance_depth(wall: Wall, diagrams: Diagrams, anchor: Int, depth:
     and every above in 0..depth { not balances_at(diagrams, anchor, floor, above) }
 }
 
-// True if no pile up to `longest` both would do and has its margin past `balance`.
-spec fn none_has_the_margin(
-  wall: Wall,
-  diagrams: Diagrams,
-  anchor: Int,
-  balance: Int,
-  longest: Int,
-) -> Bool {
-  every length in balance..=longest {
-    not (would_do(wall, diagrams, anchor, length) and has_margin(wall, balance, length))
-  }
+spec fn none_serves(wall: Wall, diagrams: Diagrams, anchor: Int, longest: Int) -> Bool {
+  every length in 0..=longest { not serves(wall, diagrams, anchor, length) }
 }
 
-spec fn is_ordered_length(
-  wall: Wall,
-  diagrams: Diagrams,
-  anchor: Int,
-  balance: Int,
-  length: Int,
-) -> Bool {
-  balance <= length
-    and would_do(wall, diagrams, anchor, length)
-    and has_margin(wall, balance, length)
-    and none_has_the_margin(wall, diagrams, anchor, balance, length - 1)
+spec fn is_ordered_length(wall: Wall, diagrams: Diagrams, anchor: Int, length: Int) -> Bool {
+  serves(wall, diagrams, anchor, length) and none_serves(wall, diagrams, anchor, length - 1)
 }
 
 // The report and the choice of section go through these methods, so the claims can't just trust
@@ -110,9 +108,9 @@ pub spec fn is_right(wall: Wall, diagrams: Diagrams, anchor: Int, analysis: Anal
   length = analysis.as_ordered.pile.toe
 
   is_balance_depth(wall, diagrams, anchor, balance)
-    and is_ordered_length(wall, diagrams, anchor, balance, length_alone)
+    and is_ordered_length(wall, diagrams, anchor, length_alone)
     and length >= length_alone
-    and would_do(wall, diagrams, anchor, length)
+    and serves(wall, diagrams, anchor, length)
     and are_usable(diagrams, anchor, analysis.at_balance)
     and are_usable(diagrams, anchor, analysis.alone)
     and are_usable(diagrams, anchor, analysis.as_ordered)
@@ -120,7 +118,7 @@ pub spec fn is_right(wall: Wall, diagrams: Diagrams, anchor: Int, analysis: Anal
 }
 
 // A level is rejected for `why` if no length that can be ordered holds, if it has no balance depth,
-// if none holds from its factored depth down, or if the pile doesn't suit the method at one of its
+// if none that holds has its margins, or if the pile doesn't suit the method at one of its
 // two lengths.
 pub spec fn is_justified(wall: Wall, diagrams: Diagrams, anchor: Level, why: Rejection) -> Bool {
   if no_length_would_do(wall, diagrams, anchor) { return why is :needs_deeper_soil }
@@ -140,13 +138,33 @@ spec fn fails_second_check(
   why: Rejection,
 ) -> Bool {
   if why is :needs_deeper_soil {
-    return none_has_the_margin(wall, diagrams, anchor, balance, diagrams.soil_depth())
+    return none_serves(wall, diagrams, anchor, diagrams.soil_depth())
   }
 
   any length: Level {
-    is_ordered_length(wall, diagrams, anchor, balance, length)
+    is_ordered_length(wall, diagrams, anchor, length)
       and (forces.is_unsuited(diagrams, anchor, balance, why)
         or forces.is_unsuited(diagrams, anchor, length, why))
+  }
+}
+
+// The margin can take a pile through a weak layer to another balance depth, which needs its own.
+fn shortest_with_margins(wall: Wall, diagrams: Diagrams, anchor: Level, balance: Level) -> Level {
+  proved require balance <= diagrams.soil_depth(), is_balance_depth(wall, diagrams, anchor, balance)
+  claim if succeeds { is_ordered_length(wall, diagrams, anchor, result) }
+  claim if fails {
+    fails Rejection.needs_deeper_soil and none_serves(wall, diagrams, anchor, diagrams.soil_depth())
+  }
+
+  var last = balance, length: Size = wall.shortest_pile()
+  loop {
+    invariant balance <= last and length >= wall.shortest_pile()
+    invariant balances_at(diagrams, anchor, wall.excavation_depth.units, last)
+    invariant none_serves(wall, diagrams, anchor, max(length, last) - 1)
+
+    needed = max(length, wall.factored_toe(last))
+    length = embedment.ordered_length(diagrams, anchor, needed, wall.length_increment.units)
+    last = embedment.later_balance(diagrams, anchor, last, length) else return length
   }
 }
 
@@ -156,14 +174,12 @@ pub fn analyse(wall: Wall, diagrams: Diagrams, anchor: Level) -> Analysis {
   claim if fails Rejection(why) { is_justified(wall, diagrams, anchor, why) }
 
   (floor, increment) = (wall.excavation_depth.units, wall.length_increment.units)
-  shortest = wall.shortest_pile()
 
   // If no pile that can be ordered holds, this fails for lack of soil, before any other reason.
-  _ = embedment.ordered_length(diagrams, anchor, shortest, increment)
+  _ = embedment.ordered_length(diagrams, anchor, wall.shortest_pile(), increment)
 
   balance = embedment.balance_depth(diagrams, anchor, floor)
-  needed = max(wall.factored_toe(balance), shortest)
-  length = embedment.ordered_length(diagrams, anchor, needed, increment)
+  length = shortest_with_margins(wall, diagrams, anchor, balance)
   at_balance = forces.analyse(diagrams, anchor, balance)
   alone = forces.analyse(diagrams, anchor, length)
   Analysis { at_balance, alone, as_ordered: alone }
@@ -222,15 +238,20 @@ pub proof fn no_reason_to_reject(
   }
 }
 
+// True if a pile is short of the margin past some shorter pile that kicks out.
+spec fn ends_too_soon(wall: Wall, diagrams: Diagrams, anchor: Int, length: Int) -> Bool {
+  any toe in wall.excavation_depth.units..length {
+    not is_held(diagrams, anchor, toe) and not has_margin(wall, toe + 1, length)
+  }
+}
+
 // Once the toe kicks out at some depth, it does so at every longer length that can be ordered,
-// unless that's short of the margin past each depth where it holds again.
+// unless that ends too soon.
 pub spec fn no_length_stops_the_toe(wall: Wall, diagrams: Diagrams, anchor: Int) -> Bool {
   every length in 0..=diagrams.soil_depth() {
     every toe in wall.excavation_depth.units..length {
-      every held in toe..=length {
-        if not is_held(diagrams, anchor, toe) and is_held(diagrams, anchor, held) {
-          not (would_do(wall, diagrams, anchor, length) and has_margin(wall, held, length))
-        }
+      if not is_held(diagrams, anchor, toe) and would_do(wall, diagrams, anchor, length) {
+        ends_too_soon(wall, diagrams, anchor, length)
       }
     }
   }
@@ -240,15 +261,13 @@ pub proof fn the_soil_is_lacking(wall: Wall, diagrams: Diagrams, anchor: Level) 
   require is_justified(wall, diagrams, anchor, :needs_deeper_soil)
   claim every length in 0..=diagrams.soil_depth() {
     every toe in wall.excavation_depth.units..length {
-      every held in toe..=length {
-        if not is_held(diagrams, anchor, toe) and is_held(diagrams, anchor, held) {
-          not (would_do(wall, diagrams, anchor, length) and has_margin(wall, held, length))
-        }
+      if not is_held(diagrams, anchor, toe) and would_do(wall, diagrams, anchor, length) {
+        ends_too_soon(wall, diagrams, anchor, length)
       }
     }
   } by {
-    // The moments balance at `held` or above it, and a shallower balance needs no longer a pile.
-    embedment.a_balance_lies_between(diagrams, anchor, wall.excavation_depth.units, toe, held)
+    // The pile reaches a balance depth, so all that it can lack is a margin.
+    embedment.a_balance_lies_between(diagrams, anchor, wall.excavation_depth.units, toe, length)
   }
 }
 

@@ -210,8 +210,8 @@ fn listed_case(edit rng: random.Rng, main: Wall, name: Str) -> ListedCase {
   case
 }
 
-// A wall with one anchor level, at 1 m, and up to two listed cases. Each case has its own factor, and
-// its own seams of soft clay in the sand below the floor.
+// A wall with one anchor level, at 1 m, and up to two listed cases. Each case has its own factor,
+// and its own seams of soft clay in the sand below the floor.
 pub fn with_weak_seams(seed: Int) -> Wall {
   var rng = random.new(seed)
   Wall {
@@ -242,7 +242,7 @@ fn seamed_sand(edit rng: random.Rng) -> List<Layer> {
     bottom += rng.between(200, 1200)
   }
 
-  layers + [sand(Metres.units(bottom + rng.below(10_000)))]
+  layers + [sand(Metres.units(bottom + rng.below(6000)))]
 }
 
 test "awkward walls that get a design have each awkward feature" {

@@ -276,10 +276,17 @@ fn expect_checks(wall: Wall, points: [Point], analysis: Analysis, report: Str) {
   }
 
   first_try = max(first_try, with_margin)
-  if analysis.length_alone() != first_try {
+  anchor = F64(analysis.anchor()) / 1000.0
+  if model.spare_moment(points[..first_try], anchor) < 0.0 {
     notes.push(
       "Rounded up to {in_metres(first_try)} m, the toe didn't hold, so the pile was made longer."
     )
+  }
+
+  reached = model.balance_depths(wall, points[..analysis.length_alone()], anchor)
+  if wall.embedment_factor != 1 and reached.size > 1 {
+    last = in_metres(reached[reached.size - 1])
+    notes.push("The moments balance again at {last} m, so the margin counts from there.")
   }
 
   expect printed[8..].map(row => row[0]) == notes

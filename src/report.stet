@@ -2,6 +2,7 @@
 import unicode
 import ./design { Design, Trial }
 import ./diagram { Diagrams }
+import ./embedment
 import ./envelope { Envelope, Rejected }
 import ./forces { Forces, whole_share }
 import ./load_case { LoadCase }
@@ -257,10 +258,16 @@ fn check_table(wall: Wall, diagrams: Diagrams, analysis: Analysis) -> Text {
   }
 
   rounded = max(for_factor, for_embedment)
-  if analysis.length_alone() > rounded {
+  if not embedment.holds(diagrams, analysis.anchor(), rounded) {
     text.add(
       "Rounded up to {metres(rounded)} m, the toe didn't hold, so the pile was made longer.\n"
     )
+  }
+
+  (first, toe) = (analysis.balance_depth(), analysis.length_alone())
+  if wall.embedment_factor > 1
+      and embedment.later_balance(diagrams, analysis.anchor(), first, toe) is some(last) {
+    text.add("The moments balance again at {metres(last)} m, so the margin counts from there.\n")
   }
 
   text
