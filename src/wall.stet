@@ -182,11 +182,25 @@ pub fn Wall.complaint(self, case_name: Str, fault: Str) -> InvalidWall {
   InvalidWall { message: if @cases.is_empty() { fault } else { "case \"{case_name}\": {fault}" } }
 }
 
+// The water's weight is taken off a wet layer's, so that has to be a total weight. Under 14 kN/m³
+// it's probably a buoyant one, unless it was given as the saturated weight.
+spec fn has_total_weights(wall: Wall) -> Bool {
+  water = wall.water else return true
+  every layer in wall.layers {
+    is_wet_in_front = layer.bottom > water.front and layer.bottom > wall.excavation_depth
+    if layer.bottom > water.behind or is_wet_in_front {
+      layer.weight_when_wet() >= water.unit_weight
+        and (layer.saturated_unit_weight is not none or layer.unit_weight >= 14.0)
+    }
+  }
+}
+
 // Every anchor is above the floor. Water only fills a soil's pores, so no layer is lighter for
 // being wet.
 spec fn is_plausible(wall: Wall) -> Bool {
   (every depth in wall.anchor_depths { depth < wall.excavation_depth })
-    and every layer in wall.layers { layer.weight_when_wet() >= layer.unit_weight }
+    and (every layer in wall.layers { layer.weight_when_wet() >= layer.unit_weight })
+    and has_total_weights(wall)
 }
 
 // Says what's wrong with one case's conditions, if anything.

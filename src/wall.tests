@@ -2,11 +2,15 @@ import ./samples { dry_sand_wall, full_quay, quay_with_full_case, sand, with_cas
 
 const quay: Str = embed "../examples/quay.json"
 
+fn complaint_about_file(file: Str) -> Text {
+  _ = parse(file) catch e { return e.message }
+  "accepted"
+}
+
 // Returns the complaint about the example, once a piece of it has been replaced.
 fn complaint(piece: Str, replacement: Str) -> Text {
   expect quay.contains(piece)
-  _ = parse(quay.replace(piece, replacement)) catch e { return e.message }
-  "accepted"
+  complaint_about_file(quay.replace(piece, replacement))
 }
 
 test "the example is read, with its defaults" {
@@ -106,6 +110,29 @@ test "a layer is refused by name just if it's lighter when wet, wherever it and 
     expect parse(file) fails InvalidWall {
       message: `layer "Odd" has a saturated_unit_weight that's less than its unit_weight`,
     }
+  }
+}
+
+test "a light layer with no saturated weight is refused just where it's wet, in any case" {
+  var layers: List<Layer> = [sand(2), sand(6), sand(10), sand(20)]
+  (at, weight) = (each(0..layers.size), each(8.0, 10.0, 13.999, 14.0))
+  layers[at] = Layer { ..layers[at], name: "Odd", unit_weight: weight, saturated_unit_weight: none }
+  water = Water { behind: each(0, 2, 9.999, 20), front: each(0, 10, 20) }
+  (dry, bottom) = (Wall { ..dry_sand_wall(), layers }, layers[at].bottom)
+  flood = ListedCase {
+    name: "Flood",
+    water: CaseWater { behind: water.behind, front: water.front },
+  }
+
+  (described, prefix) =
+    each((Wall { ..dry, water }, ""), (Wall { ..dry, cases: [flood] }, `case "Flood": `))
+
+  message = complaint_about_file(json.encode(described))
+  if weight < 14.0 and (bottom > water.behind or (bottom > water.front and bottom > 6)) {
+    expect message.starts_with("{prefix}layer \"Odd\" is under water")
+    expect message.contains("must be total") and message.contains("saturated_unit_weight given")
+  } else {
+    expect message == "accepted"
   }
 }
 
@@ -248,8 +275,7 @@ test "a case's water keeps Main's weight, if Main has water" {
 }
 
 fn complaint_about(cases: Str, file: Str = quay) -> Text {
-  _ = parse(with_cases(file, cases)) catch e { return e.message }
-  "accepted"
+  complaint_about_file(with_cases(file, cases))
 }
 
 test "a case can't replace what the cases share, or give half of the water" {
