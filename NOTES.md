@@ -97,6 +97,8 @@ And these fill in the details:
   sections with one name, a wet layer that's lighter than water, or a water level on only one side.
 - It's also refused, with the layer's name, for a saturated weight that's below the unit weight,
   under water or not. Equal weights are fine.
+- A layer is wet if any of it is below the water behind, or below both the floor and the water in front.
+  One with no saturated weight that's lighter than water is told that weights must be total ones.
 - If cases are listed, a complaint about a floor, a light layer or too great a pressure begins with
   the first such case's name, even if that's Main. Other mistakes give their place, such as `cases[1]`.
 - The spec has no limits, but the arithmetic needs two: depths of 1000 m, and pressures of 10⁹ kPa.

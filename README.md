@@ -39,7 +39,9 @@ of the wall, with at most three decimal places, down to 1000 m. The ground behin
 | `cases` | Optional: up to 20 more [load cases](#load-cases) that the same wall has to stand in |
 
 For undrained clay, give a friction angle of 0 and its shear strength as `cohesion`. Give total
-weights and not buoyant ones, since the command takes off the water's weight itself.
+weights and not buoyant ones, since the command takes off the water's weight itself. A layer that's
+under water, on either side, is refused if its `unit_weight` is under 14 and it has no
+`saturated_unit_weight`. For a soil that's really that light, such as peat, give both.
 
 ## Load cases
 Don't run each set of conditions separately and take the worst figures, because the longest pile
@@ -109,7 +111,8 @@ may only just hold. "Resistance used" in CHECKS shows what's left.
 ## What's proved, and what's tested
 Two things are proved about the soil, in every load case:
 
-- No layer is accepted with a saturated weight below its unit weight.
+- No layer is accepted with a saturated weight below its unit weight. No layer that's under water is
+  accepted if it's lighter than the water, or has a unit weight under 14 and no saturated weight.
 - The active earth pressure is never negative or below the least pressure, and the least pressure never
   changes soil with no cohesion. Above the floor, only unbalanced water counts toward it. The stress,
   Ka and water pressures that go into it are only tested.
@@ -172,7 +175,7 @@ These are only tested:
   and exits with the right code.** 1000 of those walls go through the command, and every printed
   figure is read back, including each row of the CASES and pressure tables.
 - **Reading the file.** Every name is tried misspelled and null, and every named number repeated,
-  negative and of the wrong type. Weights on each side of the rule above, and equal ones, are tried
+  negative and of the wrong type. Weights on each side of the rules above, and equal ones, are tried
   in each layer, wet and dry. The limits on cases and on the embedment factor, and naming the case at
   fault, have examples.
 

@@ -165,14 +165,28 @@ pub fn Wall.factored_toe(self, balance: Int) -> Size {
 // In millimetres. A pile has to end below the floor, even with no least embedment.
 pub fn Wall.shortest_pile(self) -> Size { max(@excavation_depth.units + 1, @least_toe()) }
 
-// Finds a layer that's under water on either side and lighter than the water, which would give it a
-// negative effective stress.
-fn Wall.floating_layer(self) -> read Layer? {
+// In kN/m³. A wet layer that's lighter has probably been given its buoyant weight.
+const least_total_weight = 14.0
+
+// Complains of the first layer that's under water on either side, and too light for that. One
+// that's lighter than the water would have a negative effective stress.
+fn Wall.light_layer_fault(self) -> Text? {
   water = try @water
   wet_from = min(water.behind, max(water.front, @excavation_depth))
-  @layers.first_where(
-    layer => layer.bottom > wet_from and layer.weight_when_wet() < water.unit_weight
-  )
+  for layer in @layers {
+    if layer.bottom <= wet_from { continue }
+    if layer.saturated_unit_weight is none and layer.unit_weight < least_total_weight {
+      return "layer \"{layer.name}\" is under water, and its unit_weight is under "
+        + "{least_total_weight} kN/m3. Weights must be total ones, not buoyant. A soil that's "
+        + "really this light, such as peat, needs its saturated_unit_weight given"
+    }
+
+    if layer.weight_when_wet() < water.unit_weight {
+      return "layer \"{layer.name}\" is under water, and is lighter than water"
+    }
+  }
+
+  none
 }
 
 pub data InvalidWall { message: Text }
@@ -215,8 +229,7 @@ fn Wall.fault(self) -> Text? {
     return "layer \"{layer.name}\" has a saturated_unit_weight that's less than its unit_weight"
   }
 
-  layer = try @floating_layer()
-  "layer \"{layer.name}\" is under water, and is lighter than water"
+  @light_layer_fault()
 }
 
 // The library also reads an exact number from a string, which an embedment factor can't be.

@@ -63,13 +63,16 @@ test "parts that contradict each other are refused" {
     == `"sections[2].name": can't be blank or hold control characters`
 }
 
+fn light_fill() -> Text {
+  quay.replace(`18, "saturated_unit_weight": 20`, `4, "saturated_unit_weight": 4`)
+}
+
 test "soil that's lighter than water is refused only where it's wet" {
-  light_fill = quay.replace(`"unit_weight": 18, "saturated_unit_weight": 20`, `"unit_weight": 4`)
-  expect parse(light_fill) fails InvalidWall {
+  expect parse(light_fill()) fails InvalidWall {
     message: `layer "Fill" is under water, and is lighter than water`,
   }
 
-  expect parse(light_fill.replace(`"behind": 2.0`, `"behind": 2.5`)).layers.size == 3
+  expect parse(light_fill().replace(`"behind": 2.0`, `"behind": 2.5`)).layers.size == 3
 }
 
 test "light soil is refused if it's wet only in front, unless it's been dug out there" {
@@ -330,12 +333,11 @@ test "a case is checked as a whole wall, and named" {
   peat = `{"name": "Bog", "layers": [{"name": "Peat", "bottom": 20, "friction_angle": 20, `
   expect complaint_about(peat + `"unit_weight": 12, "saturated_unit_weight": 11}]}`)
     == `case "Bog": layer "Peat" has a saturated_unit_weight that's less than its unit_weight`
-  expect complaint_about(peat + `"unit_weight": 9}]}`)
+  expect complaint_about(peat + `"unit_weight": 9, "saturated_unit_weight": 9}]}`)
     == `case "Bog": layer "Peat" is under water, and is lighter than water`
 
   // Main's light fill is dry until this case wets it.
-  light_fill = quay.replace(`"unit_weight": 18, "saturated_unit_weight": 20`, `"unit_weight": 4`)
-  expect complaint_about(low_tide, light_fill.replace(`"behind": 2.0`, `"behind": 2.5`))
+  expect complaint_about(low_tide, light_fill().replace(`"behind": 2.0`, `"behind": 2.5`))
     == `case "Low tide": layer "Fill" is under water, and is lighter than water`
 }
 
