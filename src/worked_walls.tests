@@ -549,3 +549,23 @@ test "peat that's given its saturated weight gets a design" with scenarios {
 
   expect_design("\{{members}, {sections}}", report)
 }
+
+test "a modulus in mm3/m, or water in t/m3, gets no design" with scenarios {
+  sand = `{"name": "Sand", "bottom": 25, "unit_weight": 18, "friction_angle": 32}`
+  water = `"water": {"behind": 2, "front": 3, "unit_weight": 1.025},`
+  in_mm3 = six_metre_cut([sand], increment: 0.1)
+    .replace(`"S500", "mass": 70, "modulus": 500`, `"Light", "mass": 76, "modulus": 600000`)
+
+  (input, complaint) = each(
+    (in_mm3, `"sections[0]": modulus must be in cm3/m, and at most 500 times the mass in kg/m2`),
+    (
+      six_metre_cut([sand], water, increment: 0.1),
+      `"water.unit_weight": must be from 9 to 13 kN/m3`,
+    ),
+  )
+
+  with_tool(() => {
+    expect run_command("", input: input)
+      == CommandResult { exit_code: 2, stderr: "sheetpile: {complaint}\n" }
+  })
+}
