@@ -229,6 +229,49 @@ test "a number that's just out of range is refused" {
   expect parse(full_quay().replace(field, "{field.cut(':').0}: {wrong}")) fails InvalidWall { .. }
 }
 
+// The complaint about the file with a case, once the number after a colon has been multiplied.
+fn complaint_when_scaled(colon: Int, scale: F64) -> Text {
+  file = quay_with_full_case()
+  value = value_after(file, colon)
+  number = value.trim().to_float() else panic("it isn't a number")
+  complaint_about_file(
+    "{file[..colon + 1]}{(number * scale).to_fixed(3)}{file[colon + 1 + value.size..]}"
+  )
+}
+
+test "every modulus, stress and weight of water is refused in other units, and told the right one" {
+  // The scales give mm³/m; psi, kPa and Pa; and t/m³, lb/ft³, kg/m³ and N/m³.
+  (start, count, unit, scale) = each(
+    (`"modulus":`, 3, "cm3/m", 1000.0),
+    (`"allowable_stress":`, 3, "MPa", each(145.0, 1e3, 1e6)),
+    (`"unit_weight": 10.`, 2, "kN/m3", each(0.102, 6.37, 102.0, 1e3)),
+  )
+
+  (file, name) = (quay_with_full_case(), start.cut(':').0)
+  colons =
+    positions(file, ':').filter(at => at >= name.size and file[at - name.size..].starts_with(start))
+  expect colons.size == count
+  for colon in colons {
+    expect complaint_when_scaled(colon, 1.0) == "accepted"
+    message = complaint_when_scaled(colon, scale)
+    expect message.contains(name_before(file, colon)) and message.contains(unit)
+  }
+}
+
+test "a modulus, a stress or a weight of water may be right at its limit, but not past it" {
+  (field, limit, past) = each(
+    (`"modulus": 600`, "38000", "38000.001"),
+    (`"mass": 76`, "1.2", "1.199"),
+    (`"allowable_stress": 160`, "1000", "1000.001"),
+    (each(`"unit_weight": 10.1`, `"unit_weight": 10.2`), "9", "8.999"),
+    (each(`"unit_weight": 10.1`, `"unit_weight": 10.2`), "13", "13.001"),
+  )
+
+  (file, name) = (quay_with_full_case(), field.cut(':').0)
+  expect parse(file.replace(field, "{name}: {limit}")) succeeds
+  expect parse(file.replace(field, "{name}: {past}")) fails InvalidWall { .. }
+}
+
 fn complaint_about_factor(factor: Str) -> Text {
   complaint(`"passive_factor"`, "\"embedment_factor\": {factor}, \"passive_factor\"")
 }
