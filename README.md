@@ -27,7 +27,7 @@ of the wall, with at most three decimal places, down to 1000 m. The ground behin
 |-|-|
 | `excavation_depth` | The depth of the floor in front of the wall |
 | `layers` | From the top down: `name`, `bottom` (a depth), `unit_weight` (kN/m³) and `friction_angle` (degrees). Optional: `saturated_unit_weight` (no less than that, else the same), `cohesion` (kPa, else 0), and `ka` and `kp` (horizontal coefficients, else Rankine's) |
-| `water` | Optional: the depths `behind` and `front`, and optionally `unit_weight` (else 9.81) |
+| `water` | Optional: the depths `behind` and `front`, and optionally `unit_weight` (from 9 to 13 kN/m³, else 9.81) |
 | `loads` | Optional. Each has a `type`: `uniform` with `pressure` (kPa); `strip` with `pressure`, `distance` from the wall to its near edge and `width` (m); or `line` with `force` (kN/m) and `distance` |
 | `anchor_depths` | The permitted anchor levels, all above the floor |
 | `passive_factor` | The safety factor that divides the passive earth pressure, 1 or more |
@@ -35,13 +35,17 @@ of the wall, with at most three decimal places, down to 1000 m. The ground behin
 | `least_pressure_gradient` | Optional: the least pressure in soil with cohesion, in kPa for each metre of depth. 0 or more, else 5 |
 | `least_embedment` | Optional: the least length of pile below the floor, from 0 to 1000 m, else 1 |
 | `length_increment` | Piles are ordered in multiples of this (m) |
-| `sections` | `name`, `mass` (kg/m² of wall), `modulus` (cm³/m) and `allowable_stress` (MPa) |
+| `sections` | `name`, `mass` (kg/m² of wall), `modulus` (cm³/m, at most 500 times the mass) and `allowable_stress` (MPa, at most 1000) |
 | `cases` | Optional: up to 20 more [load cases](#load-cases) that the same wall has to stand in |
 
 For undrained clay, give a friction angle of 0 and its shear strength as `cohesion`. Give total
 weights and not buoyant ones, since the command takes off the water's weight itself. A layer that's
 under water, on either side, is refused if its `unit_weight` is under 14 and it has no
 `saturated_unit_weight`. For a soil that's really that light, such as peat, give both.
+
+That limit, and those on a modulus, a stress and the water's weight, are there to catch buoyant weights
+and wrong units. They can't catch every such slip. A buoyant weight that's given as both weights, a
+modulus that's for a pair of piles and not a metre of wall, or a load in tonnes can still be accepted.
 
 ## Load cases
 Don't run each set of conditions separately and take the worst figures, because the longest pile
@@ -176,8 +180,9 @@ These are only tested:
   figure is read back, including each row of the CASES and pressure tables.
 - **Reading the file.** Every name is tried misspelled and null, and every named number repeated,
   negative and of the wrong type. Weights on each side of the rules above, and equal ones, are tried
-  in each layer, wet and dry. The limits on cases and on the embedment factor, and naming the case at
-  fault, have examples.
+  in each layer, wet and dry. Each modulus, stress and weight of water is tried in other units, and
+  those limits are tried from both sides. The limits on cases and on the embedment factor, and naming
+  the case at fault, have examples.
 
 The input's ranges, overflow, and that no resistance is negative, are checked at run time.
 

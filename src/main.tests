@@ -325,6 +325,11 @@ test "extreme weights don't crash where there's no saturated weight to limit the
   expect_extremes_are_handled(file, `"unit_weight": 18`)
 }
 
+test "extreme moduli don't crash where the mass is too great to limit them" with scenarios {
+  file = quay.replace(`"mass": 128`, `"mass": 9000000000000000`)
+  expect_extremes_are_handled(file, `"modulus": 1800`)
+}
+
 fn crust_wall_with(cases: Str) -> Text {
   json.encode(wall.Wall {
     ..samples.crust_wall(),

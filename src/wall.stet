@@ -13,6 +13,7 @@ pub type Length = Metres where 0 < it <= 1000, "must be more than 0 and at most 
 // Section properties are exact, so that ties and borderline sections don't depend on rounding.
 pub type Thousandths = Decimal(3)
 pub type Property = Thousandths where it > 0, "must be more than 0"
+pub type Stress = Property where it <= 1000, "must be in MPa, and at most 1000"
 
 // This is exact too, since a pile that ends just on an increment mustn't be rounded up to the next.
 pub type EmbedmentFactor = Thousandths where 1 <= it <= 3, "must be from 1 to 3"
@@ -22,6 +23,7 @@ pub type NotNegative = F64 where it >= 0.0, "can't be negative"
 pub type FrictionAngle = F64 where 0.0 <= it < 90.0, "must be at least 0 and under 90 degrees"
 pub type ActiveCoefficient = F64 where 0.0 < it <= 1.0, "must be more than 0 and at most 1"
 pub type AtLeastOne = F64 where it >= 1.0, "must be at least 1"
+pub type WaterWeight = F64 where 9.0 <= it <= 13.0, "must be from 9 to 13 kN/m3"
 
 pub type Name = Text
   where not it.is_blank() and it.chars.all(c => not c.is_unsafe_to_print()),
@@ -42,16 +44,18 @@ pub data Layer {
 pub fn Layer.weight_when_wet(self) -> F64 { @saturated_unit_weight else @unit_weight }
 
 // Both levels are required, since soil that's wrongly taken to be dry resists too much.
-pub data Water { behind: Depth, front: Depth, unit_weight: Positive = fresh_water_weight }
+pub data Water { behind: Depth, front: Depth, unit_weight: WaterWeight = fresh_water_weight }
 
 const fresh_water_weight = 9.81
 
 pub data Section {
   name: Name,
-  mass: Property,              // kg per m² of wall
-  modulus: Property,           // cm³ per m of wall
-  allowable_stress: Property,  // MPa
+  mass: Property,            // kg per m² of wall
+  modulus: Property,         // cm³ per m of wall
+  allowable_stress: Stress,  // MPa
 }
+  where modulus.units <= 500 * i128(mass.units),
+    "modulus must be in cm3/m, and at most 500 times the mass in kg/m2"
 
 pub type Layers = List<Layer>
   where it.size > 0, "needs at least one layer",
@@ -84,7 +88,7 @@ pub data ListedCase {
   least_embedment: Depth? = none,
 }
 
-pub data CaseWater { behind: Depth, front: Depth, unit_weight: Positive? = none }
+pub data CaseWater { behind: Depth, front: Depth, unit_weight: WaterWeight? = none }
 
 pub type ListedCases = List<ListedCase>
   where it.size <= 20, "can have at most 20 cases",

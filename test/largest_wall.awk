@@ -12,7 +12,7 @@ BEGIN {
   printf "], \"sections\": ["
   for (i = 1; i <= 1000; i++)
     printf "%s{\"name\": \"S%d\", \"mass\": %d, \"modulus\": %d000000, \"allowable_stress\": 200}",
-      (i > 1 ? "," : ""), i, 50 + i, i
+      (i > 1 ? "," : ""), i, 2000 * i, i
   printf "], \"anchor_depths\": [0"
   for (i = 1; i < 100; i++) printf ",%d", 5 * i
   printf "], \"cases\": ["
