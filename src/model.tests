@@ -188,7 +188,7 @@ fn expect_same_analysis(wall: Wall, points: [Point], anchor: F64, analysis: Anal
 }
 
 // Every length in millimetres at which a buried toe holds, and some shorter one kicks out.
-fn lengths_that_hold(wall: Wall, points: [Point], anchor: F64) -> List<Int> {
+pub fn lengths_that_hold(wall: Wall, points: [Point], anchor: F64) -> List<Int> {
   var lengths = List<Int>(), spare = 0.0, least_spare = 0.0
   for toe in 1..=points.size {
     spare += spare_moment(points[toe - 1..toe], anchor)
@@ -211,7 +211,7 @@ pub fn balance_depths(wall: Wall, points: [Point], anchor: F64) -> List<Int> {
 }
 
 // Every length that the wall could have by itself, from the shortest up.
-fn lengths_that_serve(wall: Wall, points: [Point], anchor: F64) -> List<Int> {
+pub fn lengths_that_serve(wall: Wall, points: [Point], anchor: F64) -> List<Int> {
   (held, balances) = (lengths_that_hold(wall, points, anchor), balance_depths(wall, points, anchor))
   held.filter(toe => can_order(wall, toe) and has_every_margin(wall, balances, toe))
 }

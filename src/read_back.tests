@@ -185,6 +185,23 @@ fn demand_cells(envelope: Envelope) -> List<Text> {
 
 fn case_names(wall: Wall) -> List<Text> { [Text("Main")] + wall.cases.map(case => Text(case.name)) }
 
+// Whatever the report says of shorter piles has to be true of them.
+fn expect_no_shorter_pile(walls: [Wall], envelope: Envelope, sentence: Str) {
+  anchor = F64(envelope.anchor) / 1000.0
+  choices = walls.map(wall => {
+    points = model.model_points(wall)
+    Set.of(if sentence.contains("with enough embedment") {
+      model.lengths_that_serve(wall, points, anchor)
+    } else {
+      model.lengths_that_hold(wall, points, anchor)
+    })
+  })
+
+  for shorter in 0..envelope.length by walls[0].length_increment.units {
+    expect not choices.all(lengths => lengths.has(shorter))
+  }
+}
+
 fn expect_cases(walls: [Wall], envelope: Envelope, report: Str) {
   (printed, ordered) = (rows(report, "CASES")[1..], demand_cells(envelope))
   var expected = List<List<Text>>()
@@ -207,6 +224,7 @@ fn expect_cases(walls: [Wall], envelope: Envelope, report: Str) {
   }
 
   if expected.all(row => row[2] != ordered[0]) {
+    expect_no_shorter_pile(walls, envelope, printed[printed.size - 1][0])
     expected.push(["No shorter pile holds in every case."])
   }
 
