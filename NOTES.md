@@ -64,6 +64,8 @@ The owner has settled these:
   length. The first case that's pushed back there, or whose anchor would push, rejects the level.
 - With cases, DESIGN's floor is the deepest one. A case governs wherever its printed figure equals the
   design's, and the lines after its CHECKS are those that it would print alone at that anchor.
+- If the shared pile is longer than any case needs alone, CASES ends with "No shorter pile holds with
+  enough embedment in every case."
 
 And these fill in the details:
 

@@ -350,7 +350,7 @@ test "cases govern by their printed figures, so several may" with scenarios {
     Main         6.000             7.000        57.6          110.6  force, bending
     Feather      6.000             7.000        57.6          110.6  force, bending
     Flooded      6.000             8.000        35.1           44.9
-    No shorter pile holds in every case.
+    No shorter pile holds with enough embedment in every case.
     """
 
   with_tool(() => {

@@ -190,11 +190,13 @@ fn expect_no_shorter_pile(walls: [Wall], envelope: Envelope, sentence: Str) {
   anchor = F64(envelope.anchor) / 1000.0
   choices = walls.map(wall => {
     points = model.model_points(wall)
-    Set.of(if sentence.contains("with enough embedment") {
-      model.lengths_that_serve(wall, points, anchor)
-    } else {
-      model.lengths_that_hold(wall, points, anchor)
-    })
+    Set.of(
+      if sentence.contains("with enough embedment") {
+        model.lengths_that_serve(wall, points, anchor)
+      } else {
+        model.lengths_that_hold(wall, points, anchor)
+      }
+    )
   })
 
   for shorter in 0..envelope.length by walls[0].length_increment.units {
@@ -225,7 +227,7 @@ fn expect_cases(walls: [Wall], envelope: Envelope, report: Str) {
 
   if expected.all(row => row[2] != ordered[0]) {
     expect_no_shorter_pile(walls, envelope, printed[printed.size - 1][0])
-    expected.push(["No shorter pile holds in every case."])
+    expected.push(["No shorter pile holds with enough embedment in every case."])
   }
 
   expect printed == expected

@@ -158,7 +158,7 @@ fn case_table(cases: [LoadCase], envelope: Envelope) -> Text {
   var text = "CASES (forces are for the chosen anchor and pile)\n"
   text.add(unicode.format_table(rows, [:left, :right, :right, :right, :right]))
   if envelope.analyses.all(analysis => analysis.length_alone() < envelope.length) {
-    text.add("No shorter pile holds in every case.\n")
+    text.add("No shorter pile holds with enough embedment in every case.\n")
   }
 
   text

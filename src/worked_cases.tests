@@ -418,7 +418,7 @@ test "no case governs the length if one kicks out at another's" with scenarios {
     Case     Floor (m)  Length alone (m)  Force (kN)  Bending (kNm)  Governs
     Main         6.000             7.000        57.6          110.6  force, bending
     Flooded      6.000             8.000        35.1           44.9
-    No shorter pile holds in every case.
+    No shorter pile holds with enough embedment in every case.
 
     ANCHOR LEVELS TRIED
     Depth (m)  Length (m)  Force (kN)  Bending (kNm)  Steel (kg)  Section
