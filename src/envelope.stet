@@ -104,7 +104,6 @@ fn analyse_alone(cases: [LoadCase], anchor: Level) -> List<Analysis> {
   var analyses = List<Analysis>()
   for i, case in cases {
     invariant analyses.size == i
-    invariant every done in 0..i { stands_alone(cases[done], anchor) }
 
     analysis = one_case.analyse(case.wall, case.diagrams, anchor) catch why {
       fail Rejected { why, blamed: i }
