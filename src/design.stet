@@ -131,7 +131,7 @@ spec fn has_length_to_spare(case: LoadCase, anchor: Int, length: Int) -> Bool {
 }
 
 proof fn the_margin_is_spare(case: LoadCase, anchor: Int, length: Int) {
-  require one_case.serves(case.wall, case.diagrams, anchor, length)
+  require one_case.would_do(case.wall, case.diagrams, anchor, length)
   claim has_length_to_spare(case, anchor, length)
 
   floor = case.wall.excavation_depth.units
@@ -167,7 +167,7 @@ pub fn solve(wall: Wall, cases: [LoadCase]) -> Solution {
       match blamed {
         some(at) =>
           one_case.no_length_stops_the_toe(cases[at].wall, cases[at].diagrams, trial.anchor)
-        none => every length: Int { not envelope.serves_all(cases, trial.anchor, length) }
+        none => every length: Int { not envelope.would_do_in_all(cases, trial.anchor, length) }
       }
     }
   }
@@ -176,7 +176,7 @@ pub fn solve(wall: Wall, cases: [LoadCase]) -> Solution {
   // unless an earlier case has already rejected the level.
   claim every trial in result.trials {
     every i, case in cases {
-      if one_case.no_length_would_do(case.wall, case.diagrams, trial.anchor) {
+      if one_case.every_pile_kicks_out(case.wall, case.diagrams, trial.anchor) {
         trial.outcome is :rejected(Rejected { why, blamed: some(at) })
           and (at < i or (at == i and why is :needs_deeper_soil))
       }

@@ -114,9 +114,14 @@ pub fn later_balance(diagrams: Diagrams, anchor: Level, checked: Level, toe: Lev
   none
 }
 
-// Rounds a depth up to a whole increment, and checks the moments again. If the extra
-// length reaches a layer that pushes more than it resists, the pile grows until it holds again.
-pub fn ordered_length(diagrams: Diagrams, anchor: Level, depth: Size, increment: Level) -> Level {
+// Returns the first whole number of increments, from `depth` down, at which the toe holds. That's
+// `depth` rounded up, unless the extra length reaches a layer that pushes more than it resists.
+pub fn next_length_that_holds(
+  diagrams: Diagrams,
+  anchor: Level,
+  depth: Size,
+  increment: Level,
+) -> Level {
   require increment > 0
   claim if succeeds {
     depth <= result <= diagrams.soil_depth() and result % increment == 0

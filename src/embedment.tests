@@ -11,16 +11,21 @@ test "dry sand balances at the root of the textbook cubic" {
 
 test "a length is rounded up, unless it's whole already" {
   diagrams = diagrams_of([sand(20)])
-  expect ordered_length(diagrams, 1000, 8307, 500) == 8500
-  expect ordered_length(diagrams, 1000, 8307, 3000) == 9000
-  expect ordered_length(diagrams, 1000, 8307, 8307) == 8307
+  expect next_length_that_holds(diagrams, 1000, 8307, 500) == 8500
+  expect next_length_that_holds(diagrams, 1000, 8307, 3000) == 9000
+  expect next_length_that_holds(diagrams, 1000, 8307, 8307) == 8307
 }
 
 test "a toe may reach the bottom of the soil, but not pass it" {
   expect balance_depth(diagrams_of([sand(8.307)]), 1000, 6000) == 8307
   expect balance_depth(diagrams_of([sand(each(8.306, 6, 5))]), 1000, 6000) fails :needs_deeper_soil
-  expect ordered_length(diagrams_of([sand(8.5)]), 1000, 8307, 500) == 8500
-  expect ordered_length(diagrams_of([sand(8.499)]), 1000, 8307, 500) fails :needs_deeper_soil
+  expect next_length_that_holds(diagrams_of([sand(8.5)]), 1000, 8307, 500) == 8500
+  expect next_length_that_holds(
+    diagrams_of([sand(8.499)]),
+    1000,
+    8307,
+    500,
+  ) fails :needs_deeper_soil
 }
 
 test "rounding up into soft clay fails the second check" {
@@ -28,10 +33,10 @@ test "rounding up into soft clay fails the second check" {
   diagrams = diagrams_of([sand(8.32), clay(8.9, 5.0), sand(20)])
   expect balance_depth(diagrams, 1000, 6000) == 8307
   expect not holds(diagrams, 1000, 8500) and not holds(diagrams, 1000, 9000)
-  expect ordered_length(diagrams, 1000, 8307, 500) == 9500
+  expect next_length_that_holds(diagrams, 1000, 8307, 500) == 9500
 
   bottomless = diagrams_of([sand(8.32), clay(20, 5.0)])
-  expect ordered_length(bottomless, 1000, 8307, 500) fails :needs_deeper_soil
+  expect next_length_that_holds(bottomless, 1000, 8307, 500) fails :needs_deeper_soil
 }
 
 test "an anchor below the resultant is rejected" {

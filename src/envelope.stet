@@ -18,13 +18,13 @@ pub data Envelope {
 // `blamed` is the case's position. It's none if the cases only fail to share a pile.
 pub data Rejected { why: Rejection, blamed: Size? }
 
-pub spec fn serves_all(cases: [LoadCase], anchor: Int, length: Int) -> Bool {
-  every case in cases { one_case.serves(case.wall, case.diagrams, anchor, length) }
+pub spec fn would_do_in_all(cases: [LoadCase], anchor: Int, length: Int) -> Bool {
+  every case in cases { one_case.would_do(case.wall, case.diagrams, anchor, length) }
 }
 
 pub spec fn is_shared_length(cases: [LoadCase], anchor: Int, length: Int) -> Bool {
-  serves_all(cases, anchor, length)
-    and every shorter in 0..length { not serves_all(cases, anchor, shorter) }
+  would_do_in_all(cases, anchor, length)
+    and every shorter in 0..length { not would_do_in_all(cases, anchor, shorter) }
 }
 
 spec fn has_the_worst_forces(envelope: Envelope) -> Bool {
@@ -76,7 +76,7 @@ spec fn is_first_unsuited(
 }
 
 // A level is rejected by the first case that would do so alone. Failing that, it's rejected if no
-// pile serves them all, or by the first case in which the shared pile doesn't suit the method.
+// pile would do in them all, or by the first case in which the shared pile doesn't suit the method.
 pub spec fn is_justified(cases: [LoadCase], anchor: Level, rejected: Rejected) -> Bool {
   why = rejected.why
   if not (every case in cases { stands_alone(case, anchor) }) {
@@ -85,7 +85,7 @@ pub spec fn is_justified(cases: [LoadCase], anchor: Level, rejected: Rejected) -
 
   match rejected.blamed {
     none => why is :needs_deeper_soil
-      and every length: Int { not serves_all(cases, anchor, length) }
+      and every length: Int { not would_do_in_all(cases, anchor, length) }
     some(at) => any length: Level {
       is_shared_length(cases, anchor, length) and is_first_unsuited(cases, anchor, length, at, why)
     }
@@ -167,19 +167,27 @@ fn shared_length(cases: [LoadCase], anchor: Level, alone: [Analysis]) -> Level? 
   }
 
   claim if result is none {
-    every length: Int { not serves_all(cases, anchor, length) }
+    every length: Int { not would_do_in_all(cases, anchor, length) }
   }
 
   longest = largest(alone.map(analysis => Int(analysis.length_alone())))
   var needed = longest, checked: Level = 0
   for length in longest..cases[0].diagrams.soil_depth() + 1 {
     invariant needed >= longest and checked <= length
-    invariant every shorter in 0..max(length, needed) { not serves_all(cases, anchor, shorter) }
+    invariant every shorter in 0..max(length, needed) {
+      not would_do_in_all(cases, anchor, shorter)
+    }
+
     invariant every case in cases {
       one_case.has_margins(case.wall, case.diagrams, anchor, checked, needed)
     }
 
-    if cases.all(case => one_case.will_do(case.wall, case.diagrams, anchor, length)) {
+    holds_in_all = cases.all(case => {
+      one_case.can_order(case.wall, case.diagrams, length)
+        and embedment.holds(case.diagrams, anchor, length)
+    })
+
+    if holds_in_all {
       needed = max(needed, later_margins(cases, anchor, alone, checked, length))
       if length >= needed { return length }
       checked = length
@@ -233,10 +241,10 @@ pub spec fn are_among(cases: [LoadCase], others: [LoadCase]) -> Bool {
   }
 }
 
-proof fn the_same_lengths_serve(cases: [LoadCase], others: [LoadCase], anchor: Level) {
+proof fn the_same_lengths_would_do(cases: [LoadCase], others: [LoadCase], anchor: Level) {
   require are_among(cases, others), are_among(others, cases)
   claim every length: Int {
-    serves_all(cases, anchor, length) == serves_all(others, anchor, length)
+    would_do_in_all(cases, anchor, length) == would_do_in_all(others, anchor, length)
   }
 }
 
@@ -274,7 +282,7 @@ pub proof fn is_unique(
   claim envelope.anchor_force == other.anchor_force
   claim envelope.peak_bending == other.peak_bending
 
-  the_same_lengths_serve(cases, others, anchor)
+  the_same_lengths_would_do(cases, others, anchor)
   more_cases_are_no_better(cases, others, anchor, envelope, other)
   more_cases_are_no_better(others, cases, anchor, other, envelope)
 }
@@ -289,7 +297,7 @@ pub proof fn no_reason_to_reject(
   require are_among(cases, others), are_among(others, cases), is_right(cases, anchor, envelope)
   claim not is_justified(others, anchor, rejected)
 
-  the_same_lengths_serve(cases, others, anchor)
+  the_same_lengths_would_do(cases, others, anchor)
   prove every i, case in cases {
     stands_alone(case, anchor) and suits(case, anchor, envelope.length)
   } by {

@@ -211,7 +211,7 @@ pub fn balance_depths(wall: Wall, points: [Point], anchor: F64) -> List<Int> {
 }
 
 // Every length that the wall could have by itself, from the shortest up.
-pub fn lengths_that_serve(wall: Wall, points: [Point], anchor: F64) -> List<Int> {
+pub fn lengths_that_would_do(wall: Wall, points: [Point], anchor: F64) -> List<Int> {
   (held, balances) = (lengths_that_hold(wall, points, anchor), balance_depths(wall, points, anchor))
   held.filter(toe => can_order(wall, toe) and has_every_margin(wall, balances, toe))
 }
@@ -237,7 +237,7 @@ fn model_rejection(wall: Wall, points: [Point], anchor: F64) -> Rejection? {
     return if pushing_moment(exposed, 0.0) > 0.0 { :anchor_too_low } else { :pushed_back }
   }
 
-  ordered = lengths_that_serve(wall, points, anchor).first() else return :needs_deeper_soil
+  ordered = lengths_that_would_do(wall, points, anchor).first() else return :needs_deeper_soil
   for toe in [lengths[0], ordered] {
     if unsuited(points[..toe], anchor) is some(why) { return why }
   }
@@ -337,7 +337,9 @@ pub fn separate_walls(main: Wall) -> List<Wall> {
 
 data ModelCase { wall: Wall, points: List<Point> }
 
-fn ModelCase.lengths(self, anchor: F64) -> List<Int> { lengths_that_serve(@wall, @points, anchor) }
+fn ModelCase.lengths(self, anchor: F64) -> List<Int> {
+  lengths_that_would_do(@wall, @points, anchor)
+}
 
 // Fails as the level is rejected.
 fn model_shared_length(cases: [ModelCase], anchor: F64) -> Int {

@@ -23,20 +23,19 @@ pub fn Analysis.peak_bending(self) -> Int {
   max(@at_balance.peak_bending, @as_ordered.peak_bending)
 }
 
-// True if the toe would hold at a length that can be ordered.
-spec fn would_do(wall: Wall, diagrams: Diagrams, anchor: Int, length: Int) -> Bool {
+// True if a pile is a whole number of increments, has the least embedment, and ends below the floor
+// and within the soil.
+spec fn can_be_ordered(wall: Wall, diagrams: Diagrams, length: Int) -> Bool {
   wall.excavation_depth.units < length <= diagrams.soil_depth()
     and length - wall.excavation_depth.units >= wall.least_embedment.units
     and length % wall.length_increment.units == 0
-    and is_held(diagrams, anchor, length)
 }
 
-pub fn will_do(wall: Wall, diagrams: Diagrams, anchor: Level, length: Level) -> Bool {
-  claim result == would_do(wall, diagrams, anchor, length)
+pub fn can_order(wall: Wall, diagrams: Diagrams, length: Level) -> Bool {
+  claim result == can_be_ordered(wall, diagrams, length)
 
   length % wall.length_increment.units == 0
     and wall.shortest_pile() <= length <= diagrams.soil_depth()
-    and embedment.holds(diagrams, anchor, length)
 }
 
 // True if a pile has its margin past every depth, down to `reached`, at which the moments balance.
@@ -54,18 +53,22 @@ pub spec fn has_margins(
   }
 }
 
-// True if a pile would do, reaches a balance depth, and has its margin past each one that it
+// This is all that one case asks of a pile's length, as NOTES.md defines it. The pile can be
+// ordered, holds at its toe, reaches a balance depth, and has its margin past each one that it
 // reaches.
-pub spec fn serves(wall: Wall, diagrams: Diagrams, anchor: Int, length: Int) -> Bool {
-  would_do(wall, diagrams, anchor, length)
+pub spec fn would_do(wall: Wall, diagrams: Diagrams, anchor: Int, length: Int) -> Bool {
+  can_be_ordered(wall, diagrams, length)
+    and is_held(diagrams, anchor, length)
     and (any depth in 0..=length {
       balances_at(diagrams, anchor, wall.excavation_depth.units, depth)
     })
     and has_margins(wall, diagrams, anchor, length, length)
 }
 
-pub spec fn no_length_would_do(wall: Wall, diagrams: Diagrams, anchor: Int) -> Bool {
-  every length in 0..=diagrams.soil_depth() { not would_do(wall, diagrams, anchor, length) }
+pub spec fn every_pile_kicks_out(wall: Wall, diagrams: Diagrams, anchor: Int) -> Bool {
+  every length in 0..=diagrams.soil_depth() {
+    if can_be_ordered(wall, diagrams, length) { not is_held(diagrams, anchor, length) }
+  }
 }
 
 pub spec fn is_balance_depth(wall: Wall, diagrams: Diagrams, anchor: Int, depth: Int) -> Bool {
@@ -75,12 +78,12 @@ pub spec fn is_balance_depth(wall: Wall, diagrams: Diagrams, anchor: Int, depth:
     and every above in 0..depth { not balances_at(diagrams, anchor, floor, above) }
 }
 
-spec fn none_serves(wall: Wall, diagrams: Diagrams, anchor: Int, longest: Int) -> Bool {
-  every length in 0..=longest { not serves(wall, diagrams, anchor, length) }
+spec fn none_would_do(wall: Wall, diagrams: Diagrams, anchor: Int, longest: Int) -> Bool {
+  every length in 0..=longest { not would_do(wall, diagrams, anchor, length) }
 }
 
-spec fn is_ordered_length(wall: Wall, diagrams: Diagrams, anchor: Int, length: Int) -> Bool {
-  serves(wall, diagrams, anchor, length) and none_serves(wall, diagrams, anchor, length - 1)
+spec fn is_shortest(wall: Wall, diagrams: Diagrams, anchor: Int, length: Int) -> Bool {
+  would_do(wall, diagrams, anchor, length) and none_would_do(wall, diagrams, anchor, length - 1)
 }
 
 // The report and the choice of section go through these methods, so the claims can't just trust
@@ -108,29 +111,30 @@ pub spec fn is_right(wall: Wall, diagrams: Diagrams, anchor: Int, analysis: Anal
   length = analysis.as_ordered.pile.toe
 
   is_balance_depth(wall, diagrams, anchor, balance)
-    and is_ordered_length(wall, diagrams, anchor, length_alone)
+    and is_shortest(wall, diagrams, anchor, length_alone)
     and length >= length_alone
-    and serves(wall, diagrams, anchor, length)
+    and would_do(wall, diagrams, anchor, length)
     and are_usable(diagrams, anchor, analysis.at_balance)
     and are_usable(diagrams, anchor, analysis.alone)
     and are_usable(diagrams, anchor, analysis.as_ordered)
     and reports_the_worse(analysis)
 }
 
-// A level is rejected for `why` if no length that can be ordered holds, if it has no balance depth,
-// if none that holds has its margins, or if the pile doesn't suit the method at one of its
-// two lengths.
+// A level is rejected for `why` if no pile that can be ordered holds, if it has no balance depth,
+// or if it has one but gets no usable pile.
 pub spec fn is_justified(wall: Wall, diagrams: Diagrams, anchor: Level, why: Rejection) -> Bool {
-  if no_length_would_do(wall, diagrams, anchor) { return why is :needs_deeper_soil }
+  if every_pile_kicks_out(wall, diagrams, anchor) { return why is :needs_deeper_soil }
 
   embedment.cannot_balance(diagrams, anchor, wall.excavation_depth.units, why)
     or any balance: Level {
       is_balance_depth(wall, diagrams, anchor, balance)
-        and fails_second_check(wall, diagrams, anchor, balance, why)
+        and has_no_usable_pile(wall, diagrams, anchor, balance, why)
     }
 }
 
-spec fn fails_second_check(
+// Either no length would do, or the pile doesn't suit the method at its balance depth or at the
+// shortest length that would.
+spec fn has_no_usable_pile(
   wall: Wall,
   diagrams: Diagrams,
   anchor: Level,
@@ -138,32 +142,33 @@ spec fn fails_second_check(
   why: Rejection,
 ) -> Bool {
   if why is :needs_deeper_soil {
-    return none_serves(wall, diagrams, anchor, diagrams.soil_depth())
+    return none_would_do(wall, diagrams, anchor, diagrams.soil_depth())
   }
 
   any length: Level {
-    is_ordered_length(wall, diagrams, anchor, length)
+    is_shortest(wall, diagrams, anchor, length)
       and (forces.is_unsuited(diagrams, anchor, balance, why)
         or forces.is_unsuited(diagrams, anchor, length, why))
   }
 }
 
 // The margin can take a pile through a weak layer to another balance depth, which needs its own.
-fn shortest_with_margins(wall: Wall, diagrams: Diagrams, anchor: Level, balance: Level) -> Level {
+fn shortest(wall: Wall, diagrams: Diagrams, anchor: Level, balance: Level) -> Level {
   proved require balance <= diagrams.soil_depth(), is_balance_depth(wall, diagrams, anchor, balance)
-  claim if succeeds { is_ordered_length(wall, diagrams, anchor, result) }
+  claim if succeeds { is_shortest(wall, diagrams, anchor, result) }
   claim if fails {
-    fails Rejection.needs_deeper_soil and none_serves(wall, diagrams, anchor, diagrams.soil_depth())
+    fails Rejection.needs_deeper_soil
+      and none_would_do(wall, diagrams, anchor, diagrams.soil_depth())
   }
 
   var last = balance, length: Size = wall.shortest_pile()
   loop {
     invariant balance <= last and length >= wall.shortest_pile()
     invariant balances_at(diagrams, anchor, wall.excavation_depth.units, last)
-    invariant none_serves(wall, diagrams, anchor, max(length, last) - 1)
+    invariant none_would_do(wall, diagrams, anchor, max(length, last) - 1)
 
     needed = max(length, wall.factored_toe(last))
-    length = embedment.ordered_length(diagrams, anchor, needed, wall.length_increment.units)
+    length = embedment.next_length_that_holds(diagrams, anchor, needed, wall.length_increment.units)
     last = embedment.later_balance(diagrams, anchor, last, length) else return length
   }
 }
@@ -176,10 +181,10 @@ pub fn analyse(wall: Wall, diagrams: Diagrams, anchor: Level) -> Analysis {
   (floor, increment) = (wall.excavation_depth.units, wall.length_increment.units)
 
   // If no pile that can be ordered holds, this fails for lack of soil, before any other reason.
-  _ = embedment.ordered_length(diagrams, anchor, wall.shortest_pile(), increment)
+  _ = embedment.next_length_that_holds(diagrams, anchor, wall.shortest_pile(), increment)
 
   balance = embedment.balance_depth(diagrams, anchor, floor)
-  length = shortest_with_margins(wall, diagrams, anchor, balance)
+  length = shortest(wall, diagrams, anchor, balance)
   at_balance = forces.analyse(diagrams, anchor, balance)
   alone = forces.analyse(diagrams, anchor, length)
   Analysis { at_balance, alone, as_ordered: alone }
@@ -250,7 +255,9 @@ spec fn ends_too_soon(wall: Wall, diagrams: Diagrams, anchor: Int, length: Int) 
 pub spec fn no_length_stops_the_toe(wall: Wall, diagrams: Diagrams, anchor: Int) -> Bool {
   every length in 0..=diagrams.soil_depth() {
     every toe in wall.excavation_depth.units..length {
-      if not is_held(diagrams, anchor, toe) and would_do(wall, diagrams, anchor, length) {
+      if can_be_ordered(wall, diagrams, length)
+          and is_held(diagrams, anchor, length)
+          and not is_held(diagrams, anchor, toe) {
         ends_too_soon(wall, diagrams, anchor, length)
       }
     }
@@ -261,7 +268,9 @@ pub proof fn the_soil_is_lacking(wall: Wall, diagrams: Diagrams, anchor: Level) 
   require is_justified(wall, diagrams, anchor, :needs_deeper_soil)
   claim every length in 0..=diagrams.soil_depth() {
     every toe in wall.excavation_depth.units..length {
-      if not is_held(diagrams, anchor, toe) and would_do(wall, diagrams, anchor, length) {
+      if can_be_ordered(wall, diagrams, length)
+          and is_held(diagrams, anchor, length)
+          and not is_held(diagrams, anchor, toe) {
         ends_too_soon(wall, diagrams, anchor, length)
       }
     }
@@ -277,7 +286,7 @@ pub proof fn something_pushes_back(wall: Wall, diagrams: Diagrams, anchor: Level
   require diagram.resists_only_below(diagrams, wall.excavation_depth.units)
   require anchor < wall.excavation_depth.units
   require is_justified(wall, diagrams, anchor, :pushed_back) or any length: Level {
-    serves(wall, diagrams, anchor, length)
+    would_do(wall, diagrams, anchor, length)
       and forces.is_unsuited(diagrams, anchor, length, :pushed_back)
   }
 

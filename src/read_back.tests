@@ -192,7 +192,7 @@ fn expect_no_shorter_pile(walls: [Wall], envelope: Envelope, sentence: Str) {
     points = model.model_points(wall)
     Set.of(
       if sentence.contains("with enough embedment") {
-        model.lengths_that_serve(wall, points, anchor)
+        model.lengths_that_would_do(wall, points, anchor)
       } else {
         model.lengths_that_hold(wall, points, anchor)
       }
