@@ -7,6 +7,7 @@ import ./envelope { Envelope, Rejected }
 import ./forces
 import ./load_case { LoadCase }
 import ./one_case
+import ./pile_length
 import ./sections
 import ./wall { Section, Wall }
 
@@ -131,7 +132,7 @@ spec fn has_length_to_spare(case: LoadCase, anchor: Int, length: Int) -> Bool {
 }
 
 proof fn the_margin_is_spare(case: LoadCase, anchor: Int, length: Int) {
-  require one_case.would_do(case.wall, case.diagrams, anchor, length)
+  require pile_length.would_do(case.wall, case.diagrams, anchor, length)
   claim has_length_to_spare(case, anchor, length)
 
   floor = case.wall.excavation_depth.units
@@ -176,7 +177,7 @@ pub fn solve(wall: Wall, cases: [LoadCase]) -> Solution {
   // unless an earlier case has already rejected the level.
   claim every trial in result.trials {
     every i, case in cases {
-      if one_case.every_pile_kicks_out(case.wall, case.diagrams, trial.anchor) {
+      if pile_length.every_pile_kicks_out(case.wall, case.diagrams, trial.anchor) {
         trial.outcome is :rejected(Rejected { why, blamed: some(at) })
           and (at < i or (at == i and why is :needs_deeper_soil))
       }
@@ -228,7 +229,7 @@ pub fn solve(wall: Wall, cases: [LoadCase]) -> Solution {
     every i, case in cases {
       floor = case.wall.excavation_depth.units
       balance = best.envelope.analyses[i].at_balance.pile.toe
-      one_case.is_balance_depth(case.wall, case.diagrams, best.envelope.anchor, balance)
+      pile_length.is_balance_depth(case.wall, case.diagrams, best.envelope.anchor, balance)
         and 1000 * (best.envelope.length - floor)
           >= case.wall.embedment_factor.units * (balance - floor)
     }

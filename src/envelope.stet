@@ -4,8 +4,8 @@ import ./embedment
 import ./forces
 import ./load_case { LoadCase }
 import ./one_case { Analysis }
+import ./pile_length
 import ./rejection { Rejection }
-import ./wall
 
 pub data Envelope {
   anchor: Level,
@@ -19,7 +19,9 @@ pub data Envelope {
 pub data Rejected { why: Rejection, blamed: Size? }
 
 pub spec fn would_do_in_all(cases: [LoadCase], anchor: Int, length: Int) -> Bool {
-  every case in cases { one_case.would_do(case.wall, case.diagrams, anchor, length) }
+  every case in cases {
+    pile_length.would_do(case.wall, case.diagrams, anchor, length)
+  }
 }
 
 pub spec fn is_shared_length(cases: [LoadCase], anchor: Int, length: Int) -> Bool {
@@ -136,7 +138,7 @@ fn later_margins(
       from = max(checked, alone[i].length_alone())
       every depth in 0..=length {
         if embedment.balances_at(case.diagrams, anchor, from, depth) {
-          wall.has_margin(case.wall, depth, toe)
+          pile_length.has_margin(case.wall, depth, toe)
         }
       }
     }
@@ -146,7 +148,7 @@ fn later_margins(
   for i, case in cases {
     from = max(checked, alone[i].length_alone())
     if embedment.later_balance(case.diagrams, anchor, from, length) is some(depth) {
-      needed = max(needed, case.wall.factored_toe(depth))
+      needed = max(needed, pile_length.factored_toe(case.wall, depth))
     }
   }
 
@@ -179,11 +181,11 @@ fn shared_length(cases: [LoadCase], anchor: Level, alone: [Analysis]) -> Level? 
     }
 
     invariant every case in cases {
-      one_case.has_margins(case.wall, case.diagrams, anchor, checked, needed)
+      pile_length.has_margins(case.wall, case.diagrams, anchor, checked, needed)
     }
 
     holds_in_all = cases.all(case => {
-      one_case.can_order(case.wall, case.diagrams, length)
+      pile_length.can_order(case.wall, case.diagrams, length)
         and embedment.holds(case.diagrams, anchor, length)
     })
 

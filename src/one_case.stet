@@ -1,9 +1,13 @@
 // The pile and the forces for one anchor level, under one set of conditions.
 import ./diagram { Diagrams, Level, moment_of }
-import ./embedment { balances_at, is_held }
+import ./embedment { is_held }
 import ./forces { Forces }
+import ./pile_length {
+  can_be_ordered, every_pile_kicks_out, has_margin, is_balance_depth, is_shortest, none_would_do,
+  would_do,
+}
 import ./rejection { Rejection }
-import ./wall { Wall, has_margin }
+import ./wall { Wall }
 
 // The forces for one anchor level. Either the balance depth or the ordered length can give the
 // larger ones, so both count. `alone` is the pile that would be ordered if there were no other
@@ -21,69 +25,6 @@ pub fn Analysis.anchor_force(self) -> Int {
 
 pub fn Analysis.peak_bending(self) -> Int {
   max(@at_balance.peak_bending, @as_ordered.peak_bending)
-}
-
-// True if a pile is a whole number of increments, has the least embedment, and ends below the floor
-// and within the soil.
-spec fn can_be_ordered(wall: Wall, diagrams: Diagrams, length: Int) -> Bool {
-  wall.excavation_depth.units < length <= diagrams.soil_depth()
-    and length - wall.excavation_depth.units >= wall.least_embedment.units
-    and length % wall.length_increment.units == 0
-}
-
-pub fn can_order(wall: Wall, diagrams: Diagrams, length: Level) -> Bool {
-  claim result == can_be_ordered(wall, diagrams, length)
-
-  length % wall.length_increment.units == 0
-    and wall.shortest_pile() <= length <= diagrams.soil_depth()
-}
-
-// True if a pile has its margin past every depth, down to `reached`, at which the moments balance.
-pub spec fn has_margins(
-  wall: Wall,
-  diagrams: Diagrams,
-  anchor: Int,
-  reached: Int,
-  length: Int,
-) -> Bool {
-  every depth in 0..=reached {
-    if balances_at(diagrams, anchor, wall.excavation_depth.units, depth) {
-      has_margin(wall, depth, length)
-    }
-  }
-}
-
-// This is all that one case asks of a pile's length, as NOTES.md defines it. The pile can be
-// ordered, holds at its toe, reaches a balance depth, and has its margin past each one that it
-// reaches.
-pub spec fn would_do(wall: Wall, diagrams: Diagrams, anchor: Int, length: Int) -> Bool {
-  can_be_ordered(wall, diagrams, length)
-    and is_held(diagrams, anchor, length)
-    and (any depth in 0..=length {
-      balances_at(diagrams, anchor, wall.excavation_depth.units, depth)
-    })
-    and has_margins(wall, diagrams, anchor, length, length)
-}
-
-pub spec fn every_pile_kicks_out(wall: Wall, diagrams: Diagrams, anchor: Int) -> Bool {
-  every length in 0..=diagrams.soil_depth() {
-    if can_be_ordered(wall, diagrams, length) { not is_held(diagrams, anchor, length) }
-  }
-}
-
-pub spec fn is_balance_depth(wall: Wall, diagrams: Diagrams, anchor: Int, depth: Int) -> Bool {
-  floor = wall.excavation_depth.units
-
-  balances_at(diagrams, anchor, floor, depth)
-    and every above in 0..depth { not balances_at(diagrams, anchor, floor, above) }
-}
-
-spec fn none_would_do(wall: Wall, diagrams: Diagrams, anchor: Int, longest: Int) -> Bool {
-  every length in 0..=longest { not would_do(wall, diagrams, anchor, length) }
-}
-
-spec fn is_shortest(wall: Wall, diagrams: Diagrams, anchor: Int, length: Int) -> Bool {
-  would_do(wall, diagrams, anchor, length) and none_would_do(wall, diagrams, anchor, length - 1)
 }
 
 // The report and the choice of section go through these methods, so the claims can't just trust
@@ -152,27 +93,6 @@ spec fn has_no_usable_pile(
   }
 }
 
-// The margin can take a pile through a weak layer to another balance depth, which needs its own.
-fn shortest(wall: Wall, diagrams: Diagrams, anchor: Level, balance: Level) -> Level {
-  proved require balance <= diagrams.soil_depth(), is_balance_depth(wall, diagrams, anchor, balance)
-  claim if succeeds { is_shortest(wall, diagrams, anchor, result) }
-  claim if fails {
-    fails Rejection.needs_deeper_soil
-      and none_would_do(wall, diagrams, anchor, diagrams.soil_depth())
-  }
-
-  var last = balance, length: Size = wall.shortest_pile()
-  loop {
-    invariant balance <= last and length >= wall.shortest_pile()
-    invariant balances_at(diagrams, anchor, wall.excavation_depth.units, last)
-    invariant none_would_do(wall, diagrams, anchor, max(length, last) - 1)
-
-    needed = max(length, wall.factored_toe(last))
-    length = embedment.next_length_that_holds(diagrams, anchor, needed, wall.length_increment.units)
-    last = embedment.later_balance(diagrams, anchor, last, length) else return length
-  }
-}
-
 pub fn analyse(wall: Wall, diagrams: Diagrams, anchor: Level) -> Analysis {
   claim if succeeds { is_right(wall, diagrams, anchor, result) }
   claim if succeeds { result.as_ordered == result.alone }
@@ -181,10 +101,10 @@ pub fn analyse(wall: Wall, diagrams: Diagrams, anchor: Level) -> Analysis {
   (floor, increment) = (wall.excavation_depth.units, wall.length_increment.units)
 
   // If no pile that can be ordered holds, this fails for lack of soil, before any other reason.
-  _ = embedment.next_length_that_holds(diagrams, anchor, wall.shortest_pile(), increment)
+  _ = embedment.next_length_that_holds(diagrams, anchor, pile_length.least_length(wall), increment)
 
   balance = embedment.balance_depth(diagrams, anchor, floor)
-  length = shortest(wall, diagrams, anchor, balance)
+  length = pile_length.shortest(wall, diagrams, anchor, balance)
   at_balance = forces.analyse(diagrams, anchor, balance)
   alone = forces.analyse(diagrams, anchor, length)
   Analysis { at_balance, alone, as_ordered: alone }

@@ -3,6 +3,7 @@ import random
 import ./design
 import ./load_case
 import ./loads { Line, Load, Strip, Uniform }
+import ./pile_length
 import ./samples { clay, crust_wall, dry_sand_wall, sand }
 import ./wall {
   CaseWater, EmbedmentFactor, Layer, ListedCase, Metres, Section, Thousandths, Wall, Water,
@@ -280,7 +281,7 @@ test "awkward walls that get a design have each awkward feature" {
       ),
       (
         "a pile that's longer for its embedment",
-        wall.least_toe()
+        pile_length.least_toe(wall)
           > best.envelope.analyses[0].balance_depth().round_up(wall.length_increment.units),
       ),
     ]

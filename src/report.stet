@@ -8,6 +8,7 @@ import ./forces { Forces, whole_share }
 import ./load_case { LoadCase }
 import ./loads { Load }
 import ./one_case { Analysis }
+import ./pile_length
 import ./pressure { Ground }
 import ./stations { Station }
 import ./wall { Metres, Section, Wall }
@@ -247,12 +248,13 @@ fn check_table(wall: Wall, diagrams: Diagrams, analysis: Analysis) -> Text {
   text.add(unicode.format_table(rows, [:left, :right, :right]))
 
   for_balance = analysis.balance_depth().round_up(wall.length_increment.units)
-  for_factor = wall.factored_toe(analysis.balance_depth()).round_up(wall.length_increment.units)
+  for_factor =
+    pile_length.factored_toe(wall, analysis.balance_depth()).round_up(wall.length_increment.units)
   if for_factor > for_balance {
     text.add("The embedment factor needs a pile of {metres(for_factor)} m.\n")
   }
 
-  for_embedment = wall.least_toe().round_up(wall.length_increment.units)
+  for_embedment = pile_length.least_toe(wall).round_up(wall.length_increment.units)
   if for_embedment > for_balance {
     text.add("The least embedment needs a pile of {metres(for_embedment)} m.\n")
   }

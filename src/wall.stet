@@ -143,32 +143,6 @@ pub fn Wall.in_case(self, case: ListedCase) -> Wall {
 // The bottom of the deepest layer.
 pub fn Wall.soil_depth(self) -> Length { @layers[@layers.size - 1].bottom }
 
-// The depth in millimetres that the toe has to reach, to have the least embedment.
-pub fn Wall.least_toe(self) -> Size { @excavation_depth.units + @least_embedment.units }
-
-// True if a toe is below the floor by at least the factor times the embedment at `balance`.
-pub spec fn has_margin(wall: Wall, balance: Int, toe: Int) -> Bool {
-  floor = wall.excavation_depth.units
-  1000 * (toe - floor) >= wall.embedment_factor.units * (balance - floor)
-}
-
-// The depth in millimetres that the toe has to reach, to have the factor times the embedment at
-// `balance`. Piles come in whole millimetres, so rounding up to one changes no length.
-pub fn Wall.factored_toe(self, balance: Int) -> Size {
-  require @excavation_depth.units <= balance <= max_depth_mm
-  claim every toe: Int { (toe >= result) == has_margin(self, balance, toe) }
-
-  // A factor never shortens the pile, and a factor of 1 adds nothing.
-  claim result >= balance
-  claim if @embedment_factor == 1 { result == balance }
-
-  floor = @excavation_depth.units
-  floor + ((balance - floor) * @embedment_factor.units).ceil_div(1000)
-}
-
-// In millimetres. A pile has to end below the floor, even with no least embedment.
-pub fn Wall.shortest_pile(self) -> Size { max(@excavation_depth.units + 1, @least_toe()) }
-
 // In kN/m³. A wet layer that's lighter has probably been given its buoyant weight.
 const least_total_weight = 14.0
 
