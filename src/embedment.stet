@@ -16,9 +16,14 @@ pub fn holds(diagrams: Diagrams, anchor: Level, toe: Level) -> Bool {
   diagrams.resisting.moment(anchor, toe) >= diagrams.pushing.moment(anchor, toe)
 }
 
-// The moments balance where a buried toe holds, and one that's a millimetre shorter kicks out.
+// True if a toe holds at this depth, and one that's a millimetre shorter kicks out.
+spec fn starts_to_hold(diagrams: Diagrams, anchor: Int, depth: Int) -> Bool {
+  is_held(diagrams, anchor, depth) and not is_held(diagrams, anchor, depth - 1)
+}
+
+// The moments balance where a buried toe starts to hold.
 pub spec fn balances_at(diagrams: Diagrams, anchor: Int, floor: Int, depth: Int) -> Bool {
-  floor < depth and is_held(diagrams, anchor, depth) and not is_held(diagrams, anchor, depth - 1)
+  floor < depth and starts_to_hold(diagrams, anchor, depth)
 }
 
 pub proof fn a_balance_lies_between(
@@ -96,18 +101,19 @@ pub fn balance_depth(diagrams: Diagrams, anchor: Level, floor: Level) -> Level {
   fail Rejection.anchor_too_low
 }
 
-// Returns the deepest balance depth that's below `checked` and no deeper than `toe`.
-pub fn later_balance(diagrams: Diagrams, anchor: Level, checked: Level, toe: Level) -> Level? {
+// Returns the deepest balance depth that's below `after` and no deeper than `toe`. It doesn't need
+// the floor, since its callers only look past a depth that's already buried.
+pub fn later_balance(diagrams: Diagrams, anchor: Level, after: Level, toe: Level) -> Level? {
   require toe <= diagrams.soil_depth()
   claim if result is some(depth) {
-    depth <= toe and balances_at(diagrams, anchor, checked, depth)
+    after < depth <= toe and starts_to_hold(diagrams, anchor, depth)
   }
 
-  claim every depth in 0..=toe {
-    if balances_at(diagrams, anchor, checked, depth) { result is some(last) and depth <= last }
+  claim every depth in after + 1..=toe {
+    if starts_to_hold(diagrams, anchor, depth) { result is some(last) and depth <= last }
   }
 
-  for depth in reverse checked + 1..toe + 1 {
+  for depth in reverse after + 1..toe + 1 {
     if holds(diagrams, anchor, depth) and not holds(diagrams, anchor, depth - 1) { return depth }
   }
 

@@ -118,13 +118,14 @@ fn analyse_alone(cases: [LoadCase], anchor: Level) -> List<Analysis> {
   analyses
 }
 
-// The depth that the toe has to reach for the balance depths that a pile passes below `checked`,
-// and below each case's own pile. It's 0 if there are none.
+// The depth that the toe has to reach, to have its margin past the balance depths that are below
+// `searched_to` and no deeper than `length`. It's 0 if there are none. Those along a case's own
+// pile are skipped, since that pile already has their margins.
 fn later_margins(
   cases: [LoadCase],
   anchor: Level,
   alone: [Analysis],
-  checked: Level,
+  searched_to: Level,
   length: Level,
 ) -> Size {
   require alone.size == cases.size
@@ -135,9 +136,9 @@ fn later_margins(
 
   claim every toe: Size {
     (toe >= result) == every i, case in cases {
-      from = max(checked, alone[i].length_alone())
-      every depth in 0..=length {
-        if embedment.balances_at(case.diagrams, anchor, from, depth) {
+      after = max(searched_to, alone[i].length_alone())
+      every depth in after + 1..=length {
+        if embedment.balances_at(case.diagrams, anchor, case.wall.excavation_depth.units, depth) {
           pile_length.has_margin(case.wall, depth, toe)
         }
       }
@@ -146,8 +147,8 @@ fn later_margins(
 
   var needed: Size = 0
   for i, case in cases {
-    from = max(checked, alone[i].length_alone())
-    if embedment.later_balance(case.diagrams, anchor, from, length) is some(depth) {
+    after = max(searched_to, alone[i].length_alone())
+    if embedment.later_balance(case.diagrams, anchor, after, length) is some(depth) {
       needed = max(needed, pile_length.factored_toe(case.wall, depth))
     }
   }
@@ -173,15 +174,18 @@ fn shared_length(cases: [LoadCase], anchor: Level, alone: [Analysis]) -> Level? 
   }
 
   longest = largest(alone.map(analysis => Int(analysis.length_alone())))
-  var needed = longest, checked: Level = 0
+
+  // The balance depths down to `searched_to` have all been found, and a pile that reaches
+  // `for_margins` has its margin past them. So each depth is only searched once.
+  var searched_to: Level = 0, for_margins = longest
   for length in longest..cases[0].diagrams.soil_depth() + 1 {
-    invariant needed >= longest and checked <= length
-    invariant every shorter in 0..max(length, needed) {
+    invariant for_margins >= longest and searched_to <= length
+    invariant every shorter in 0..max(length, for_margins) {
       not would_do_in_all(cases, anchor, shorter)
     }
 
     invariant every case in cases {
-      pile_length.has_margins(case.wall, case.diagrams, anchor, checked, needed)
+      pile_length.has_margins(case.wall, case.diagrams, anchor, searched_to, for_margins)
     }
 
     holds_in_all = cases.all(case => {
@@ -190,9 +194,9 @@ fn shared_length(cases: [LoadCase], anchor: Level, alone: [Analysis]) -> Level? 
     })
 
     if holds_in_all {
-      needed = max(needed, later_margins(cases, anchor, alone, checked, length))
-      if length >= needed { return length }
-      checked = length
+      for_margins = max(for_margins, later_margins(cases, anchor, alone, searched_to, length))
+      if length >= for_margins { return length }
+      searched_to = length
     }
   }
 
