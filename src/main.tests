@@ -1,34 +1,22 @@
 // These tests run the real main on a simulated machine.
 import json
-import server/scenarios { CommandResult, run_command }
+import server/scenarios
+import ./command { complained }
 import ./random_walls
 import ./read_back
-import ./samples
-
-const quay: Str = embed "../examples/quay.json"
-
-fn with_tool(scene: fn()) {
-  scenarios.run(main, autostart: false, files: [("quay.json", quay)], scene)
-}
+import ./samples { quay }
 
 test "a wall comes from a file or from standard input" with scenarios {
-  with_tool(() => {
-    from_file = run_command("quay.json")
-    expect from_file.exit_code == 0 and from_file.stdout.contains("Excavation floor  7.000 m")
-    expect run_command("", input: quay) == from_file
-    expect run_command("-", input: quay) == from_file
-  })
+  from_file = command.run("", "quay.json", [("quay.json", quay)])
+  expect from_file.exit_code == 0 and from_file.stdout.contains("Excavation floor  7.000 m")
+  expect command.run(quay) == from_file
+  expect command.run(quay, "-") == from_file
 }
 
 test "input that can't be used exits with 2" with scenarios {
-  with_tool(() => {
-    expect run_command("x")
-      == CommandResult { exit_code: 2, stderr: "sheetpile: \"x\": no such file or folder\n" }
-    expect run_command("", input: "\{\n[") == CommandResult {
-      exit_code: 2,
-      stderr: "sheetpile: must be JSON, but has a syntax error at line 2, column 1\n",
-    }
-  })
+  expect command.run("", "x") == complained(`"x": no such file or folder`)
+  expect command.run("\{\n[")
+    == complained("must be JSON, but has a syntax error at line 2, column 1")
 }
 
 // The dry sand wall of the other tests, whose figures were worked out by hand.
@@ -55,22 +43,16 @@ test "the design comes first, with its demands rounded up" with scenarios {
     Section       S1, 100 kg/m2, stressed to 114.0 of 160 MPa
     """
 
-  with_tool(() => {
-    output = run_command("", input: sand_wall(layer("Sand", 20.0, 30))).stdout
-    expect output.starts_with(summary)
-    expect not output.contains("made longer")
-  })
+  output = command.run(sand_wall(layer("Sand", 20.0, 30))).stdout
+  expect output.starts_with(summary)
+  expect not output.contains("made longer")
 }
 
 test "a failed second check is reported" with scenarios {
   layers = [layer("Sand", 8.32, 30), layer("Mud", 8.9, 0), layer("Sand", 20.0, 30)].join(",")
-  with_tool(() => {
-    output = run_command("", input: sand_wall(layers)).stdout
-    expect output.contains("Pile length   9.500 m")
-    expect output.contains(
-      "Rounded up to 8.500 m, the toe didn't hold, so the pile was made longer."
-    )
-  })
+  output = command.run(sand_wall(layers)).stdout
+  expect output.contains("Pile length   9.500 m")
+  expect output.contains("Rounded up to 8.500 m, the toe didn't hold, so the pile was made longer.")
 }
 
 // Adds to the start of a file's names.
@@ -78,43 +60,36 @@ fn with_names(file: Str, names: Str) -> Text { "\{{names}, {file[1..]}" }
 
 // The lines between the CHECKS table and PRESSURES.
 fn lines_after_checks(input: Str) -> List<Text> {
-  (_, rest) = run_command("", input: input).stdout.cut_text("Depth of peak")
+  (_, rest) = command.run(input).stdout.cut_text("Depth of peak")
   (rest else panic("there are no checks")).cut_text("\n\n").0.lines()[1..].map(line => Text(line))
 }
 
 test "an embedment factor is among the conditions only if it's more than 1" with scenarios {
-  with_tool(() => {
-    expect run_command("", input: with_names(quay, `"embedment_factor": 1.000`))
-      == run_command("", input: quay)
+  expect command.run(with_names(quay, `"embedment_factor": 1.000`)) == command.run(quay)
 
-    for (given, shown) in [("1.001", "1.001"), ("1.250", "1.25"), ("2.0", "2")] {
-      output = run_command("", input: with_names(quay, "\"embedment_factor\": {given}")).stdout
-      expect output.contains("Passive factor    1.5\nEmbedment factor  {shown}\nLeast pressure")
-    }
-  })
+  for (given, shown) in [("1.001", "1.001"), ("1.250", "1.25"), ("2.0", "2")] {
+    output = command.run(with_names(quay, "\"embedment_factor\": {given}")).stdout
+    expect output.contains("Passive factor    1.5\nEmbedment factor  {shown}\nLeast pressure")
+  }
 }
 
 test "the least embedment keeps its line when the factor needs a longer pile" with scenarios {
   names = `"embedment_factor": 1.5, "least_embedment": 3`
-  with_tool(() => {
-    expect lines_after_checks(with_names(sand_wall(layer("Sand", 20.0, 30)), names)) == [
-      "The embedment factor needs a pile of 9.500 m.",
-      "The least embedment needs a pile of 9.000 m.",
-    ]
-  })
+  expect lines_after_checks(with_names(sand_wall(layer("Sand", 20.0, 30)), names)) == [
+    "The embedment factor needs a pile of 9.500 m.",
+    "The least embedment needs a pile of 9.000 m.",
+  ]
 }
 
 test "a factored pile is checked again, and grows if it kicks out" with scenarios {
   layers = [layer("Sand", 8.5, 30), layer("Mud", 9.2, 0), layer("Sand", 20.0, 30)].join(",")
   file = sand_wall(layers, modulus: 3000)
-  with_tool(() => {
-    expect lines_after_checks(file) == []
-    expect lines_after_checks(with_names(file, `"embedment_factor": 1.2`)) == [
-      "The embedment factor needs a pile of 9.000 m.",
-      "Rounded up to 9.000 m, the toe didn't hold, so the pile was made longer.",
-      "The moments balance again at 9.645 m, so the margin counts from there.",
-    ]
-  })
+  expect lines_after_checks(file) == []
+  expect lines_after_checks(with_names(file, `"embedment_factor": 1.2`)) == [
+    "The embedment factor needs a pile of 9.000 m.",
+    "Rounded up to 9.000 m, the toe didn't hold, so the pile was made longer.",
+    "The moments balance again at 9.645 m, so the margin counts from there.",
+  ]
 }
 
 test "a refused wall exits with 1, and gets no design" with scenarios {
@@ -127,11 +102,9 @@ test "a refused wall exits with 1, and gets no design" with scenarios {
     ),
   )
 
-  with_tool(() => {
-    run = run_command("", input: input)
-    expect (run.exit_code, run.stderr) == (1, "sheetpile: the wall is refused: {reason}\n")
-    expect run.stdout.contains("ANCHOR LEVELS TRIED") and not run.stdout.contains("DESIGN")
-  })
+  run = command.run(input)
+  expect (run.exit_code, run.stderr) == (1, "sheetpile: the wall is refused: {reason}\n")
+  expect run.stdout.contains("ANCHOR LEVELS TRIED") and not run.stdout.contains("DESIGN")
 }
 
 test "the water isn't blamed on a wall that has none" with scenarios {
@@ -139,35 +112,24 @@ test "the water isn't blamed on a wall that has none" with scenarios {
   // so it takes more resistance than push to balance the moments.
   clay = `{"name": "Clay", "bottom": 20, "unit_weight": 18, "friction_angle": 0, "cohesion": 53}`
   input = sand_wall(clay).replace(`"layers"`, `"least_pressure_gradient": 0, "layers"`)
-  with_tool(() => {
-    expect run_command("", input: input).stderr
-      == "sheetpile: the wall is refused: the anchor would have to push on the wall\n"
-  })
+  expect command.run(input).stderr
+    == "sheetpile: the wall is refused: the anchor would have to push on the wall\n"
 }
 
 test "an absurd pressure exits with 2" with scenarios {
-  with_tool(() => {
-    expect run_command("", input: quay.replace(`"pressure": 10`, `"pressure": 1e300`))
-      == CommandResult {
-        exit_code: 2,
-        stderr: "sheetpile: the pressure at 0.000 m is too great to calculate with\n",
-      }
-  })
+  expect command.run(quay.replace(`"pressure": 10`, `"pressure": 1e300`))
+    == complained("the pressure at 0.000 m is too great to calculate with")
 }
 
 test "an absurd pressure in a case is blamed on that case" with scenarios {
   crane = `{"name": "Crane", "loads": [{"type": "uniform", "pressure": 1e300}]}`
-  with_tool(() => {
-    expect run_command("", input: samples.with_cases(quay, crane)) == CommandResult {
-      exit_code: 2,
-      stderr: "sheetpile: case \"Crane\": the pressure at 0.000 m is too great to calculate with\n",
-    }
-  })
+  expect command.run(samples.with_cases(quay, crane))
+    == complained("case \"Crane\": the pressure at 0.000 m is too great to calculate with")
 }
 
 // Returns the rows of the pressure table, with one space between words.
 fn pressure_rows(input: Str) -> List<Text> {
-  (_, table_text) = run_command("", input: input).stdout.cut_text("PRESSURES")
+  (_, table_text) = command.run(input).stdout.cut_text("PRESSURES")
   lines = (table_text else panic("there's no pressure table")).lines()
   lines[3..].map(line => line.words().list().join(" "))
 }
@@ -180,76 +142,66 @@ test "the pressure table shows each boundary from both sides, down to the toe" w
     layer("D", 8.5, 30),
     layer("E", 20.0, 0),
   ]
-  with_tool(() => {
-    expect pressure_rows(sand_wall(layers.join(","))) == [
-      "0.000 0.0 0.0 0.0 0.0 0.0 0.0 0.0 A",
-      "1.000 6.0 0.0 0.0 0.0 6.0 0.0 6.0 A anchor",
-      "2.000 12.0 0.0 0.0 0.0 12.0 0.0 12.0 A",
-      "2.345 14.1 0.0 0.0 0.0 14.1 0.0 14.1 A layer bottom",
-      "2.345 42.2 0.0 0.0 0.0 42.2 0.0 42.2 B",
-      "2.346 42.2 0.0 0.0 0.0 42.2 0.0 42.2 B layer bottom",
-      "2.346 14.1 0.0 0.0 0.0 14.1 0.0 14.1 C",
-      "3.000 18.0 0.0 0.0 0.0 18.0 0.0 18.0 C",
-      "4.000 24.0 0.0 0.0 0.0 24.0 0.0 24.0 C",
-      "5.000 30.0 0.0 0.0 0.0 30.0 0.0 30.0 C",
-      "6.000 36.0 0.0 0.0 0.0 36.0 0.0 36.0 C layer bottom, floor",
-      "6.000 36.0 0.0 0.0 0.0 36.0 0.0 36.0 D floor",
-      "7.000 42.0 0.0 0.0 0.0 42.0 54.0 -12.0 D",
-      "8.000 48.0 0.0 0.0 0.0 48.0 108.0 -60.0 D",
-      "8.307 49.8 0.0 0.0 0.0 49.8 124.6 -74.7 D balance",
-      "8.500 51.0 0.0 0.0 0.0 51.0 135.0 -84.0 D layer bottom, toe",
-    ]
-  })
+  expect pressure_rows(sand_wall(layers.join(","))) == [
+    "0.000 0.0 0.0 0.0 0.0 0.0 0.0 0.0 A",
+    "1.000 6.0 0.0 0.0 0.0 6.0 0.0 6.0 A anchor",
+    "2.000 12.0 0.0 0.0 0.0 12.0 0.0 12.0 A",
+    "2.345 14.1 0.0 0.0 0.0 14.1 0.0 14.1 A layer bottom",
+    "2.345 42.2 0.0 0.0 0.0 42.2 0.0 42.2 B",
+    "2.346 42.2 0.0 0.0 0.0 42.2 0.0 42.2 B layer bottom",
+    "2.346 14.1 0.0 0.0 0.0 14.1 0.0 14.1 C",
+    "3.000 18.0 0.0 0.0 0.0 18.0 0.0 18.0 C",
+    "4.000 24.0 0.0 0.0 0.0 24.0 0.0 24.0 C",
+    "5.000 30.0 0.0 0.0 0.0 30.0 0.0 30.0 C",
+    "6.000 36.0 0.0 0.0 0.0 36.0 0.0 36.0 C layer bottom, floor",
+    "6.000 36.0 0.0 0.0 0.0 36.0 0.0 36.0 D floor",
+    "7.000 42.0 0.0 0.0 0.0 42.0 54.0 -12.0 D",
+    "8.000 48.0 0.0 0.0 0.0 48.0 108.0 -60.0 D",
+    "8.307 49.8 0.0 0.0 0.0 49.8 124.6 -74.7 D balance",
+    "8.500 51.0 0.0 0.0 0.0 51.0 135.0 -84.0 D layer bottom, toe",
+  ]
 }
 
 test "every figure that's printed for a random wall is right" with scenarios {
   set_time_limit(120s)
   family = each(random_walls.Family.all)
-  with_tool(
-    () => for seed in 0..200 {
-      described = family.wall(seed)
-      read_back.expect_right_report(described, run_command("", input: json.encode(described)))
-    }
-  )
+  for seed in 0..200 {
+    described = family.wall(seed)
+    read_back.expect_right_report(described, command.run(json.encode(described)))
+  }
 }
 
 test "every figure that's printed for a random wall with load cases is right" with scenarios {
   set_time_limit(120s)
   has_factors = each(false, true)
-  with_tool(
-    () => for seed in 0..150 {
-      described = random_walls.with_listed_cases(seed, has_factors)
-      read_back.expect_right_report(described, run_command("", input: json.encode(described)))
-    }
-  )
+  for seed in 0..150 {
+    described = random_walls.with_listed_cases(seed, has_factors)
+    read_back.expect_right_report(described, command.run(json.encode(described)))
+  }
 }
 
 test "every figure that's printed for a random wall with weak seams is right" with scenarios {
   set_time_limit(120s)
-  with_tool(
-    () => for seed in 0..100 {
-      described = random_walls.with_weak_seams(seed)
-      read_back.expect_right_report(described, run_command("", input: json.encode(described)))
-    }
-  )
+  for seed in 0..100 {
+    described = random_walls.with_weak_seams(seed)
+    read_back.expect_right_report(described, command.run(json.encode(described)))
+  }
 }
 
 // The exit code, and the DESIGN block if there is one.
 fn printed_design(described: wall.Wall) -> (Int, Text?) {
-  run = run_command("", input: json.encode(described))
+  run = command.run(json.encode(described))
   (run.exit_code, if run.exit_code == 0 { run.stdout.cut_text("\n\n").0 } else { none })
 }
 
 test "reordering the listed cases never changes the printed design" with scenarios {
   set_time_limit(120s)
   has_factors = each(false, true)
-  with_tool(
-    () => for seed in 0..100 {
-      described = random_walls.with_listed_cases(seed, has_factors)
-      reordered = wall.Wall { ..described, cases: described.cases.reversed() }
-      expect printed_design(reordered) == printed_design(described)
-    }
-  )
+  for seed in 0..100 {
+    described = random_walls.with_listed_cases(seed, has_factors)
+    reordered = wall.Wall { ..described, cases: described.cases.reversed() }
+    expect printed_design(reordered) == printed_design(described)
+  }
 }
 
 test "the demands at the balance depth are printed when they're the worse ones" with scenarios {
@@ -268,19 +220,15 @@ test "the demands at the balance depth are printed when they're the worse ones" 
   expect first.anchor_force.ceil_div(100) > second.anchor_force.ceil_div(100)
     or first.peak_bending.ceil_div(100) > second.peak_bending.ceil_div(100)
 
-  with_tool(() => {
-    read_back.expect_right_report(described, run_command("", input: json.encode(described)))
-  })
+  read_back.expect_right_report(described, command.run(json.encode(described)))
 }
 
 fn expect_extremes_are_handled(file: Str, field: Str) {
   number = each("0", "1e-320", "0.001", "89.9999999", "1000", "1e8", "9000000000000000", "1.7e308")
   expect file.contains(field)
-  with_tool(() => {
-    run = run_command("", input: file.replace(field, "{field.cut(':').0}: {number}"))
-    expect run.exit_code <= 2 and (run.exit_code == 0) == run.stderr.is_empty()
-    expect not ["NaN", "inf", "Infinity"].any(word => run.stdout.contains(word))
-  })
+  run = command.run(file.replace(field, "{field.cut(':').0}: {number}"))
+  expect run.exit_code <= 2 and (run.exit_code == 0) == run.stderr.is_empty()
+  expect not ["NaN", "inf", "Infinity"].any(word => run.stdout.contains(word))
 }
 
 test "extreme numbers get a design or a complaint, and never a crash" with scenarios {
@@ -353,19 +301,15 @@ test "cases govern by their printed figures, so several may" with scenarios {
     No shorter pile holds with enough embedment in every case.
     """
 
-  with_tool(() => {
-    output = run_command("", input: input).stdout
-    expect output.contains(case_table) and not output.contains("made longer")
-  })
+  output = command.run(input).stdout
+  expect output.contains(case_table) and not output.contains("made longer")
 }
 
 test "a refusal gives each case's reason once, after its name" with scenarios {
   cases = `{"name": "Dig", "excavation_depth": 5.5}, {"name": "Scour", "excavation_depth": 19}`
   input = samples.with_cases(sand_wall(layer("Sand", 20.0, 30), "0, 1, 4, 5"), cases)
-  with_tool(() => {
-    expect run_command("", input: input).stderr
-      == "sheetpile: the wall is refused: Scour: needs soil below the deepest described layer; "
-        + "Dig: anchor too low: the wall would tip over it; "
-        + "Main: anchor too low: the wall would tip over it\n"
-  })
+  expect command.run(input).stderr
+    == "sheetpile: the wall is refused: Scour: needs soil below the deepest described layer; "
+      + "Dig: anchor too low: the wall would tip over it; "
+      + "Main: anchor too low: the wall would tip over it\n"
 }

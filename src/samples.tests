@@ -62,7 +62,7 @@ pub fn soft_spot_wall(factor: EmbedmentFactor, bottom: Length = 25) -> Wall {
   }
 }
 
-const quay: Str = embed "../examples/quay.json"
+pub const quay: Str = embed "../examples/quay.json"
 
 // The example's file, with each optional name that it leaves out.
 pub fn full_quay() -> Text {

@@ -1,6 +1,4 @@
-import ./samples { dry_sand_wall, full_quay, quay_with_full_case, sand, with_cases }
-
-const quay: Str = embed "../examples/quay.json"
+import ./samples { dry_sand_wall, full_quay, quay, quay_with_full_case, sand, with_cases }
 
 fn complaint_about_file(file: Str) -> Text {
   _ = parse(file) catch e { return e.message }
