@@ -4,7 +4,8 @@ import server/scenarios
 import ./command { complained }
 import ./random_walls
 import ./read_back
-import ./samples { quay }
+import ./sample_files { full_quay, layer, quay, quay_with_factor, section, wall_json, with_cases }
+import ./samples
 
 test "a wall comes from a file or from standard input" with scenarios {
   from_file = command.run("", "quay.json", [("quay.json", quay)])
@@ -19,19 +20,9 @@ test "input that can't be used exits with 2" with scenarios {
     == complained("must be JSON, but has a syntax error at line 2, column 1")
 }
 
-// The dry sand wall of the other tests, whose figures were worked out by hand.
-fn sand_wall(layers: Str, anchors: Str = "1", modulus: Int = 1200) -> Text {
-  """
-    \{"excavation_depth": 6, "layers": [{layers}], "anchor_depths": [{anchors}],
-    "passive_factor": 1, "length_increment": 0.5,
-    "sections": [\{"name": "S1", "mass": 100, "modulus": {modulus}, "allowable_stress": 160}]}
-    """
-}
-
-fn layer(name: Str, bottom: F64, friction_angle: Int) -> Text {
-  `{"unit_weight": 18, `
-    + "\"name\": \"{name}\", \"bottom\": {bottom}, \"friction_angle\": {friction_angle}}"
-}
+// With this sand and a passive factor of 1, a wall is the dry sand wall of the other
+// tests, whose figures were worked out by hand.
+const sand = layer("Sand", 20, 18, 30)
 
 test "the design comes first, with its demands rounded up" with scenarios {
   summary = """
@@ -43,20 +34,18 @@ test "the design comes first, with its demands rounded up" with scenarios {
     Section       S1, 100 kg/m2, stressed to 114.0 of 160 MPa
     """
 
-  output = command.run(sand_wall(layer("Sand", 20.0, 30))).stdout
+  sections = [section("S1", 100, 1200, 160)]
+  output = command.run(wall_json([sand], passive_factor: 1, sections: sections)).stdout
   expect output.starts_with(summary)
   expect not output.contains("made longer")
 }
 
 test "a failed second check is reported" with scenarios {
-  layers = [layer("Sand", 8.32, 30), layer("Mud", 8.9, 0), layer("Sand", 20.0, 30)].join(",")
-  output = command.run(sand_wall(layers)).stdout
+  layers = [layer("Sand", 8.32, 18, 30), layer("Mud", 8.9, 18, 0), sand]
+  output = command.run(wall_json(layers, passive_factor: 1)).stdout
   expect output.contains("Pile length   9.500 m")
   expect output.contains("Rounded up to 8.500 m, the toe didn't hold, so the pile was made longer.")
 }
-
-// Adds to the start of a file's names.
-fn with_names(file: Str, names: Str) -> Text { "\{{names}, {file[1..]}" }
 
 // The lines between the CHECKS table and PRESSURES.
 fn lines_after_checks(input: Str) -> List<Text> {
@@ -65,27 +54,28 @@ fn lines_after_checks(input: Str) -> List<Text> {
 }
 
 test "an embedment factor is among the conditions only if it's more than 1" with scenarios {
-  expect command.run(with_names(quay, `"embedment_factor": 1.000`)) == command.run(quay)
+  expect command.run(quay_with_factor("1.000")) == command.run(quay)
 
   for (given, shown) in [("1.001", "1.001"), ("1.250", "1.25"), ("2.0", "2")] {
-    output = command.run(with_names(quay, "\"embedment_factor\": {given}")).stdout
+    output = command.run(quay_with_factor(given)).stdout
     expect output.contains("Passive factor    1.5\nEmbedment factor  {shown}\nLeast pressure")
   }
 }
 
 test "the least embedment keeps its line when the factor needs a longer pile" with scenarios {
   names = `"embedment_factor": 1.5, "least_embedment": 3`
-  expect lines_after_checks(with_names(sand_wall(layer("Sand", 20.0, 30)), names)) == [
+  expect lines_after_checks(wall_json([sand], names, passive_factor: 1)) == [
     "The embedment factor needs a pile of 9.500 m.",
     "The least embedment needs a pile of 9.000 m.",
   ]
 }
 
 test "a factored pile is checked again, and grows if it kicks out" with scenarios {
-  layers = [layer("Sand", 8.5, 30), layer("Mud", 9.2, 0), layer("Sand", 20.0, 30)].join(",")
-  file = sand_wall(layers, modulus: 3000)
-  expect lines_after_checks(file) == []
-  expect lines_after_checks(with_names(file, `"embedment_factor": 1.2`)) == [
+  layers = [layer("Sand", 8.5, 18, 30), layer("Mud", 9.2, 18, 0), sand]
+  expect lines_after_checks(wall_json(layers, passive_factor: 1)) == []
+
+  factored = wall_json(layers, `"embedment_factor": 1.2`, passive_factor: 1)
+  expect lines_after_checks(factored) == [
     "The embedment factor needs a pile of 9.000 m.",
     "Rounded up to 9.000 m, the toe didn't hold, so the pile was made longer.",
     "The moments balance again at 9.645 m, so the margin counts from there.",
@@ -93,13 +83,13 @@ test "a factored pile is checked again, and grows if it kicks out" with scenario
 }
 
 test "a refused wall exits with 1, and gets no design" with scenarios {
+  needs_soil = "needs soil below the deepest described layer"
+  too_weak_or_low = "no section is strong enough; anchor too low: the wall would tip over it"
+  weak = [section("S1", 100, 100, 160)]
   (input, reason) = each(
-    (sand_wall(layer("Sand", 8.4, 30), "0, 1"), "needs soil below the deepest described layer"),
-    (sand_wall(layer("Sand", 5.0, 30)), "needs soil below the deepest described layer"),
-    (
-      sand_wall(layer("Sand", 20.0, 30), "1, 5", 100),
-      "no section is strong enough; anchor too low: the wall would tip over it",
-    ),
+    (wall_json([layer("Sand", 8.4, 18, 30)], anchors: [0, 1], passive_factor: 1), needs_soil),
+    (wall_json([layer("Sand", 5, 18, 30)], passive_factor: 1), needs_soil),
+    (wall_json([sand], anchors: [1, 5], passive_factor: 1, sections: weak), too_weak_or_low),
   )
 
   run = command.run(input)
@@ -110,8 +100,8 @@ test "a refused wall exits with 1, and gets no design" with scenarios {
 test "the water isn't blamed on a wall that has none" with scenarios {
   // The clay cracks down to 5.889 m. On a 6.5 m pile it pushes at 6.296 m and resists at 6.251 m,
   // so it takes more resistance than push to balance the moments.
-  clay = `{"name": "Clay", "bottom": 20, "unit_weight": 18, "friction_angle": 0, "cohesion": 53}`
-  input = sand_wall(clay).replace(`"layers"`, `"least_pressure_gradient": 0, "layers"`)
+  clay = layer("Clay", 20, 18, 0, `"cohesion": 53`)
+  input = wall_json([clay], `"least_pressure_gradient": 0`, passive_factor: 1)
   expect command.run(input).stderr
     == "sheetpile: the wall is refused: the anchor would have to push on the wall\n"
 }
@@ -123,7 +113,7 @@ test "an absurd pressure exits with 2" with scenarios {
 
 test "an absurd pressure in a case is blamed on that case" with scenarios {
   crane = `{"name": "Crane", "loads": [{"type": "uniform", "pressure": 1e300}]}`
-  expect command.run(samples.with_cases(quay, crane))
+  expect command.run(with_cases(quay, crane))
     == complained("case \"Crane\": the pressure at 0.000 m is too great to calculate with")
 }
 
@@ -136,13 +126,13 @@ fn pressure_rows(input: Str) -> List<Text> {
 
 test "the pressure table shows each boundary from both sides, down to the toe" with scenarios {
   layers = [
-    layer("A", 2.345, 30),
-    layer("B", 2.346, 0),
-    layer("C", 6.0, 30),
-    layer("D", 8.5, 30),
-    layer("E", 20.0, 0),
+    layer("A", 2.345, 18, 30),
+    layer("B", 2.346, 18, 0),
+    layer("C", 6, 18, 30),
+    layer("D", 8.5, 18, 30),
+    layer("E", 20, 18, 0),
   ]
-  expect pressure_rows(sand_wall(layers.join(","))) == [
+  expect pressure_rows(wall_json(layers, passive_factor: 1)) == [
     "0.000 0.0 0.0 0.0 0.0 0.0 0.0 0.0 A",
     "1.000 6.0 0.0 0.0 0.0 6.0 0.0 6.0 A anchor",
     "2.000 12.0 0.0 0.0 0.0 12.0 0.0 12.0 A",
@@ -265,7 +255,7 @@ test "extreme numbers in the optional parts don't crash either" with scenarios {
     `"least_embedment": 1.25`,
     `"embedment_factor": 1.15`,
   )
-  expect_extremes_are_handled(samples.full_quay(), field)
+  expect_extremes_are_handled(full_quay(), field)
 }
 
 test "extreme weights don't crash where there's no saturated weight to limit them" with scenarios {
@@ -307,8 +297,8 @@ test "cases govern by their printed figures, so several may" with scenarios {
 
 test "a refusal gives each case's reason once, after its name" with scenarios {
   cases = `{"name": "Dig", "excavation_depth": 5.5}, {"name": "Scour", "excavation_depth": 19}`
-  input = samples.with_cases(sand_wall(layer("Sand", 20.0, 30), "0, 1, 4, 5"), cases)
-  expect command.run(input).stderr
+  file = wall_json([sand], anchors: [0, 1, 4, 5], passive_factor: 1)
+  expect command.run(with_cases(file, cases)).stderr
     == "sheetpile: the wall is refused: Scour: needs soil below the deepest described layer; "
       + "Dig: anchor too low: the wall would tip over it; "
       + "Main: anchor too low: the wall would tip over it\n"

@@ -1,4 +1,5 @@
-// Walls for other tests to start from.
+// Walls for other tests to start from. Those that have to be read as JSON are in
+// sample_files.tests.
 import ./wall { EmbedmentFactor, Layer, Layers, Length, Section, Wall }
 
 // Ka is 1/3 and Kp is 3.
@@ -60,36 +61,6 @@ pub fn soft_spot_wall(factor: EmbedmentFactor, bottom: Length = 25) -> Wall {
     embedment_factor: factor,
     length_increment: 0.1,
   }
-}
-
-pub const quay: Str = embed "../examples/quay.json"
-
-// The example's file, with each optional name that it leaves out.
-pub fn full_quay() -> Text {
-  quay
-    .replace(`"friction_angle": 36`, `"friction_angle": 36, "ka": 0.25, "kp": 4.5`)
-    .replace(`"passive_factor"`, `"least_pressure_gradient": 6.5, "passive_factor"`)
-    .replace(`"length_increment"`, `"least_embedment": 1.25, "length_increment"`)
-    .replace(`"anchor_depths"`, `"embedment_factor": 1.15, "anchor_depths"`)
-    .replace(`"front": 3.0`, `"front": 3.0, "unit_weight": 10.1`)
-    .replace(`"width": 2}`, `"width": 2}, {"type": "line", "force": 15, "distance": 4}`)
-}
-
-// Adds to the end of a file's names.
-pub fn with_cases(file: Str, cases: Str) -> Text {
-  "{file.trim().trim_suffix("}")}, \"cases\": [{cases}]}"
-}
-
-// That file again, with a case that gives every name that a case may have.
-pub fn quay_with_full_case() -> Text {
-  with_cases(
-    full_quay(),
-    `{"name": "Storm", "excavation_depth": 7.5, "passive_factor": 1.2, "layers": [{"name": "Silt", `
-      + `"bottom": 30, "unit_weight": 17, "saturated_unit_weight": 19.5, "friction_angle": 28, `
-      + `"cohesion": 3, "ka": 0.35, "kp": 3.5}], "loads": [{"type": "uniform", "pressure": 4}], `
-      + `"water": {"behind": 1.5, "front": 2.25, "unit_weight": 10.2}, `
-      + `"least_pressure_gradient": 7, "least_embedment": 2, "embedment_factor": 1.3}`,
-  )
 }
 
 pub fn is_near(actual: F64, expected: F64, tolerance: F64 = 1e-9) -> Bool {

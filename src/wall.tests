@@ -1,4 +1,5 @@
-import ./samples { dry_sand_wall, full_quay, quay, quay_with_full_case, sand, with_cases }
+import ./sample_files { full_quay, quay, quay_with_factor, quay_with_full_case, with_cases }
+import ./samples { dry_sand_wall, sand }
 
 fn complaint_about_file(file: Str) -> Text {
   _ = parse(file) catch e { return e.message }
@@ -270,9 +271,7 @@ test "a modulus, a stress or a weight of water may be right at its limit, but no
   expect parse(file.replace(field, "{name}: {past}")) fails InvalidWall { .. }
 }
 
-fn complaint_about_factor(factor: Str) -> Text {
-  complaint(`"passive_factor"`, "\"embedment_factor\": {factor}, \"passive_factor\"")
-}
+fn complaint_about_factor(factor: Str) -> Text { complaint_about_file(quay_with_factor(factor)) }
 
 test "an embedment factor is from 1 to 3, in thousandths, and anything else is refused by name" {
   for factor in ["1", "1.001", "2.999", "3"] { expect complaint_about_factor(factor) == "accepted" }

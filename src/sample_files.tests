@@ -1,0 +1,96 @@
+// Input files for other tests. They're written as text, so they can leave names out or be wrong.
+
+pub type Figure = Decimal(3)
+
+fn written(figure: Figure) -> Text { figure.text().without_trailing_zeros() }
+
+// Joins an object's members, and leaves out the empty ones.
+fn object(members: [Text]) -> Text {
+  "\{{members.filter(member => not member.is_empty()).join(", ")}}"
+}
+
+// `more` has the layer's optional names.
+pub fn layer(
+  name: Str,
+  bottom: Figure,
+  unit_weight: Figure,
+  friction_angle: Figure,
+  more: Str = "",
+) -> Text {
+  object([
+    "\"name\": \"{name}\", \"bottom\": {written(bottom)}",
+    "\"unit_weight\": {written(unit_weight)}, \"friction_angle\": {written(friction_angle)}",
+    more,
+  ])
+}
+
+pub fn section(name: Str, mass: Int, modulus: Int, allowable_stress: Int = 180) -> Text {
+  object([
+    "\"name\": \"{name}\", \"mass\": {mass}",
+    "\"modulus\": {modulus}, \"allowable_stress\": {allowable_stress}",
+  ])
+}
+
+pub const usual_sections: List<Text> = [
+  section("S500", 70, 500),
+  section("S1200", 97, 1200),
+  section("S1800", 109, 1800),
+  section("S2600", 147, 2600),
+]
+
+// A wall's file, which by default is a 6 m cut with an anchor at 1 m. `more` has its optional
+// names.
+pub fn wall_json(
+  layers: [Text],
+  more: Str = "",
+  floor: Figure = 6,
+  anchors: [Figure] = [1],
+  passive_factor: Figure = 1.5,
+  increment: Figure = 0.5,
+  sections: [Text] = usual_sections,
+) -> Text {
+  object([
+    "\"excavation_depth\": {written(floor)}",
+    "\"layers\": [{layers.join(", ")}]",
+    "\"anchor_depths\": [{anchors.map(written).join(", ")}]",
+    "\"passive_factor\": {written(passive_factor)}",
+    "\"length_increment\": {written(increment)}",
+    "\"sections\": [{sections.join(", ")}]",
+    more,
+  ])
+}
+
+pub const quay: Str = embed "../examples/quay.json"
+
+// The example's file, with any text as its embedment factor.
+pub fn quay_with_factor(factor: Str) -> Text {
+  quay.replace(`"passive_factor"`, "\"embedment_factor\": {factor}, \"passive_factor\"")
+}
+
+// The example's file, with each optional name that it leaves out.
+pub fn full_quay() -> Text {
+  quay
+    .replace(`"friction_angle": 36`, `"friction_angle": 36, "ka": 0.25, "kp": 4.5`)
+    .replace(`"passive_factor"`, `"least_pressure_gradient": 6.5, "passive_factor"`)
+    .replace(`"length_increment"`, `"least_embedment": 1.25, "length_increment"`)
+    .replace(`"anchor_depths"`, `"embedment_factor": 1.15, "anchor_depths"`)
+    .replace(`"front": 3.0`, `"front": 3.0, "unit_weight": 10.1`)
+    .replace(`"width": 2}`, `"width": 2}, {"type": "line", "force": 15, "distance": 4}`)
+}
+
+// Adds to the end of a file's names.
+pub fn with_cases(file: Str, cases: Str) -> Text {
+  "{file.trim().trim_suffix("}")}, \"cases\": [{cases}]}"
+}
+
+// That file again, with a case that gives every name that a case may have.
+pub fn quay_with_full_case() -> Text {
+  with_cases(
+    full_quay(),
+    `{"name": "Storm", "excavation_depth": 7.5, "passive_factor": 1.2, "layers": [{"name": "Silt", `
+      + `"bottom": 30, "unit_weight": 17, "saturated_unit_weight": 19.5, "friction_angle": 28, `
+      + `"cohesion": 3, "ka": 0.35, "kp": 3.5}], "loads": [{"type": "uniform", "pressure": 4}], `
+      + `"water": {"behind": 1.5, "front": 2.25, "unit_weight": 10.2}, `
+      + `"least_pressure_gradient": 7, "least_embedment": 2, "embedment_factor": 1.3}`,
+  )
+}
