@@ -1,4 +1,4 @@
-// Runs the whole command for other tests.
+// Runs the whole command for other tests, and says what each kind of answer looks like.
 import server/scenarios { CommandResult, run_command }
 import ./main
 
@@ -10,6 +10,18 @@ pub fn run(input: Str, arguments: Str = "", files: [(Str, [u8])] = []) -> Comman
   })
 
   outcome else panic("the command wasn't run")
+}
+
+const reports = embed "reports/"
+
+// All that the command should print for one of the owner's worked walls, from reports/NAME.txt.
+fn report(name: Str) -> Text {
+  found = reports.first_where(file => file.0 == "{name}.txt") else panic("there's no such report")
+  found.1.utf8() else panic("the report isn't text")
+}
+
+pub fn designed(report_name: Str) -> CommandResult {
+  CommandResult { exit_code: 0, stdout: report(report_name) }
 }
 
 // What the command does with input that it can't use.

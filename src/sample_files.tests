@@ -24,6 +24,8 @@ pub fn layer(
   ])
 }
 
+pub fn stiff_clay(bottom: Figure) -> Text { layer("Clay", bottom, 19, 0, `"cohesion": 46`) }
+
 pub fn section(name: Str, mass: Int, modulus: Int, allowable_stress: Int = 180) -> Text {
   object([
     "\"name\": \"{name}\", \"mass\": {mass}",

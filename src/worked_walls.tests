@@ -42,183 +42,6 @@ fn expect_design(input: Str, report: Str) {
   })
 }
 
-test "stiff clay gets the least pressure if no gradient is given" with scenarios {
-  input = six_metre_cut([stiff_clay])
-  report = """
-    DESIGN (for each metre of wall)
-    Pile length   7.500 m, of which 1.500 m is below the floor
-    Anchor        1.000 m below the top, 5.000 m above the floor
-    Anchor force  43.0 kN
-    Peak bending  75.8 kNm
-    Section       S500, 70 kg/m2, stressed to 151.5 of 180 MPa
-
-    CONDITIONS (depths are below the top of the wall)
-    Excavation floor  6.000 m
-    Water             none
-    Surface loads     none
-    Passive factor    1.5
-    Least pressure    5 kPa for each metre of depth, in soil with cohesion
-    Least embedment   1.000 m
-
-    SOIL
-    Layer  Bottom (m)     Ka     Kp
-    Clay       20.000  1.000  1.000
-
-    ANCHOR LEVELS TRIED
-    Depth (m)  Length (m)  Force (kN)  Bending (kNm)  Steel (kg)  Section
-        1.000       7.500        43.0           75.8       525.0  S500
-
-    CHECKS (pushing and resisting moments are about the anchor)
-                            At balance  As ordered
-    Length (m)                   7.425       7.500
-    Pushing moment (kNm)         575.7       599.9
-    Resisting moment (kNm)       575.8       614.5
-    Resistance used (%)          100.0        97.6
-    Anchor force (kN)             42.7        43.0
-    Peak bending (kNm)            74.9        75.8
-    Depth of peak (m)            4.132       4.144
-
-    PRESSURES (kPa; resisting is passive earth divided by the passive factor)
-    Depth  Active  Strip,   Water     Water  Pushing  Resisting    Net  Layer  At
-      (m)   earth    line  behind  in front
-    0.000     0.0     0.0     0.0       0.0      0.0        0.0    0.0  Clay
-    1.000     5.0     0.0     0.0       0.0      5.0        0.0    5.0  Clay   anchor
-    2.000    10.0     0.0     0.0       0.0     10.0        0.0   10.0  Clay
-    3.000    15.0     0.0     0.0       0.0     15.0        0.0   15.0  Clay
-    4.000    20.0     0.0     0.0       0.0     20.0        0.0   20.0  Clay
-    5.000    25.0     0.0     0.0       0.0     25.0        0.0   25.0  Clay
-    6.000    30.0     0.0     0.0       0.0     30.0        0.0   30.0  Clay   floor
-    6.000    30.0     0.0     0.0       0.0     30.0       61.3  -31.3  Clay   floor
-    7.000    41.0     0.0     0.0       0.0     41.0       74.0  -33.0  Clay
-    7.425    49.1     0.0     0.0       0.0     49.1       79.4  -30.3  Clay   balance
-    7.500    50.5     0.0     0.0       0.0     50.5       80.3  -29.8  Clay   toe
-
-    """
-
-  expect_design(input, report)
-}
-
-test "with both at 0, stiff clay gets the design of a wall with no least pressure or embedment"
-    with scenarios {
-  input = six_metre_cut([stiff_clay], `"least_pressure_gradient": 0, "least_embedment": 0,`)
-  report = """
-    DESIGN (for each metre of wall)
-    Pile length   6.500 m, of which 0.500 m is below the floor
-    Anchor        1.000 m below the top, 5.000 m above the floor
-    Anchor force  1.6 kN
-    Peak bending  6.3 kNm
-    Section       S500, 70 kg/m2, stressed to 12.6 of 180 MPa
-
-    CONDITIONS (depths are below the top of the wall)
-    Excavation floor  6.000 m
-    Water             none
-    Surface loads     none
-    Passive factor    1.5
-    Least pressure    0 kPa for each metre of depth, in soil with cohesion
-    Least embedment   0.000 m
-
-    SOIL
-    Layer  Bottom (m)     Ka     Kp
-    Clay       20.000  1.000  1.000
-
-    ANCHOR LEVELS TRIED
-    Depth (m)  Length (m)  Force (kN)  Bending (kNm)  Steel (kg)  Section
-        1.000       6.500         1.6            6.3       455.0  S500
-
-    CHECKS (pushing and resisting moments are about the anchor)
-                            At balance  As ordered
-    Length (m)                   6.298       6.500
-    Pushing moment (kNm)          96.9       129.2
-    Resisting moment (kNm)        97.0       169.4
-    Resistance used (%)           99.9        76.2
-    Anchor force (kN)              1.4         1.6
-    Peak bending (kNm)             5.5         6.3
-    Depth of peak (m)            5.215       5.243
-
-    PRESSURES (kPa; resisting is passive earth divided by the passive factor)
-    Depth  Active  Strip,   Water     Water  Pushing  Resisting    Net  Layer  At
-      (m)   earth    line  behind  in front
-    0.000     0.0     0.0     0.0       0.0      0.0        0.0    0.0  Clay
-    1.000     0.0     0.0     0.0       0.0      0.0        0.0    0.0  Clay   anchor
-    2.000     0.0     0.0     0.0       0.0      0.0        0.0    0.0  Clay
-    3.000     0.0     0.0     0.0       0.0      0.0        0.0    0.0  Clay
-    4.000     0.0     0.0     0.0       0.0      0.0        0.0    0.0  Clay
-    5.000     3.0     0.0     0.0       0.0      3.0        0.0    3.0  Clay
-    6.000    22.0     0.0     0.0       0.0     22.0        0.0   22.0  Clay   floor
-    6.000    22.0     0.0     0.0       0.0     22.0       61.3  -39.3  Clay   floor
-    6.298    27.7     0.0     0.0       0.0     27.7       65.1  -37.4  Clay   balance
-    6.500    31.5     0.0     0.0       0.0     31.5       67.7  -36.2  Clay   toe
-
-    """
-
-  expect_design(input, report)
-}
-
-test "the least pressure gives way to the water behind, and stops at the pressure without cohesion"
-    with scenarios {
-  input = six_metre_cut(
-    [
-      `{"name": "Silt", "bottom": 2, "unit_weight": 18, "friction_angle": 30, "cohesion": 8}`,
-      `{"name": "Clay", "bottom": 20, "unit_weight": 20, "friction_angle": 0, "cohesion": 72}`,
-    ],
-    `"water": {"behind": 3, "front": 6, "unit_weight": 10}, "least_pressure_gradient": 9.8,`,
-  )
-  report = """
-    DESIGN (for each metre of wall)
-    Pile length   8.000 m, of which 2.000 m is below the floor
-    Anchor        1.000 m below the top, 5.000 m above the floor
-    Anchor force  81.8 kN
-    Peak bending  162.6 kNm
-    Section       S1200, 97 kg/m2, stressed to 135.5 of 180 MPa
-
-    CONDITIONS (depths are below the top of the wall)
-    Excavation floor  6.000 m
-    Water             at 3.000 m behind and 6.000 m in front, 10 kN/m3
-    Surface loads     none
-    Passive factor    1.5
-    Least pressure    9.8 kPa for each metre of depth, in soil with cohesion
-    Least embedment   1.000 m
-
-    SOIL
-    Layer  Bottom (m)     Ka     Kp
-    Silt        2.000  0.333  3.000
-    Clay       20.000  1.000  1.000
-
-    ANCHOR LEVELS TRIED
-    Depth (m)  Length (m)  Force (kN)  Bending (kNm)  Steel (kg)  Section
-        1.000       8.000        81.8          162.6       776.0  S1200
-
-    CHECKS (pushing and resisting moments are about the anchor)
-                            At balance  As ordered
-    Length (m)                   7.982       8.000
-    Pushing moment (kNm)        1222.4      1229.7
-    Resisting moment (kNm)      1222.7      1236.4
-    Resistance used (%)          100.0        99.5
-    Anchor force (kN)             81.7        81.8
-    Peak bending (kNm)           162.1       162.6
-    Depth of peak (m)            4.267       4.271
-
-    PRESSURES (kPa; resisting is passive earth divided by the passive factor)
-    Depth  Active  Strip,   Water     Water  Pushing  Resisting    Net  Layer  At
-      (m)   earth    line  behind  in front
-    0.000     0.0     0.0     0.0       0.0      0.0        0.0    0.0  Silt
-    1.000     6.0     0.0     0.0       0.0      6.0        0.0    6.0  Silt   anchor
-    2.000    12.0     0.0     0.0       0.0     12.0        0.0   12.0  Silt   layer bottom
-    2.000    19.6     0.0     0.0       0.0     19.6        0.0   19.6  Clay
-    3.000    29.4     0.0     0.0       0.0     29.4        0.0   29.4  Clay   water behind
-    4.000    29.2     0.0    10.0       0.0     39.2        0.0   39.2  Clay
-    5.000    29.0     0.0    20.0       0.0     49.0        0.0   49.0  Clay
-    6.000    28.8     0.0    30.0       0.0     58.8        0.0   58.8  Clay   water in front, floor
-    6.000    28.8     0.0    30.0       0.0     58.8       96.0  -37.2  Clay   water in front, floor
-    7.000    28.6     0.0    40.0      10.0     58.6      102.7  -44.1  Clay
-    7.982    28.4     0.0    49.8      19.8     58.4      109.2  -50.8  Clay   balance
-    8.000    28.4     0.0    50.0      20.0     58.4      109.3  -50.9  Clay   toe
-
-    """
-
-  expect_design(input, report)
-}
-
 test "the report says when the least embedment sets the length" with scenarios {
   input = six_metre_cut(
     [
@@ -401,64 +224,6 @@ test "a negative least embedment exits with 2" with scenarios {
       stderr: "sheetpile: \"least_embedment\": must be from 0 to 1000 m\n",
     }
   })
-}
-
-test "water that's level on both sides leaves a quay in stiff clay its least pressure"
-    with scenarios {
-  water = `"water": {"behind": 1, "front": 1, "unit_weight": 10},`
-  input = six_metre_cut([stiff_clay.replace(`"bottom": 20`, `"bottom": 25`)], water, increment: 0.1)
-  report = """
-    DESIGN (for each metre of wall)
-    Pile length   7.000 m, of which 1.000 m is below the floor
-    Anchor        1.000 m below the top, 5.000 m above the floor
-    Anchor force  41.0 kN
-    Peak bending  69.7 kNm
-    Section       S500, 70 kg/m2, stressed to 139.3 of 180 MPa
-
-    CONDITIONS (depths are below the top of the wall)
-    Excavation floor  6.000 m
-    Water             at 1.000 m behind and 1.000 m in front, 10 kN/m3
-    Surface loads     none
-    Passive factor    1.5
-    Least pressure    5 kPa for each metre of depth, in soil with cohesion
-    Least embedment   1.000 m
-
-    SOIL
-    Layer  Bottom (m)     Ka     Kp
-    Clay       25.000  1.000  1.000
-
-    ANCHOR LEVELS TRIED
-    Depth (m)  Length (m)  Force (kN)  Bending (kNm)  Steel (kg)  Section
-        1.000       7.000        41.0           69.7       490.0  S500
-
-    CHECKS (pushing and resisting moments are about the anchor)
-                            At balance  As ordered
-    Length (m)                   6.786       7.000
-    Pushing moment (kNm)         270.0       270.0
-    Resisting moment (kNm)       270.2       354.3
-    Resistance used (%)           99.9        76.2
-    Anchor force (kN)             40.0        41.0
-    Peak bending (kNm)            66.7        69.7
-    Depth of peak (m)            3.999       4.049
-    The least embedment needs a pile of 7.000 m.
-
-    PRESSURES (kPa; resisting is passive earth divided by the passive factor)
-    Depth  Active  Strip,   Water     Water  Pushing  Resisting    Net  Layer  At
-      (m)   earth    line  behind  in front
-    0.000     0.0     0.0     0.0       0.0      0.0        0.0    0.0  Clay
-    1.000     5.0     0.0     0.0       0.0      5.0        0.0    5.0  Clay   anchor, water behind, water in front
-    2.000    10.0     0.0    10.0      10.0     10.0        0.0   10.0  Clay
-    3.000    15.0     0.0    20.0      20.0     15.0        0.0   15.0  Clay
-    4.000    20.0     0.0    30.0      30.0     20.0        0.0   20.0  Clay
-    5.000    25.0     0.0    40.0      40.0     25.0        0.0   25.0  Clay
-    6.000    30.0     0.0    50.0      50.0     30.0        0.0   30.0  Clay   floor
-    6.000     0.0     0.0    50.0      50.0      0.0       61.3  -61.3  Clay   floor
-    6.786     0.0     0.0    57.9      57.9      0.0       66.0  -66.0  Clay   balance
-    7.000     0.0     0.0    60.0      60.0      0.0       67.3  -67.3  Clay   toe
-
-    """
-
-  expect_design(input, report)
 }
 
 test "fill that's given its buoyant weight as its only one gets no design" with scenarios {
