@@ -24,6 +24,7 @@ pub fn layer(
   ])
 }
 
+pub fn firm_sand(bottom: Figure) -> Text { layer("Sand", bottom, 18, 32) }
 pub fn stiff_clay(bottom: Figure) -> Text { layer("Clay", bottom, 19, 0, `"cohesion": 46`) }
 
 pub fn section(name: Str, mass: Int, modulus: Int, allowable_stress: Int = 180) -> Text {

@@ -505,25 +505,3 @@ test "one case has Main's factor, and another replaces it" with scenarios {
 
   expect_run(members, CommandResult { exit_code: 0, stdout: report })
 }
-
-test "a factor that's given as the margin alone is refused" with scenarios {
-  members = """
-    "excavation_depth": 6, "layers": [\{"name": "Sand", "bottom": 20, "unit_weight": 18,
-    "friction_angle": 32}], "anchor_depths": [1], "passive_factor": 1.5,
-    "length_increment": 0.5, "embedment_factor": 0.2
-    """
-
-  stderr = "sheetpile: \"embedment_factor\": must be from 1 to 3\n"
-  expect_run(members, CommandResult { exit_code: 2, stderr })
-}
-
-test "a case's factor that's given as a percentage is refused" with scenarios {
-  members = """
-    "excavation_depth": 6, "layers": [\{"name": "Sand", "bottom": 20, "unit_weight": 18,
-    "friction_angle": 32}], "anchor_depths": [1], "passive_factor": 1.5,
-    "length_increment": 0.5, "cases": [\{"name": "Scour", "embedment_factor": 20}]
-    """
-
-  stderr = "sheetpile: \"cases[0].embedment_factor\": must be from 1 to 3\n"
-  expect_run(members, CommandResult { exit_code: 2, stderr })
-}

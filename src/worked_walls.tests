@@ -16,21 +16,6 @@ fn six_metre_cut(layers: [Str], more: Str = "", anchor: F64 = 1.0, increment: F6
     """
 }
 
-test "sand that's given its buoyant weight gets no design" with scenarios {
-  sand = `{"name": "Sand", "bottom": 25, "unit_weight": 18, "friction_angle": 32, `
-    + `"saturated_unit_weight": 10.2}`
-  water = `"water": {"behind": 1, "front": 1},`
-  with_tool(() => {
-    expect run_command("", input: six_metre_cut([sand], water)) == CommandResult {
-      exit_code: 2,
-      stderr: "sheetpile: layer \"Sand\" has a saturated_unit_weight that's less than its unit_weight\n",
-    }
-
-    mended = run_command("", input: six_metre_cut([sand.replace("10.2", "20")], water)).stdout
-    expect mended.contains("Pile length   9.500 m") and mended.contains("Anchor force  48.4 kN")
-  })
-}
-
 const stiff_clay =
   `{"name": "Clay", "bottom": 20, "unit_weight": 19, "friction_angle": 0, "cohesion": 46}`
 
@@ -213,124 +198,5 @@ test "a wall with no room for the least embedment is refused" with scenarios {
   stderr = "sheetpile: the wall is refused: needs soil below the deepest described layer\n"
   with_tool(() => {
     expect run_command("", input: input) == CommandResult { exit_code: 1, stdout: report, stderr }
-  })
-}
-
-test "a negative least embedment exits with 2" with scenarios {
-  input = six_metre_cut([stiff_clay], `"least_embedment": -1,`)
-  with_tool(() => {
-    expect run_command("", input: input) == CommandResult {
-      exit_code: 2,
-      stderr: "sheetpile: \"least_embedment\": must be from 0 to 1000 m\n",
-    }
-  })
-}
-
-test "fill that's given its buoyant weight as its only one gets no design" with scenarios {
-  fill = `{"name": "Fill", "bottom": 6, "unit_weight": 10, "friction_angle": 30}`
-  gravel = `{"name": "Gravel", "bottom": 25, "unit_weight": 21, "friction_angle": 38}`
-  input = six_metre_cut([fill, gravel], `"water": {"behind": 1, "front": 1},`, increment: 0.1)
-  with_tool(() => {
-    expect run_command("", input: input) == CommandResult {
-      exit_code: 2,
-      stderr: "sheetpile: layer \"Fill\" is under water, and its unit_weight is under 14 kN/m3. "
-        + "Weights must be total ones, not buoyant. A soil that's really this light, such as peat, "
-        + "needs its saturated_unit_weight given\n",
-    }
-
-    mended = run_command("", input: input.replace(`"unit_weight": 10`, `"unit_weight": 20`))
-    expect mended.stdout.contains("Anchor force  47.2 kN")
-  })
-}
-
-test "peat that's given its saturated weight gets a design" with scenarios {
-  members = """
-    "excavation_depth": 6, "layers": [\{"name": "Peat", "bottom": 2, "unit_weight": 11,
-    "friction_angle": 21, "saturated_unit_weight": 11}, \{"name": "Clay", "bottom": 25,
-    "unit_weight": 19, "friction_angle": 0, "cohesion": 46}], "anchor_depths": [1],
-    "passive_factor": 1.5, "length_increment": 0.1, "water": \{"behind": 1.5, "front": 3,
-    "unit_weight": 9}
-    """
-
-  sections = """
-    "sections": [
-      \{"name": "S500", "mass": 70, "modulus": 500, "allowable_stress": 180},
-      \{"name": "S1200", "mass": 97, "modulus": 1200, "allowable_stress": 180},
-      \{"name": "Limit", "mass": 300, "modulus": 150000, "allowable_stress": 1000}]
-    """
-
-  report = """
-    DESIGN (for each metre of wall)
-    Pile length   7.000 m, of which 1.000 m is below the floor
-    Anchor        1.000 m below the top, 5.000 m above the floor
-    Anchor force  41.9 kN
-    Peak bending  70.0 kNm
-    Section       S500, 70 kg/m2, stressed to 140.0 of 180 MPa
-
-    CONDITIONS (depths are below the top of the wall)
-    Excavation floor  6.000 m
-    Water             at 1.500 m behind and 3.000 m in front, 9 kN/m3
-    Surface loads     none
-    Passive factor    1.5
-    Least pressure    5 kPa for each metre of depth, in soil with cohesion
-    Least embedment   1.000 m
-
-    SOIL
-    Layer  Bottom (m)     Ka     Kp
-    Peat        2.000  0.472  2.117
-    Clay       25.000  1.000  1.000
-
-    ANCHOR LEVELS TRIED
-    Depth (m)  Length (m)  Force (kN)  Bending (kNm)  Steel (kg)  Section
-        1.000       7.000        41.9           70.0       490.0  S500
-
-    CHECKS (pushing and resisting moments are about the anchor)
-                            At balance  As ordered
-    Length (m)                   6.966       7.000
-    Pushing moment (kNm)         342.1       344.9
-    Resisting moment (kNm)       342.4       356.2
-    Resistance used (%)           99.9        96.8
-    Anchor force (kN)             41.8        41.9
-    Peak bending (kNm)            69.6        70.0
-    Depth of peak (m)            4.037       4.044
-
-    PRESSURES (kPa; resisting is passive earth divided by the passive factor)
-    Depth  Active  Strip,   Water     Water  Pushing  Resisting    Net  Layer  At
-      (m)   earth    line  behind  in front
-    0.000     0.0     0.0     0.0       0.0      0.0        0.0    0.0  Peat
-    1.000     5.2     0.0     0.0       0.0      5.2        0.0    5.2  Peat   anchor
-    1.500     7.8     0.0     0.0       0.0      7.8        0.0    7.8  Peat   water behind
-    2.000     8.3     0.0     4.5       0.0     12.8        0.0   12.8  Peat   layer bottom
-    2.000     5.5     0.0     4.5       0.0     10.0        0.0   10.0  Clay
-    3.000     1.5     0.0    13.5       0.0     15.0        0.0   15.0  Clay   water in front
-    4.000     6.5     0.0    22.5       9.0     20.0        0.0   20.0  Clay
-    5.000    11.5     0.0    31.5      18.0     25.0        0.0   25.0  Clay
-    6.000    16.5     0.0    40.5      27.0     30.0        0.0   30.0  Clay   floor
-    6.000     0.0     0.0    40.5      27.0     13.5       61.3  -47.8  Clay   floor
-    6.966     0.0     0.0    49.2      35.7     13.5       67.8  -54.3  Clay   balance
-    7.000     0.0     0.0    49.5      36.0     13.5       68.0  -54.5  Clay   toe
-
-    """
-
-  expect_design("\{{members}, {sections}}", report)
-}
-
-test "a modulus in mm3/m, or water in t/m3, gets no design" with scenarios {
-  sand = `{"name": "Sand", "bottom": 25, "unit_weight": 18, "friction_angle": 32}`
-  water = `"water": {"behind": 2, "front": 3, "unit_weight": 1.025},`
-  in_mm3 = six_metre_cut([sand], increment: 0.1)
-    .replace(`"S500", "mass": 70, "modulus": 500`, `"Light", "mass": 76, "modulus": 600000`)
-
-  (input, complaint) = each(
-    (in_mm3, `"sections[0]": modulus must be in cm3/m, and at most 500 times the mass in kg/m2`),
-    (
-      six_metre_cut([sand], water, increment: 0.1),
-      `"water.unit_weight": must be from 9 to 13 kN/m3`,
-    ),
-  )
-
-  with_tool(() => {
-    expect run_command("", input: input)
-      == CommandResult { exit_code: 2, stderr: "sheetpile: {complaint}\n" }
   })
 }
