@@ -5,9 +5,9 @@ pub type Figure = Decimal(3)
 fn written(figure: Figure) -> Text { figure.text().without_trailing_zeros() }
 
 // Joins an object's members, and leaves out the empty ones.
-fn object(members: [Text]) -> Text {
-  "\{{members.filter(member => not member.is_empty()).join(", ")}}"
-}
+fn joined(members: [Text]) -> Text { members.filter(member => not member.is_empty()).join(", ") }
+
+fn object(members: [Text]) -> Text { "\{{joined(members)}}" }
 
 // `more` has the layer's optional names.
 pub fn layer(
@@ -27,6 +27,20 @@ pub fn layer(
 pub fn firm_sand(bottom: Figure) -> Text { layer("Sand", bottom, 18, 32) }
 pub fn stiff_clay(bottom: Figure) -> Text { layer("Clay", bottom, 19, 0, `"cohesion": 46`) }
 
+// Firm sand, then soft clay from `top` to `bottom`, and then gravel.
+pub fn soft_seam(top: Figure, bottom: Figure) -> List<Text> {
+  [firm_sand(top), layer("Soft clay", bottom, 16, 0, `"cohesion": 10`), layer("Gravel", 25, 20, 36)]
+}
+
+// Sand down to the floor, then a thin crust, and soft clay down to 8.2 m.
+pub fn crust_over_soft_clay(crust_cohesion: Int) -> List<Text> {
+  [
+    layer("Sand", 6, 18, 30),
+    layer("Crust", 6.8, 20, 0, "\"cohesion\": {crust_cohesion}"),
+    layer("Soft clay", 8.2, 16, 0, `"cohesion": 12`),
+  ]
+}
+
 pub fn section(name: Str, mass: Int, modulus: Int, allowable_stress: Int = 180) -> Text {
   object([
     "\"name\": \"{name}\", \"mass\": {mass}",
@@ -40,6 +54,9 @@ pub const usual_sections: List<Text> = [
   section("S1800", 109, 1800),
   section("S2600", 147, 2600),
 ]
+
+pub const all_sections: List<Text> =
+  usual_sections + [section("S3600", 169, 3600), section("S4600", 229, 4600)]
 
 // A wall's file, which by default is a 6 m cut with an anchor at 1 m. `more` has its optional
 // names.
@@ -64,6 +81,26 @@ pub fn wall_json(
 }
 
 pub const quay: Str = embed "../examples/quay.json"
+
+// The example's soil and loads in sea water, with two anchor levels and the usual sections.
+pub fn sea_quay(passive_factor: Figure, more: Str = "") -> Text {
+  layers = [
+    layer("Fill", 2.5, 18, 30, `"saturated_unit_weight": 20`),
+    layer("Silty clay", 5.4, 19, 24, `"cohesion": 5`),
+    layer("Dense sand", 20, 19, 36, `"saturated_unit_weight": 21`),
+  ]
+
+  water = `"water": {"behind": 2, "front": 3, "unit_weight": 10.04}`
+  loads = `"loads": [{"type": "uniform", "pressure": 10}, `
+    + `{"type": "strip", "pressure": 25, "distance": 3, "width": 2}]`
+  wall_json(
+    layers,
+    joined([water, loads, more]),
+    floor: 7,
+    anchors: [1, 2],
+    passive_factor: passive_factor,
+  )
+}
 
 // The example's file, with any text as its embedment factor.
 pub fn quay_with_factor(factor: Str) -> Text {
