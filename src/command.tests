@@ -24,6 +24,11 @@ pub fn designed(report_name: Str) -> CommandResult {
   CommandResult { exit_code: 0, stdout: report(report_name) }
 }
 
+pub fn refused(report_name: Str, reasons: Str) -> CommandResult {
+  stderr = "sheetpile: the wall is refused: {reasons}\n"
+  CommandResult { exit_code: 1, stdout: report(report_name), stderr }
+}
+
 // What the command does with input that it can't use.
 pub fn complained(message: Str) -> CommandResult {
   CommandResult { exit_code: 2, stderr: "sheetpile: {message}\n" }

@@ -41,6 +41,10 @@ pub fn crust_over_soft_clay(crust_cohesion: Int) -> List<Text> {
   ]
 }
 
+// A case for that soil, whose pile has to reach the soft clay.
+pub const flooded_case = `{"name": "Flooded", "least_embedment": 2, `
+  + `"water": {"behind": 6, "front": 3, "unit_weight": 9.8}}`
+
 pub fn section(name: Str, mass: Int, modulus: Int, allowable_stress: Int = 180) -> Text {
   object([
     "\"name\": \"{name}\", \"mass\": {mass}",

@@ -640,83 +640,3 @@ test "a case with no least pressure can be the worse one" with scenarios {
 
   expect_run(members, CommandResult { exit_code: 0, stdout: report })
 }
-
-test "a refused wall shows the levels tried, and then each case" with scenarios {
-  members = """
-    "excavation_depth": 6, "anchor_depths": [1, 3], "passive_factor": 1.5,
-    "length_increment": 0.5, "least_embedment": 0.5,
-    "layers": [
-      \{"name": "Sand", "bottom": 6, "unit_weight": 18, "friction_angle": 30},
-      \{"name": "Crust", "bottom": 6.8, "unit_weight": 20, "friction_angle": 0,
-        "cohesion": 100},
-      \{"name": "Soft clay", "bottom": 8.2, "unit_weight": 16, "friction_angle": 0,
-        "cohesion": 12}],
-    "cases": [
-      \{"name": "Flooded", "water": \{"behind": 6, "front": 3, "unit_weight": 9.8},
-        "least_embedment": 2},
-      \{"name": "First dig", "excavation_depth": 3.5}]
-    """
-
-  report = """
-    ANCHOR LEVELS TRIED
-    Depth (m)  Length (m)  Force (kN)  Bending (kNm)  Steel (kg)  Section
-        1.000           -           -              -           -  needs soil below the deepest described layer
-        3.000           -           -              -           -  First dig: anchor too low: the wall would tip over it
-
-    CASE Main
-
-    CONDITIONS (depths are below the top of the wall)
-    Excavation floor  6.000 m
-    Water             none
-    Surface loads     none
-    Passive factor    1.5
-    Least pressure    5 kPa for each metre of depth, in soil with cohesion
-    Least embedment   0.500 m
-
-    SOIL
-    Layer      Bottom (m)     Ka     Kp
-    Sand            6.000  0.333  3.000
-    Crust           6.800  1.000  1.000
-    Soft clay       8.200  1.000  1.000
-
-    CASE Flooded
-
-    CONDITIONS (depths are below the top of the wall)
-    Excavation floor  6.000 m
-    Water             at 6.000 m behind and 3.000 m in front, 9.8 kN/m3
-    Surface loads     none
-    Passive factor    1.5
-    Least pressure    5 kPa for each metre of depth, in soil with cohesion
-    Least embedment   2.000 m
-
-    SOIL
-    Layer      Bottom (m)     Ka     Kp
-    Sand            6.000  0.333  3.000
-    Crust           6.800  1.000  1.000
-    Soft clay       8.200  1.000  1.000
-
-    CASE First dig
-
-    CONDITIONS (depths are below the top of the wall)
-    Excavation floor  3.500 m
-    Water             none
-    Surface loads     none
-    Passive factor    1.5
-    Least pressure    5 kPa for each metre of depth, in soil with cohesion
-    Least embedment   0.500 m
-
-    SOIL
-    Layer      Bottom (m)     Ka     Kp
-    Sand            6.000  0.333  3.000
-    Crust           6.800  1.000  1.000
-    Soft clay       8.200  1.000  1.000
-
-    """
-
-  expect_run(members, CommandResult {
-    exit_code: 1,
-    stdout: report,
-    stderr: "sheetpile: the wall is refused: needs soil below the deepest described layer; "
-      + "First dig: anchor too low: the wall would tip over it\n",
-  })
-}
