@@ -127,7 +127,12 @@ pub fn with_cases(file: Str, cases: Str) -> Text {
   "{file.trim().trim_suffix("}")}, \"cases\": [{cases}]}"
 }
 
-// That file again, with a case that gives every name that a case may have.
+// A case that has its own soil. `more` has its other names.
+pub fn case_in_soil(name: Str, layers: [Text], more: Str = "") -> Text {
+  object(["\"name\": \"{name}\"", "\"layers\": [{layers.join(", ")}]", more])
+}
+
+// The full quay, with a case that gives every name that a case may have.
 pub fn quay_with_full_case() -> Text {
   with_cases(
     full_quay(),
