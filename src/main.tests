@@ -20,8 +20,8 @@ test "input that can't be used exits with 2" with scenarios {
     == complained("must be JSON, but has a syntax error at line 2, column 1")
 }
 
-// With this sand and a passive factor of 1, a wall is the dry sand wall of the other
-// tests, whose figures were worked out by hand.
+// With this sand and a passive factor of 1, a wall is the dry sand wall of the other tests, whose
+// figures were worked out by hand.
 const sand = layer("Sand", 20, 18, 30)
 
 test "the design comes first, with its demands rounded up" with scenarios {

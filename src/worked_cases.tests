@@ -51,3 +51,10 @@ test "a shorter pile may hold in every case, and only lack the margin" with scen
   soft_spot = case_in_soil("Soft spot", soft_seam(9, 11), `"embedment_factor": 1.1`)
   expect command.run(with_cases(file, soft_spot)) == designed("seam_in_one_case")
 }
+
+test "a case that only deepens the floor keeps Main's water in front" with scenarios {
+  water = `"water": {"behind": 2, "front": 6, "unit_weight": 10.04}`
+  file = wall_json([layer("Sand", 25, 20, 32)], water, increment: 0.1, sections: all_sections)
+  overdig = `{"name": "Overdig", "excavation_depth": 6.5}`
+  expect command.run(with_cases(file, overdig)) == designed("overdig")
+}

@@ -78,3 +78,23 @@ test "a case can't have its own increment" with scenarios {
 test "an empty list of cases changes nothing" with scenarios {
   expect command.run(with_cases(wall_json([firm_sand(20)]), "")) == designed("firm_sand")
 }
+
+test "a depth in quotes is accepted, and the ties go to the least force and the first section"
+    with scenarios {
+  sections = [section("Weak", 97, 300), section("First", 97, 1200), section("Second", 97, 1300)]
+  file = wall_json([firm_sand(25)], anchors: [2, 1, 1.5], sections: sections)
+  quoted = file.replace(`"excavation_depth": 6`, `"excavation_depth": "6"`)
+  expect quoted != file
+  expect command.run(quoted, "-") == designed("quoted_depth_and_ties")
+}
+
+test "a case's factor in quotes is refused" with scenarios {
+  file = with_cases(wall_json([firm_sand(25)]), `{"name": "Scour", "embedment_factor": "1.2"}`)
+  expect command.run(file) == complained(`"cases[0].embedment_factor": must be a number`)
+}
+
+test "a case's load that's too great to calculate with is refused" with scenarios {
+  crane = `{"name": "Crane", "loads": [{"type": "uniform", "pressure": 1000000000000.0}]}`
+  expect command.run(with_cases(wall_json([firm_sand(25)]), crane))
+    == complained(`case "Crane": the pressure at 0.000 m is too great to calculate with`)
+}

@@ -25,3 +25,9 @@ test "water that's level on both sides leaves a quay in stiff clay its least pre
   water = `"water": {"behind": 1, "front": 1, "unit_weight": 10}`
   expect command.run(wall_json([stiff_clay(25)], water, increment: 0.1)) == designed("level_water")
 }
+
+test "a line load near the wall is moved back, but is shown as it was entered" with scenarios {
+  layers = [layer("Fill", 3.2, 18, 30, `"ka": 0.36`), layer("Sand", 25, 19, 34, `"kp": 4.4`)]
+  file = wall_json(layers, `"loads": [{"type": "line", "force": 60, "distance": 0.5}]`)
+  expect command.run("", "wall.json", [("wall.json", file)]) == designed("near_line_load")
+}
