@@ -1,13 +1,14 @@
 import ./sample_files { full_quay, quay, quay_with_factor, quay_with_full_case, with_cases }
 import ./samples { dry_sand_wall, sand }
 
+// What `parse` says is wrong with a file, or "accepted".
 fn complaint_about_file(file: Str) -> Text {
   _ = parse(file) catch e { return e.message }
   "accepted"
 }
 
 // Returns the complaint about the example, once a piece of it has been replaced.
-fn complaint(piece: Str, replacement: Str) -> Text {
+fn complaint_after_replacing(piece: Str, replacement: Str) -> Text {
   expect quay.contains(piece)
   complaint_about_file(quay.replace(piece, replacement))
 }
@@ -23,42 +24,49 @@ test "the example is read, with its defaults" {
 }
 
 test "a misspelled, missing or repeated name is refused" {
-  expect complaint(`"cohesion"`, `"cohesoin"`)
+  expect complaint_after_replacing(`"cohesion"`, `"cohesoin"`)
     == `"layers[1]": line 5: cohesoin isn't allowed here. Did you mean cohesion?`
-  expect complaint(`"width"`, `"wdith"`)
+  expect complaint_after_replacing(`"width"`, `"wdith"`)
     == `"loads[1]": line 11: wdith isn't allowed here. Did you mean width?`
-  expect complaint(`"pressure": 10`, `"pressure": 10, "width": 2`)
+  expect complaint_after_replacing(`"pressure": 10`, `"pressure": 10, "width": 2`)
     == `"loads[0]": line 10: the name at column 41 isn't allowed here`
-  expect complaint(`"water"`, `"Water"`) == `line 8: Water isn't allowed here. Did you mean water?`
-  expect complaint(`, "front": 3.0`, "") == `"water.front": is needed`
-  expect complaint(`"passive_factor": 1.5,`, "") == `"passive_factor": is needed`
-  expect complaint(`"cohesion": 5`, `"cohesion": 5, "cohesion": 50`)
+  expect complaint_after_replacing(`"water"`, `"Water"`)
+    == `line 8: Water isn't allowed here. Did you mean water?`
+  expect complaint_after_replacing(`, "front": 3.0`, "") == `"water.front": is needed`
+  expect complaint_after_replacing(`"passive_factor": 1.5,`, "") == `"passive_factor": is needed`
+  expect complaint_after_replacing(`"cohesion": 5`, `"cohesion": 5, "cohesion": 50`)
     == `"layers[1].cohesion": appears twice`
 }
 
 test "a number out of range is refused" {
-  expect complaint(`"length_increment": 0.5`, `"length_increment": 0`)
+  expect complaint_after_replacing(`"length_increment": 0.5`, `"length_increment": 0`)
     == `"length_increment": must be more than 0 and at most 1000 m`
-  expect complaint(`"bottom": 20`, `"bottom": 1000.001`)
+  expect complaint_after_replacing(`"bottom": 20`, `"bottom": 1000.001`)
     == `"layers[2].bottom": must be more than 0 and at most 1000 m`
-  expect complaint(`"bottom": 5.4`, `"bottom": 5.4001`)
+  expect complaint_after_replacing(`"bottom": 5.4`, `"bottom": 5.4001`)
     == `"layers[1].bottom": must have at most 3 digits after the point`
-  expect complaint(`"friction_angle": 36`, `"friction_angle": 90`)
+  expect complaint_after_replacing(`"friction_angle": 36`, `"friction_angle": 90`)
     == `"layers[2].friction_angle": must be at least 0 and under 90 degrees`
-  expect complaint(`"cohesion": 5`, `"cohesion": -5`) == `"layers[1].cohesion": can't be negative`
-  expect complaint(`"cohesion": 5`, `"cohesion": 1e999`) == `"layers[1].cohesion": is out of range`
-  expect complaint(`"passive_factor": 1.5`, `"passive_factor": 0.9`)
+  expect complaint_after_replacing(`"cohesion": 5`, `"cohesion": -5`)
+    == `"layers[1].cohesion": can't be negative`
+  expect complaint_after_replacing(`"cohesion": 5`, `"cohesion": 1e999`)
+    == `"layers[1].cohesion": is out of range`
+  expect complaint_after_replacing(`"passive_factor": 1.5`, `"passive_factor": 0.9`)
     == `"passive_factor": must be at least 1`
-  expect complaint(`"behind": 2.0`, `"behind": -1`) == `"water.behind": must be from 0 to 1000 m`
+  expect complaint_after_replacing(`"behind": 2.0`, `"behind": -1`)
+    == `"water.behind": must be from 0 to 1000 m`
 }
 
 test "parts that contradict each other are refused" {
-  expect complaint(`"bottom": 5.4`, `"bottom": 2.5`)
+  expect complaint_after_replacing(`"bottom": 5.4`, `"bottom": 2.5`)
     == `"layers": each layer's bottom must be deeper than the one before`
-  expect complaint("1.5, 2.0]", "7]") == `every anchor depth must be less than the excavation depth`
-  expect complaint("[0.5, 1.0, 1.5, 2.0]", "[]") == `"anchor_depths": needs at least one depth`
-  expect complaint("Heavy", "Light") == `"sections": two sections have the same name`
-  expect complaint("Heavy", `He\u001bavy`)
+  expect complaint_after_replacing("1.5, 2.0]", "7]")
+    == `every anchor depth must be less than the excavation depth`
+  expect complaint_after_replacing("[0.5, 1.0, 1.5, 2.0]", "[]")
+    == `"anchor_depths": needs at least one depth`
+  expect complaint_after_replacing("Heavy", "Light")
+    == `"sections": two sections have the same name`
+  expect complaint_after_replacing("Heavy", `He\u001bavy`)
     == `"sections[2].name": can't be blank or hold control characters`
 }
 
@@ -90,7 +98,7 @@ test "light soil is refused if it's wet only in front, unless it's been dug out 
 }
 
 test "a buoyant weight that's given as the saturated one is refused" {
-  expect complaint(`"saturated_unit_weight": 21`, `"saturated_unit_weight": 11.2`)
+  expect complaint_after_replacing(`"saturated_unit_weight": 21`, `"saturated_unit_weight": 11.2`)
     == `layer "Dense sand" has a saturated_unit_weight that's less than its unit_weight`
 }
 
@@ -285,7 +293,7 @@ test "an embedment factor is from 1 to 3, in thousandths, and anything else is r
 }
 
 test "water that's null is refused, and not taken to be dry" {
-  expect complaint(`{"behind": 2.0, "front": 3.0}`, "null") == `"water": is null`
+  expect complaint_after_replacing(`{"behind": 2.0, "front": 3.0}`, "null") == `"water": is null`
 }
 
 // The wall as it is in the file's first listed case.
@@ -317,7 +325,8 @@ test "a case's water keeps Main's weight, if Main has water" {
   expect first_case(with_cases(dry, low_tide)).water?.unit_weight == 9.81
 }
 
-fn complaint_about(cases: Str, file: Str = quay) -> Text {
+// Returns the complaint about a file, once these cases have been added to it.
+fn complaint_about_cases(cases: Str, file: Str = quay) -> Text {
   complaint_about_file(with_cases(file, cases))
 }
 
@@ -329,9 +338,9 @@ test "a case can't replace what the cases share, or give half of the water" {
     ("cases", "[]"),
   )
 
-  expect complaint_about("\{\"name\": \"A\", \"{name}\": {value}}")
+  expect complaint_about_cases("\{\"name\": \"A\", \"{name}\": {value}}")
     == "\"cases[0].{name}\": line 21: the name at column 27 isn't allowed here"
-  expect complaint_about(`{"name": "A", "water": {"front": 4}}`)
+  expect complaint_about_cases(`{"name": "A", "water": {"front": 4}}`)
     == `"cases[0].water.behind": is needed`
 }
 
@@ -339,51 +348,51 @@ test "a case may turn Main's embedment factor off, and has the same limits on it
   plain = `{"name": "Plain", "embedment_factor": 1}`
   expect first_case(with_cases(full_quay(), plain)).embedment_factor == 1
   for factor in ["0.999", "3.001"] {
-    expect complaint_about(plain.replace("1", factor))
+    expect complaint_about_cases(plain.replace("1", factor))
       == `"cases[0].embedment_factor": must be from 1 to 3`
   }
 }
 
 test "an embedment factor in quotes is refused, as a passive factor is" {
   expect complaint_about_factor(`"1.2"`) == `"embedment_factor": must be a number`
-  expect complaint_about(low_tide + `, {"name": "Scour", "embedment_factor": "1.2"}`)
+  expect complaint_about_cases(low_tide + `, {"name": "Scour", "embedment_factor": "1.2"}`)
     == `"cases[1].embedment_factor": must be a number`
 }
 
 test "cases have names of their own, and there are at most 20" {
-  expect complaint_about("\{}") == `"cases[0].name": is needed`
-  expect complaint_about(`{"name": " "}`)
+  expect complaint_about_cases("\{}") == `"cases[0].name": is needed`
+  expect complaint_about_cases(`{"name": " "}`)
     == `"cases[0].name": can't be blank or hold control characters`
-  expect complaint_about(`{"name": "A"}, {"name": "B"}, {"name": "A"}`)
+  expect complaint_about_cases(`{"name": "A"}, {"name": "B"}, {"name": "A"}`)
     == `"cases": two cases have the same name`
-  expect complaint_about(`{"name": "A"}, {"name": "Main"}`)
+  expect complaint_about_cases(`{"name": "A"}, {"name": "Main"}`)
     == `"cases": Main is the name of the file's own conditions`
-  expect complaint_about(`{"name": "main"}, {"name": "Main "}`) == "accepted"
+  expect complaint_about_cases(`{"name": "main"}, {"name": "Main "}`) == "accepted"
 
   many = List.filled_by(21, i => "\{\"name\": \"C{i}\"}")
-  expect complaint_about(many[..20].join(",")) == "accepted"
-  expect complaint_about(many.join(",")) == `"cases": can have at most 20 cases`
+  expect complaint_about_cases(many[..20].join(",")) == "accepted"
+  expect complaint_about_cases(many.join(",")) == `"cases": can have at most 20 cases`
 }
 
 test "a case is checked as a whole wall, and named" {
-  expect complaint_about(low_tide + `, {"name": "Shallow", "excavation_depth": 2}`)
+  expect complaint_about_cases(low_tide + `, {"name": "Shallow", "excavation_depth": 2}`)
     == `case "Shallow": every anchor depth must be less than the excavation depth`
-  expect complaint_about(`{"name": "Shallow", "excavation_depth": 2.001}`) == "accepted"
+  expect complaint_about_cases(`{"name": "Shallow", "excavation_depth": 2.001}`) == "accepted"
 
   peat = `{"name": "Bog", "layers": [{"name": "Peat", "bottom": 20, "friction_angle": 20, `
-  expect complaint_about(peat + `"unit_weight": 12, "saturated_unit_weight": 11}]}`)
+  expect complaint_about_cases(peat + `"unit_weight": 12, "saturated_unit_weight": 11}]}`)
     == `case "Bog": layer "Peat" has a saturated_unit_weight that's less than its unit_weight`
-  expect complaint_about(peat + `"unit_weight": 9, "saturated_unit_weight": 9}]}`)
+  expect complaint_about_cases(peat + `"unit_weight": 9, "saturated_unit_weight": 9}]}`)
     == `case "Bog": layer "Peat" is under water, and is lighter than water`
 
   // Main's light fill is dry until this case wets it.
-  expect complaint_about(low_tide, light_fill().replace(`"behind": 2.0`, `"behind": 2.5`))
+  expect complaint_about_cases(low_tide, light_fill().replace(`"behind": 2.0`, `"behind": 2.5`))
     == `case "Low tide": layer "Fill" is under water, and is lighter than water`
 }
 
 test "Main is named too, but only if there are other cases" {
   shallow = quay.replace(`"excavation_depth": 7.0`, `"excavation_depth": 2`)
   fault = "every anchor depth must be less than the excavation depth"
-  expect complaint_about(low_tide, shallow) == "case \"Main\": {fault}"
-  expect complaint_about("", shallow) == fault
+  expect complaint_about_cases(low_tide, shallow) == "case \"Main\": {fault}"
+  expect complaint_about_cases("", shallow) == fault
 }
