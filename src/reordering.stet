@@ -46,25 +46,13 @@ proof fn a_level_ignores_the_order(
 
 // These are the claims of `solve` that leave it no choice.
 spec fn is_solution(wall: Wall, cases: [LoadCase], solution: Solution) -> Bool {
-  solution.trials.size == wall.anchor_depths.size
-    and is_chosen(solution)
-    and every i, trial in solution.trials {
-      trial.anchor == wall.anchor_depths[i].units and is_fair(wall, cases, trial)
-    }
-}
-
-spec fn is_chosen(solution: Solution) -> Bool {
-  best = solution.best else return every trial in solution.trials { design_of(trial) is none }
-
-  wins_its_ties(best, solution.trials)
-    and (any trial in solution.trials { trial.outcome == :designed(best) })
-    and every trial in solution.trials {
-      if trial.outcome is :designed(other) { steel_of(best) <= steel_of(other) }
-    }
+  tries_every_level(wall, cases, solution.trials) and chooses_the_least_steel(solution)
 }
 
 proof fn like_trials_give_like_designs(first: Solution, second: Solution) {
-  require is_chosen(first), is_chosen(second), first.trials.size == second.trials.size
+  require chooses_the_least_steel(first),
+    chooses_the_least_steel(second),
+    first.trials.size == second.trials.size
   require every i, trial in first.trials { agree(design_of(trial), design_of(second.trials[i])) }
   claim agree(first.best, second.best)
 
