@@ -72,43 +72,26 @@ fn Ground.stratum_of(self, slice: Int) -> read Stratum {
 
 pub fn Ground.layer_of(self, slice: Int) -> read Layer { @stratum_of(slice).layer }
 
-// With `water` to help it, the soil pushes with at least the gradient's pressure, unless it would
-// push less than that with no cohesion at all. Only an overflow gives NaN, which is refused.
-spec fn Ground.keeps_least_pressure(
-  self,
-  slice: Int,
-  fraction: F64,
-  active: F64,
-  water: F64,
-) -> Bool {
+// With the water that counts to help it, the soil pushes with at least the gradient's pressure,
+// unless it would push less than that with no cohesion at all. Only an overflow gives NaN, which is
+// refused.
+spec fn Ground.keeps_least_pressure(self, slice: Int, fraction: F64, here: Pressures) -> Bool {
   depth = (F64(slice) + fraction) / 1000.0
   stratum = @stratum_of(slice)
 
-  active.is_nan()
-    or active >= @wall.least_pressure_gradient * depth - water
-    or active >= stratum.ka * @stress_behind(stratum, depth)
+  // Above the floor, only unbalanced water counts. Below it, all the water behind does.
+  unbalanced = max(here.water_behind - here.water_front, 0.0)
+  water = if slice < @wall.excavation_depth.units { unbalanced } else { here.water_behind }
+
+  here.active.is_nan()
+    or here.active >= @wall.least_pressure_gradient * depth - water
+    or here.active >= stratum.ka * @stress_behind(stratum, depth)
 }
 
 // The pressures in a slice of the described soil, at `fraction` of the way from its top (0) to its
 // bottom (1).
 pub fn Ground.pressures(self, slice: Int, fraction: F64) -> Pressures {
-  // Above the floor, only unbalanced water counts toward the least pressure.
-  spec is_exposed = slice < @wall.excavation_depth.units
-  claim if is_exposed {
-    unbalanced = max(result.water_behind - result.water_front, 0.0)
-    @keeps_least_pressure(slice, fraction, result.active, unbalanced)
-  }
-
-  // Water that the front cancels is never a reason for the soil to push with less than the
-  // gradient.
-  claim if is_exposed and result.water_behind <= result.water_front {
-    @keeps_least_pressure(slice, fraction, result.active, 0.0)
-  }
-
-  // Below the floor, all the water behind counts.
-  claim if not is_exposed {
-    @keeps_least_pressure(slice, fraction, result.active, result.water_behind)
-  }
+  claim @keeps_least_pressure(slice, fraction, result)
 
   depth = (F64(slice) + fraction) / 1000.0
   stratum = @stratum_of(slice)
