@@ -1,6 +1,28 @@
 // The sets of conditions that one wall has to stand in.
 import ./diagram { Diagrams }
-import ./wall { Name, Wall, main_case }
+import ./wall { ListedCase, Name, Wall, Water, fresh_water_weight, main_case }
+
+// The wall as it would be entered if this case were run by itself. What it leaves out is Main's.
+pub fn wall_in(main: Wall, case: ListedCase) -> Wall {
+  water = case.water.map(given => Water {
+    behind: given.behind,
+    front: given.front,
+    unit_weight: given.unit_weight else main.water?.unit_weight else fresh_water_weight,
+  })
+
+  Wall {
+    ..main,
+    excavation_depth: case.excavation_depth else main.excavation_depth,
+    layers: case.layers else main.layers,
+    water: water else main.water,
+    loads: case.loads else main.loads,
+    passive_factor: case.passive_factor else main.passive_factor,
+    embedment_factor: case.embedment_factor else main.embedment_factor,
+    least_pressure_gradient: case.least_pressure_gradient else main.least_pressure_gradient,
+    least_embedment: case.least_embedment else main.least_embedment,
+    cases: [],
+  }
+}
 
 // `wall` is the whole wall as it is in this case.
 pub type LoadCase {
@@ -34,7 +56,7 @@ pub fn all_of(wall: Wall) -> List<LoadCase> {
     result.size == 1 + wall.cases.size
       and is_made_from(result[0], main_case, Wall { ..wall, cases: [] })
       and every i, listed in wall.cases {
-        is_made_from(result[1 + i], listed.name, wall.in_case(listed))
+        is_made_from(result[1 + i], listed.name, wall_in(wall, listed))
       }
   }
 
@@ -43,6 +65,6 @@ pub fn all_of(wall: Wall) -> List<LoadCase> {
   }
 
   var cases: List<LoadCase> = [LoadCase(main_case, Wall { ..wall, cases: [] })]
-  for listed in wall.cases { cases.push(LoadCase(listed.name, wall.in_case(listed))) }
+  for listed in wall.cases { cases.push(LoadCase(listed.name, wall_in(wall, listed))) }
   cases
 }

@@ -127,6 +127,8 @@ pub fn with_cases(file: Str, cases: Str) -> Text {
   "{file.trim().trim_suffix("}")}, \"cases\": [{cases}]}"
 }
 
+pub const low_tide = `{"name": "Low tide", "water": {"behind": 2, "front": 4}}`
+
 // A case that has its own soil. `more` has its other names.
 pub fn case_in_soil(name: Str, layers: [Text], more: Str = "") -> Text {
   object(["\"name\": \"{name}\"", "\"layers\": [{layers.join(", ")}]", more])

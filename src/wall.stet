@@ -1,6 +1,7 @@
 // What the engineer enters. Every level is a depth in metres below the top of the wall, which is
 // also the retained ground surface.
 import json { Json }
+import ./load_case
 import ./loads { Load }
 
 // The calculation visits every millimetre of soil, so depths need a limit.
@@ -46,7 +47,7 @@ pub fn Layer.weight_when_wet(self) -> F64 { @saturated_unit_weight else @unit_we
 // Both levels are required, since soil that's wrongly taken to be dry resists too much.
 pub data Water { behind: Depth, front: Depth, unit_weight: WaterWeight = fresh_water_weight }
 
-const fresh_water_weight = 9.81
+pub const fresh_water_weight = 9.81
 
 pub data Section {
   name: Name,
@@ -117,28 +118,6 @@ pub Wall is Json { null_is_none = false }
 pub Layer is Json { null_is_none = false }
 pub ListedCase is Json { null_is_none = false }
 pub CaseWater is Json { null_is_none = false }
-
-// The wall as it would be entered if this case were run by itself.
-pub fn Wall.in_case(self, case: ListedCase) -> Wall {
-  water = case.water.map(given => Water {
-    behind: given.behind,
-    front: given.front,
-    unit_weight: given.unit_weight else @water?.unit_weight else fresh_water_weight,
-  })
-
-  Wall {
-    ..self,
-    excavation_depth: case.excavation_depth else @excavation_depth,
-    layers: case.layers else @layers,
-    water: water else @water,
-    loads: case.loads else @loads,
-    passive_factor: case.passive_factor else @passive_factor,
-    embedment_factor: case.embedment_factor else @embedment_factor,
-    least_pressure_gradient: case.least_pressure_gradient else @least_pressure_gradient,
-    least_embedment: case.least_embedment else @least_embedment,
-    cases: [],
-  }
-}
 
 // The bottom of the deepest layer.
 pub fn Wall.soil_depth(self) -> Length { @layers[@layers.size - 1].bottom }
@@ -228,7 +207,8 @@ fn decode(source: [u8]) -> Wall {
 
 pub fn parse(source: [u8]) -> Wall {
   claim if succeeds {
-    is_plausible(result) and every case in result.cases { is_plausible(result.in_case(case)) }
+    is_plausible(result)
+      and every case in result.cases { is_plausible(load_case.wall_in(result, case)) }
   }
 
   wall = decode(source) catch e {
@@ -239,7 +219,9 @@ pub fn parse(source: [u8]) -> Wall {
 
   if wall.fault() is some(fault) { fail wall.complaint(main_case, fault) }
   for case in wall.cases {
-    if wall.in_case(case).fault() is some(fault) { fail wall.complaint(case.name, fault) }
+    if load_case.wall_in(wall, case).fault() is some(fault) {
+      fail wall.complaint(case.name, fault)
+    }
   }
 
   wall

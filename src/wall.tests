@@ -1,4 +1,6 @@
-import ./sample_files { full_quay, quay, quay_with_factor, quay_with_full_case, with_cases }
+import ./sample_files {
+  full_quay, low_tide, quay, quay_with_factor, quay_with_full_case, with_cases,
+}
 import ./samples { dry_sand_wall, sand }
 
 // What `parse` says is wrong with a file, or "accepted".
@@ -296,35 +298,6 @@ test "water that's null is refused, and not taken to be dry" {
   expect complaint_after_replacing(`{"behind": 2.0, "front": 3.0}`, "null") == `"water": is null`
 }
 
-// The wall as it is in the file's first listed case.
-fn first_case(file: Str) -> Wall {
-  wall = parse(file)
-  wall.in_case(wall.cases[0])
-}
-
-test "what a case leaves out is Main's" {
-  expect first_case(with_cases(full_quay(), `{"name": "Same"}`)) == parse(full_quay())
-}
-
-test "what a case gives replaces Main's whole" {
-  wall = first_case(quay_with_full_case())
-  expect wall.excavation_depth == 7.5 and wall.layers.map(layer => layer.name) == ["Silt"]
-  expect wall.water == Water { behind: 1.5, front: 2.25, unit_weight: 10.2 }
-  expect wall.loads is [:uniform(uniform)] and uniform.pressure == 4.0
-  expect wall.passive_factor == 1.2 and wall.least_pressure_gradient == 7.0
-  expect wall.least_embedment == 2 and wall.embedment_factor == 1.3
-  expect first_case(with_cases(quay, `{"name": "Bare", "loads": []}`)).loads.is_empty()
-}
-
-const low_tide = `{"name": "Low tide", "water": {"behind": 2, "front": 4}}`
-
-test "a case's water keeps Main's weight, if Main has water" {
-  expect first_case(with_cases(full_quay(), low_tide)).water?.unit_weight == 10.1
-
-  dry = json.encode(Wall { ..parse(quay), water: none }).replace(`,"cases":[]`, "")
-  expect first_case(with_cases(dry, low_tide)).water?.unit_weight == 9.81
-}
-
 // Returns the complaint about a file, once these cases have been added to it.
 fn complaint_about_cases(cases: Str, file: Str = quay) -> Text {
   complaint_about_file(with_cases(file, cases))
@@ -344,11 +317,9 @@ test "a case can't replace what the cases share, or give half of the water" {
     == `"cases[0].water.behind": is needed`
 }
 
-test "a case may turn Main's embedment factor off, and has the same limits on it" {
-  plain = `{"name": "Plain", "embedment_factor": 1}`
-  expect first_case(with_cases(full_quay(), plain)).embedment_factor == 1
+test "a case has the same limits on its embedment factor as Main" {
   for factor in ["0.999", "3.001"] {
-    expect complaint_about_cases(plain.replace("1", factor))
+    expect complaint_about_cases("\{\"name\": \"A\", \"embedment_factor\": {factor}}")
       == `"cases[0].embedment_factor": must be from 1 to 3`
   }
 }
