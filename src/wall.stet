@@ -3,6 +3,7 @@
 import json { Json }
 import ./load_case
 import ./loads { Load }
+import ./plausibility { is_plausible }
 
 // The calculation visits every millimetre of soil, so depths need a limit.
 pub const max_depth_mm = 1_000_000
@@ -122,71 +123,11 @@ pub CaseWater is Json { null_is_none = false }
 // The bottom of the deepest layer.
 pub fn Wall.soil_depth(self) -> Length { @layers[@layers.size - 1].bottom }
 
-// In kN/m³. A wet layer that's lighter has probably been given its buoyant weight.
-const least_total_weight = 14.0
-
-// Complains of the first layer that's under water on either side, and too light for that. One
-// that's lighter than the water would have a negative effective stress.
-fn Wall.light_layer_fault(self) -> Text? {
-  water = try @water
-  wet_from = min(water.behind, max(water.front, @excavation_depth))
-  for layer in @layers {
-    if layer.bottom <= wet_from { continue }
-    if layer.saturated_unit_weight is none and layer.unit_weight < least_total_weight {
-      return "layer \"{layer.name}\" is under water, and its unit_weight is under "
-        + "{least_total_weight} kN/m3. Weights must be total ones, not buoyant. A soil that's "
-        + "really this light, such as peat, needs its saturated_unit_weight given"
-    }
-
-    if layer.weight_when_wet() < water.unit_weight {
-      return "layer \"{layer.name}\" is under water, and is lighter than water"
-    }
-  }
-
-  none
-}
-
 pub data InvalidWall { message: Text }
 
 // A complaint only names its case if the file has several.
 pub fn Wall.complaint(self, case_name: Str, fault: Str) -> InvalidWall {
   InvalidWall { message: if @cases.is_empty() { fault } else { "case \"{case_name}\": {fault}" } }
-}
-
-// The water's weight is taken off a wet layer's, so that has to be a total weight. Under 14 kN/m³
-// it's probably a buoyant one, unless it was given as the saturated weight.
-spec fn has_total_weights(wall: Wall) -> Bool {
-  water = wall.water else return true
-  every layer in wall.layers {
-    is_wet_in_front = layer.bottom > water.front and layer.bottom > wall.excavation_depth
-    if layer.bottom > water.behind or is_wet_in_front {
-      layer.weight_when_wet() >= water.unit_weight
-        and (layer.saturated_unit_weight is not none or layer.unit_weight >= 14.0)
-    }
-  }
-}
-
-// Every anchor is above the floor. Water only fills a soil's pores, so no layer is lighter for
-// being wet.
-spec fn is_plausible(wall: Wall) -> Bool {
-  (every depth in wall.anchor_depths { depth < wall.excavation_depth })
-    and (every layer in wall.layers { layer.weight_when_wet() >= layer.unit_weight })
-    and has_total_weights(wall)
-}
-
-// Says what's wrong with one case's conditions, if anything.
-fn Wall.fault(self) -> Text? {
-  claim if result is none { is_plausible(self) }
-
-  if @anchor_depths.any(depth => depth >= @excavation_depth) {
-    return "every anchor depth must be less than the excavation depth"
-  }
-
-  if @layers.first_where(layer => layer.weight_when_wet() < layer.unit_weight) is some(layer) {
-    return "layer \"{layer.name}\" has a saturated_unit_weight that's less than its unit_weight"
-  }
-
-  @light_layer_fault()
 }
 
 // The library also reads an exact number from a string, which an embedment factor can't be.
@@ -217,9 +158,9 @@ pub fn parse(source: [u8]) -> Wall {
     fail InvalidWall { message: if is_in_a_case { "\"{e.path}\": {e.reason}" } else { "{e}" } }
   }
 
-  if wall.fault() is some(fault) { fail wall.complaint(main_case, fault) }
+  if plausibility.fault(wall) is some(fault) { fail wall.complaint(main_case, fault) }
   for case in wall.cases {
-    if load_case.wall_in(wall, case).fault() is some(fault) {
+    if plausibility.fault(load_case.wall_in(wall, case)) is some(fault) {
       fail wall.complaint(case.name, fault)
     }
   }
