@@ -14,7 +14,7 @@ const max_pascals = 1_000_000_000_000
 
 pub type Pascals = Int where -max_pascals <= it <= max_pascals
 
-// Only soil that floats could break this, and `wall.parse` refuses that.
+// Only soil that floats could break this, and `wall_file.parse` refuses that.
 type Resistance = Pascals where it >= 0
 
 // A depth in millimetres.

@@ -1,6 +1,6 @@
 import json
 import ./sample_files { full_quay, low_tide, quay, quay_with_full_case, with_cases }
-import ./wall { parse }
+import ./wall_file { parse }
 
 // The wall as it is in the file's first listed case.
 fn first_case(file: Str) -> Wall {

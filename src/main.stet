@@ -7,7 +7,7 @@ import system
 import ./design
 import ./load_case
 import ./report
-import ./wall
+import ./wall_file
 
 // Designs an anchored sheet pile wall from the JSON in FILE, or on standard input.
 data Options { file: cli.FileOrDash? }
@@ -28,10 +28,10 @@ fn main() -> u8 {
     return complain(exit_bad_input, "{e}")
   }
 
-  described = wall.parse(source) catch e { return complain(exit_bad_input, e.message) }
+  described = wall_file.parse(source) catch e { return complain(exit_bad_input, e.message) }
   cases = load_case.all_of(described) catch e {
     fault = "the pressure at {report.metres(e.slice)} m is too great to calculate with"
-    return complain(exit_bad_input, described.complaint(e.case_name, fault).message)
+    return complain(exit_bad_input, wall_file.complaint(described, e.case_name, fault).message)
   }
 
   solution = design.solve(described, cases)

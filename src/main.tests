@@ -6,6 +6,7 @@ import ./random_walls
 import ./read_back
 import ./sample_files { full_quay, layer, quay, quay_with_factor, section, wall_json, with_cases }
 import ./samples
+import ./wall
 
 test "a wall comes from a file or from standard input" with scenarios {
   from_file = command.run("", "quay.json", [("quay.json", quay)])

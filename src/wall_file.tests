@@ -2,6 +2,7 @@ import ./sample_files {
   full_quay, low_tide, quay, quay_with_factor, quay_with_full_case, with_cases,
 }
 import ./samples { dry_sand_wall, sand }
+import ./wall { CaseWater, Layer, ListedCase, Water }
 
 // What `parse` says is wrong with a file, or "accepted".
 fn complaint_about_file(file: Str) -> Text {
