@@ -331,6 +331,15 @@ test "an embedment factor in quotes is refused, as a passive factor is" {
     == `"cases[1].embedment_factor": must be a number`
 }
 
+test "a factor in quotes is complained of after any mistake in reading, and Main's comes first" {
+  expect complaint_about_factor(`"20"`) == `"embedment_factor": must be from 1 to 3`
+  expect complaint_about_cases("\{}", quay_with_factor(`"1.2"`)) == `"cases[0].name": is needed`
+
+  cases_first =
+    `{"cases": [{"name": "A", "embedment_factor": "1"}], ` + quay_with_factor(`"1"`)[1..]
+  expect complaint_about_file(cases_first) == `"embedment_factor": must be a number`
+}
+
 test "cases have names of their own, and there are at most 20" {
   expect complaint_about_cases("\{}") == `"cases[0].name": is needed`
   expect complaint_about_cases(`{"name": " "}`)
