@@ -2,7 +2,7 @@
 import json
 import server/scenarios
 import ./command { complained }
-import ./random_walls
+import ./random_walls { Family }
 import ./read_back
 import ./sample_files { full_quay, layer, quay, quay_with_factor, section, wall_json, with_cases }
 import ./samples
@@ -155,26 +155,9 @@ test "the pressure table shows each boundary from both sides, down to the toe" w
 
 test "every figure that's printed for a random wall is right" with scenarios {
   set_time_limit(120s)
-  family = each(random_walls.Family.all)
-  for seed in 0..200 {
+  family = each(Family.all)
+  for seed in 0..family.printed {
     described = family.wall(seed)
-    read_back.expect_right_report(described, command.run(json.encode(described)))
-  }
-}
-
-test "every figure that's printed for a random wall with load cases is right" with scenarios {
-  set_time_limit(120s)
-  has_factors = each(false, true)
-  for seed in 0..150 {
-    described = random_walls.with_listed_cases(seed, has_factors)
-    read_back.expect_right_report(described, command.run(json.encode(described)))
-  }
-}
-
-test "every figure that's printed for a random wall with weak seams is right" with scenarios {
-  set_time_limit(120s)
-  for seed in 0..100 {
-    described = random_walls.with_weak_seams(seed)
     read_back.expect_right_report(described, command.run(json.encode(described)))
   }
 }
@@ -187,9 +170,9 @@ fn printed_design(described: wall.Wall) -> (Int, Text?) {
 
 test "reordering the listed cases never changes the printed design" with scenarios {
   set_time_limit(120s)
-  has_factors = each(false, true)
+  family = each(Family.with_cases, Family.with_factored_cases)
   for seed in 0..100 {
-    described = random_walls.with_listed_cases(seed, has_factors)
+    described = family.wall(seed)
     reordered = wall.Wall { ..described, cases: described.cases.reversed() }
     expect printed_design(reordered) == printed_design(described)
   }

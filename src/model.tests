@@ -8,7 +8,7 @@ import ./forces { Forces }
 import ./load_case
 import ./loads { Load }
 import ./one_case { Analysis }
-import ./random_walls
+import ./random_walls { Family }
 import ./rejection { Rejection }
 import ./report
 import ./samples { is_near }
@@ -283,9 +283,9 @@ fn kind_of(outcome: Outcome) -> Text {
 
 test "random walls match the model, and every outcome comes up" {
   set_time_limit(120s)
-  family = each(random_walls.Family.all)
+  family = each(Family.scattered, Family.awkward, Family.factored)
   var counts = Map<Text, Int>()
-  for seed in 0..400 {
+  for seed in 0..family.modelled {
     wall = family.wall(seed)
     (points, cases) = (model_points(wall), load_case.all_of(wall))
     expect_same_diagrams(points, cases[0].diagrams)
@@ -300,7 +300,7 @@ test "random walls match the model, and every outcome comes up" {
 
 test "the printed table has each boundary of a random wall" {
   for seed in 0..100 {
-    wall = random_walls.Family.scattered.wall(seed)
+    wall = Family.scattered.wall(seed)
     cases = load_case.all_of(wall)
     solution = design.solve(wall, cases)
     best = solution.best else continue
@@ -401,10 +401,10 @@ fn compare_level(cases: [ModelCase], anchor: F64, outcome: Outcome) -> Text {
 
 test "random walls with load cases match the model, and every outcome comes up" {
   set_time_limit(120s)
-  has_factors = each(false, true)
+  family = each(Family.with_cases, Family.with_factored_cases)
   var counts = Map<Text, Int>()
-  for seed in 0..200 {
-    wall = random_walls.with_listed_cases(seed, has_factors)
+  for seed in 0..family.modelled {
+    wall = family.wall(seed)
     modelled =
       separate_walls(wall).map(each => ModelCase { wall: each, points: model_points(each) })
     cases = load_case.all_of(wall)
@@ -420,8 +420,8 @@ test "random walls with load cases match the model, and every outcome comes up" 
 test "random walls with weak seams match the model, and many piles pass several balance depths" {
   set_time_limit(120s)
   var counts = Map<Text, Int>()
-  for seed in 0..150 {
-    wall = random_walls.with_weak_seams(seed)
+  for seed in 0..Family.with_weak_seams.modelled {
+    wall = Family.with_weak_seams.wall(seed)
     modelled =
       separate_walls(wall).map(each => ModelCase { wall: each, points: model_points(each) })
     outcome = design.solve(wall, load_case.all_of(wall)).trials[0].outcome

@@ -9,10 +9,22 @@ import ./wall {
   CaseWater, EmbedmentFactor, Layer, ListedCase, Metres, Section, Thousandths, Wall, Water,
 }
 
-// A scattered wall's levels fall anywhere. An awkward wall's levels coincide, and it uses every
-// optional part of the input but the embedment factor. A factored wall is an awkward one with that
-// too.
-pub type Family = scattered | awkward | factored
+// The model is compared with `modelled` walls of each family, and `printed` of those also go
+// through the command.
+//
+// - A scattered wall's levels fall anywhere.
+// - An awkward wall's levels coincide, and it uses every optional part of the input but the
+//   embedment factor and the cases. A factored wall is an awkward one with a factor.
+// - The next two have listed cases, without factors and with them.
+// - Weak seams give a pile several balance depths.
+pub table Family      | modelled: Int | printed: Int {
+  scattered           | 400           | 200
+  awkward             | 400           | 200
+  factored            | 400           | 200
+  with_cases          | 200           | 150
+  with_factored_cases | 200           | 150
+  with_weak_seams     | 150           | 100
+}
 
 pub fn Family.wall(self, seed: Int) -> Wall {
   var rng = random.new(seed)
@@ -23,6 +35,12 @@ pub fn Family.wall(self, seed: Int) -> Wall {
       factor = embedment_factor(edit rng)
       awkward_wall(edit rng, factor)
     }
+    :with_cases => wall_with_cases(edit rng)
+    :with_factored_cases => {
+      plain = wall_with_cases(edit rng)
+      with_factors(edit rng, plain)
+    }
+    :with_weak_seams => seamed_wall(edit rng)
   }
 }
 
@@ -156,8 +174,7 @@ fn with_boundary_at_toe(edit rng: random.Rng, wall: Wall) -> Wall {
 
 // A wall with up to four listed cases. A crust over soft clay, or high water behind stiff clay,
 // makes it likely that one case's pile doesn't suit another.
-pub fn with_listed_cases(seed: Int, has_factors: Bool) -> Wall {
-  var rng = random.new(seed)
+fn wall_with_cases(edit rng: random.Rng) -> Wall {
   var wall = awkward_wall(edit rng)
   if rng.chance(0.4) {
     wall = Wall { ..crust_wall(), anchor_depths: [0, 1, 2.5], sections: wall.sections }
@@ -168,7 +185,7 @@ pub fn with_listed_cases(seed: Int, has_factors: Bool) -> Wall {
   }
 
   wall.cases = List.filled_by(1 + rng.below(4), i => listed_case(edit rng, wall, "C{i}"))
-  if has_factors { with_factors(edit rng, wall) } else { wall }
+  wall
 }
 
 // Main may get an embedment factor, and each case may keep it, replace it or turn it off.
@@ -213,8 +230,7 @@ fn listed_case(edit rng: random.Rng, main: Wall, name: Str) -> ListedCase {
 
 // A wall with one anchor level, at 1 m, and up to two listed cases. Each case has its own factor,
 // and its own seams of soft clay in the sand below the floor.
-pub fn with_weak_seams(seed: Int) -> Wall {
-  var rng = random.new(seed)
+fn seamed_wall(edit rng: random.Rng) -> Wall {
   Wall {
     ..dry_sand_wall(),
     layers: seamed_sand(edit rng),
