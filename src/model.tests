@@ -1,7 +1,7 @@
 // Compares the design with a plain model, on random walls. The model calls none of the program's
 // code. It works down the wall in floats, from total stresses, and gets the bending from the shear.
 import math { pi }
-import ./design { Design, Outcome }
+import ./design { Outcome }
 import ./diagram
 import ./envelope { Envelope, Rejected }
 import ./forces { Forces }
@@ -172,21 +172,6 @@ fn expect_no_length_holds(wall: Wall, points: [Point], anchor: F64) {
   }
 }
 
-fn expect_same_analysis(wall: Wall, points: [Point], anchor: F64, analysis: Analysis) {
-  for forces in [analysis.at_balance, analysis.as_ordered] {
-    pile = points[..forces.pile.toe]
-    expect spare_moment(pile, anchor) >= -moment_slack(pile)
-    expect_same_forces(pile, anchor, F64(wall.excavation_depth), forces)
-  }
-
-  expect can_order(wall, analysis.length())
-  expect has_margin(wall, analysis.balance_depth(), analysis.length())
-  expect has_every_margin(wall, balance_depths(wall, points, anchor), analysis.length())
-  too_short = points[..analysis.balance_depth() - 1]
-  expect spare_moment(too_short, anchor) <= moment_slack(too_short)
-  expect_no_length_holds(wall, points[..analysis.length() - 1], anchor)
-}
-
 // Every length in millimetres at which a buried toe holds, and some shorter one kicks out.
 pub fn lengths_that_hold(wall: Wall, points: [Point], anchor: F64) -> List<Int> {
   var lengths = List<Int>(), spare = 0.0, least_spare = 0.0
@@ -250,65 +235,11 @@ fn unsuited(pile: [Point], anchor: F64) -> Rejection? {
   if share <= 0.0 { :pushed_back } else if pull < 0.0 { :anchor_would_push } else { none }
 }
 
-fn expect_same_outcome(wall: Wall, points: [Point], anchor: F64, outcome: Outcome) {
-  rejection: Rejection? = if outcome is :rejected(rejected) { rejected.why } else { none }
-  expect rejection == model_rejection(wall, points, anchor)
-
-  match outcome {
-    :designed(design) => expect_same_analysis(wall, points, anchor, design.envelope.analyses[0])
-    :no_section(envelope) => expect_same_analysis(wall, points, anchor, envelope.analyses[0])
-    :rejected(rejected) => match rejected.why {
-      :needs_deeper_soil => expect_no_length_holds(wall, points, anchor)
-      :pushed_back => expect wall.water is some(water) and water.front < water.behind
-      :anchor_too_low | :nothing_to_hold | :anchor_would_push => {}
-    }
-  }
-}
-
 fn expect_same_diagrams(points: [Point], diagrams: diagram.Diagrams) {
   expect diagrams.soil_depth() == points.size
   for slice, point in points {
     expect is_near(F64(diagrams.pushing.pressures[slice]), point.pushing * 1000.0, 0.501)
     expect is_near(F64(diagrams.resisting.pressures[slice]), point.resisting * 1000.0, 0.501)
-  }
-}
-
-fn kind_of(outcome: Outcome) -> Text {
-  match outcome {
-    :designed(_) => "designed"
-    :no_section(_) => "no_section"
-    :rejected(rejected) => rejected.why.name
-  }
-}
-
-test "random walls match the model, and every outcome comes up" {
-  set_time_limit(120s)
-  family = each(Family.scattered, Family.awkward, Family.factored)
-  var counts = Map<Text, Int>()
-  for seed in 0..family.modelled {
-    wall = family.wall(seed)
-    (points, cases) = (model_points(wall), load_case.all_of(wall))
-    expect_same_diagrams(points, cases[0].diagrams)
-    for trial in design.solve(wall, cases).trials {
-      expect_same_outcome(wall, points, F64(trial.anchor) / 1000.0, trial.outcome)
-      counts.increment(kind_of(trial.outcome))
-    }
-  }
-
-  expect counts.size == 7 and counts["designed"] >= 300
-}
-
-test "the printed table has each boundary of a random wall" {
-  for seed in 0..100 {
-    wall = Family.scattered.wall(seed)
-    cases = load_case.all_of(wall)
-    solution = design.solve(wall, cases)
-    best = solution.best else continue
-    lines = report.design_text(cases, solution.trials, best).lines()
-    printed =
-      lines.filter(line => line.contains("layer bottom")).filter_map(line => line.words().first())
-    reached = wall.layers.filter(layer => layer.bottom.units <= best.envelope.length)
-    expect printed.join(" ") == reached.map(layer => layer.bottom.text()).join(" ")
   }
 }
 
@@ -335,7 +266,18 @@ pub fn separate_walls(main: Wall) -> List<Wall> {
   walls
 }
 
-data ModelCase { wall: Wall, points: List<Point> }
+// The program rounds its pressures, so at a near tie its lengths can be a millimetre from the
+// model's. Only these families have such a wall.
+table leeway_mm(family: Family) -> Int {
+  :scattered or :awkward or :factored => 1
+  else                                => 0
+}
+
+data ModelCase { wall: Wall, points: List<Point>, leeway_mm: Int }
+
+fn ModelCase.agrees(self, length: Int, modelled: Int) -> Bool {
+  (length - modelled).abs() <= @leeway_mm
+}
 
 fn ModelCase.lengths(self, anchor: F64) -> List<Int> {
   lengths_that_would_do(@wall, @points, anchor)
@@ -360,31 +302,74 @@ fn model_shared_length(cases: [ModelCase], anchor: F64) -> Int {
   length
 }
 
+fn expect_same_analysis(case: ModelCase, anchor: F64, analysis: Analysis) {
+  (wall, points) = (case.wall, case.points)
+  balances = balance_depths(wall, points, anchor)
+  expect case.agrees(analysis.balance_depth(), balances[0])
+  expect case.agrees(analysis.length_alone(), case.lengths(anchor)[0])
+  for forces in [analysis.at_balance, analysis.as_ordered] {
+    pile = points[..forces.pile.toe]
+    expect spare_moment(pile, anchor) >= -moment_slack(pile)
+    expect_same_forces(pile, anchor, F64(wall.excavation_depth), forces)
+  }
+
+  // These don't rely on the model's own choice of a length.
+  expect can_order(wall, analysis.length())
+  expect has_margin(wall, analysis.balance_depth(), analysis.length())
+  expect has_every_margin(wall, balances, analysis.length())
+  too_short = points[..analysis.balance_depth() - 1]
+  expect spare_moment(too_short, anchor) <= moment_slack(too_short)
+  expect_no_length_holds(wall, points[..analysis.length_alone() - 1], anchor)
+}
+
 fn expect_same_envelope(cases: [ModelCase], anchor: F64, envelope: Envelope) {
   var found = List<Forces>()
   for i, case in cases {
     analysis = envelope.analyses[i]
-    expect analysis.balance_depth() == lengths_that_hold(case.wall, case.points, anchor)[0]
-    expect analysis.length_alone() == case.lengths(anchor)[0]
     expect analysis.length() == envelope.length
-    for forces in [analysis.at_balance, analysis.as_ordered] {
-      pile = case.points[..forces.pile.toe]
-      expect_same_forces(pile, anchor, F64(case.wall.excavation_depth), forces)
-      found.push(forces)
-    }
+    expect_same_analysis(case, anchor, analysis)
+    found += [analysis.at_balance, analysis.as_ordered]
   }
 
   expect found.map(forces => forces.anchor_force).max() == envelope.anchor_force
   expect found.map(forces => forces.peak_bending).max() == envelope.peak_bending
 }
 
-// Compares one level with the model, and says what kind of outcome it has.
-fn compare_level(cases: [ModelCase], anchor: F64, outcome: Outcome) -> Text {
+// These don't rely on the model's own choice of a reason.
+fn expect_reason_fits(case: ModelCase, anchor: F64, why: Rejection) {
+  match why {
+    :needs_deeper_soil => expect_no_length_holds(case.wall, case.points, anchor)
+    :pushed_back => expect case.wall.water is some(water) and water.front < water.behind
+    :anchor_too_low | :nothing_to_hold | :anchor_would_push => {}
+  }
+}
+
+// What can come up at an anchor level. The tests count these, to show that the walls try each rule.
+type Finding =
+  | designed
+  | no_section
+  | rejected(Rejection)
+  | rejected_alone
+  | rejected_at_shared_length
+  | no_shared_pile
+  | one_cases_length
+  | longer_than_any_case
+  | two_balances_alone
+  | more_balances_alone
+  | another_balance_when_shared
+  | balance_below_the_toe
+
+// Compares one level with the model, and says what came up there.
+fn compare_level(cases: [ModelCase], anchor: F64, outcome: Outcome) -> List<Finding> {
   length = model_shared_length(cases, anchor) catch rejected {
     expect outcome == :rejected(rejected)
-    case = cases[rejected.blamed else return "no shared pile"]
+    case = cases[rejected.blamed else return [:no_shared_pile]]
+    expect_reason_fits(case, anchor, rejected.why)
     is_alone = model_rejection(case.wall, case.points, anchor) is not none
-    return if is_alone { "rejected alone" } else { "rejected at the shared length" }
+    return [
+      :rejected(rejected.why),
+      if is_alone { :rejected_alone } else { :rejected_at_shared_length },
+    ]
   }
 
   envelope = match outcome {
@@ -393,52 +378,104 @@ fn compare_level(cases: [ModelCase], anchor: F64, outcome: Outcome) -> Text {
     :rejected(_) => panic("the model has a pile for a level that was rejected")
   }
 
-  expect envelope.length == length
+  expect cases[0].agrees(envelope.length, length)
+  if cases.size == 1 {
+    expect envelope.length == envelope.analyses[0].length_alone()
+  }
+
   expect_same_envelope(cases, anchor, envelope)
-  is_longer = envelope.analyses.all(analysis => analysis.length_alone() < length)
-  if is_longer { "longer than any case's" } else { "one case's length" }
+
+  is_longer = envelope.analyses.all(analysis => analysis.length_alone() < envelope.length)
+  sharing: Finding = if is_longer { :longer_than_any_case } else { :one_cases_length }
+  if outcome is :no_section(_) { return [:no_section, sharing] }
+
+  var findings: List<Finding> = [:designed, sharing]
+  for i, case in cases {
+    findings += margin_findings(case, anchor, envelope.analyses[i])
+  }
+
+  findings
 }
 
-test "random walls with load cases match the model, and every outcome comes up" {
+// Later balance depths only matter to a case that has a factor.
+fn margin_findings(case: ModelCase, anchor: F64, analysis: Analysis) -> List<Finding> {
+  if case.wall.embedment_factor == 1 { return [] }
+
+  balances = balance_depths(case.wall, case.points, anchor)
+  alone = balances.count(depth => depth <= analysis.length_alone())
+  shared = balances.count(depth => depth <= analysis.length())
+  var findings = List<Finding>()
+  if alone == 2 { findings.push(:two_balances_alone) }
+  if alone > 2 { findings.push(:more_balances_alone) }
+  if shared > alone { findings.push(:another_balance_when_shared) }
+  if shared < balances.size { findings.push(:balance_below_the_toe) }
+  findings
+}
+
+// What has to come up among a family's walls, and at least how often.
+fn required_findings(family: Family) -> List<(Finding, Int)> {
+  when_shared: List<(Finding, Int)> = [
+    (:one_cases_length, 5),
+    (:longer_than_any_case, 5),
+    (:rejected_alone, 5),
+    (:no_shared_pile, 5),
+  ]
+
+  match family {
+    :scattered | :awkward | :factored => [
+      (:designed, 300),
+      (:no_section, 1),
+      (:rejected(:needs_deeper_soil), 1),
+      (:rejected(:nothing_to_hold), 1),
+      (:rejected(:anchor_too_low), 1),
+      (:rejected(:pushed_back), 1),
+      (:rejected(:anchor_would_push), 1),
+    ]
+    :with_cases | :with_factored_cases => when_shared + [(:rejected_at_shared_length, 5)]
+    :with_weak_seams => when_shared + [
+      (:two_balances_alone, 5),
+      (:more_balances_alone, 5),
+      (:another_balance_when_shared, 5),
+      (:balance_below_the_toe, 5),
+    ]
+  }
+}
+
+test "random walls match the model, and every outcome comes up" {
   set_time_limit(120s)
-  family = each(Family.with_cases, Family.with_factored_cases)
-  var counts = Map<Text, Int>()
+  family = each(Family.all)
+  var findings = List<Finding>()
   for seed in 0..family.modelled {
     wall = family.wall(seed)
-    modelled =
-      separate_walls(wall).map(each => ModelCase { wall: each, points: model_points(each) })
+    modelled = separate_walls(wall).map(each => ModelCase {
+      wall: each,
+      points: model_points(each),
+      leeway_mm: leeway_mm(family),
+    })
+
     cases = load_case.all_of(wall)
     for i, case in modelled { expect_same_diagrams(case.points, cases[i].diagrams) }
     for trial in design.solve(wall, cases).trials {
-      counts.increment(compare_level(modelled, F64(trial.anchor) / 1000.0, trial.outcome))
+      findings += compare_level(modelled, F64(trial.anchor) / 1000.0, trial.outcome)
     }
   }
 
-  expect counts.size == 5 and counts.all((_, count) => count >= 5)
+  too_rare = required_findings(family)
+    .filter(((finding, least)) => findings.count(found => found == finding) < least)
+
+  expect too_rare == []
 }
 
-test "random walls with weak seams match the model, and many piles pass several balance depths" {
-  set_time_limit(120s)
-  var counts = Map<Text, Int>()
-  for seed in 0..Family.with_weak_seams.modelled {
-    wall = Family.with_weak_seams.wall(seed)
-    modelled =
-      separate_walls(wall).map(each => ModelCase { wall: each, points: model_points(each) })
-    outcome = design.solve(wall, load_case.all_of(wall)).trials[0].outcome
-    counts.increment(compare_level(modelled, 1.0, outcome))
-
-    :designed(Design { envelope, .. }) = outcome else continue
-    for i, case in modelled {
-      if case.wall.embedment_factor == 1 { continue }
-      balances = balance_depths(case.wall, case.points, 1.0)
-      alone = balances.count(depth => depth <= envelope.analyses[i].length_alone())
-      shared = balances.count(depth => depth <= envelope.length)
-      if alone == 2 { counts.increment("two balances alone") }
-      if alone > 2 { counts.increment("more balances alone") }
-      if shared > alone { counts.increment("another balance when shared") }
-      if shared < balances.size { counts.increment("a balance below the toe") }
-    }
+test "the printed table has each boundary of a random wall" {
+  for seed in 0..100 {
+    wall = Family.scattered.wall(seed)
+    cases = load_case.all_of(wall)
+    solution = design.solve(wall, cases)
+    best = solution.best else continue
+    lines = report.design_text(cases, solution.trials, best).lines()
+    printed =
+      lines.filter(line => line.contains("layer bottom")).filter_map(line => line.words().first())
+    reached = wall.layers.filter(layer => layer.bottom.units <= best.envelope.length)
+    expect printed.join(" ") == reached.map(layer => layer.bottom.text()).join(" ")
   }
-
-  expect counts.size == 8 and counts.keys().filter(name => counts[name] < 5) == []
 }
