@@ -115,3 +115,38 @@ pub fn shortest(wall: Wall, diagrams: Diagrams, anchor: Level, balance: Level) -
     last = embedment.later_balance(diagrams, anchor, last, length) else return length
   }
 }
+
+// Why a pile is longer than its first balance depth rounded up. A reason that doesn't apply is
+// none.
+pub data Reasons {
+  for_factor: Int?,           // The factored depth, rounded up.
+  for_least_embedment: Int?,  // The floor plus the least embedment, rounded up.
+  kicked_out_at: Int?,        // The longest of those three, if the toe doesn't hold there.
+  later_balance: Level?,      // The deepest one that the pile reaches, if there's a factor.
+}
+
+// Explains the `length` that `shortest` gave for the first balance depth.
+pub fn explain(
+  wall: Wall,
+  diagrams: Diagrams,
+  anchor: Level,
+  balance: Level,
+  length: Level,
+) -> Reasons {
+  increment = wall.length_increment.units
+  for_balance = balance.round_up(increment)
+  for_factor = factored_toe(wall, balance).round_up(increment)
+  for_least_embedment = least_toe(wall).round_up(increment)
+  first_try = max(for_factor, for_least_embedment)
+
+  Reasons {
+    for_factor: if for_factor > for_balance { for_factor } else { none },
+    for_least_embedment: if for_least_embedment > for_balance { for_least_embedment } else { none },
+    kicked_out_at: if embedment.holds(diagrams, anchor, first_try) { none } else { first_try },
+    later_balance: if wall.embedment_factor > 1 {
+      embedment.later_balance(diagrams, anchor, balance, length)
+    } else {
+      none
+    },
+  }
+}

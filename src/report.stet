@@ -2,7 +2,6 @@
 import unicode
 import ./design { Design, Trial }
 import ./diagram { Diagrams }
-import ./embedment
 import ./envelope { Envelope, Rejected }
 import ./forces { Forces, whole_share }
 import ./load_case { LoadCase }
@@ -52,7 +51,10 @@ fn heading(case: LoadCase) -> Text { "CASE {case.name}\n" }
 fn inputs(wall: Wall) -> Text { [conditions(wall), soil_table(wall)].join("\n") }
 
 fn workings(case: LoadCase, analysis: Analysis) -> Text {
-  [check_table(case.wall, case.diagrams, analysis), pressure_table(case.wall, analysis)].join("\n")
+  (anchor, balance) = (analysis.anchor(), analysis.balance_depth())
+  reasons = pile_length.explain(case.wall, case.diagrams, anchor, balance, analysis.length_alone())
+  checks = check_table(case.diagrams, analysis) + length_notes(reasons)
+  [checks, pressure_table(case.wall, analysis)].join("\n")
 }
 
 // Gives each different reason once.
@@ -238,38 +240,34 @@ fn demand_cells(envelope: Envelope) -> List<Text> {
 
 fn kilograms(design: Design) -> Text { (F64(design.steel()) / 1e6).to_fixed(1) }
 
-fn check_table(wall: Wall, diagrams: Diagrams, analysis: Analysis) -> Text {
+fn check_table(diagrams: Diagrams, analysis: Analysis) -> Text {
   at_balance = check_lines(diagrams, analysis.at_balance)
   as_ordered = check_lines(diagrams, analysis.as_ordered)
   var rows: List<List<Text>> = [["", "At balance", "As ordered"]]
   for i, (label, figure) in at_balance { rows.push([label, figure, as_ordered[i].1]) }
 
-  var text = "CHECKS (pushing and resisting moments are about the anchor)\n"
-  text.add(unicode.format_table(rows, [:left, :right, :right]))
+  "CHECKS (pushing and resisting moments are about the anchor)\n"
+    + unicode.format_table(rows, [:left, :right, :right])
+}
 
-  for_balance = analysis.balance_depth().round_up(wall.length_increment.units)
-  for_factor =
-    pile_length.factored_toe(wall, analysis.balance_depth()).round_up(wall.length_increment.units)
-  if for_factor > for_balance {
-    text.add("The embedment factor needs a pile of {metres(for_factor)} m.\n")
+fn length_notes(reasons: pile_length.Reasons) -> Text {
+  var text = ""
+  if reasons.for_factor is some(length) {
+    text.add("The embedment factor needs a pile of {metres(length)} m.\n")
   }
 
-  for_embedment = pile_length.least_toe(wall).round_up(wall.length_increment.units)
-  if for_embedment > for_balance {
-    text.add("The least embedment needs a pile of {metres(for_embedment)} m.\n")
+  if reasons.for_least_embedment is some(length) {
+    text.add("The least embedment needs a pile of {metres(length)} m.\n")
   }
 
-  rounded = max(for_factor, for_embedment)
-  if not embedment.holds(diagrams, analysis.anchor(), rounded) {
+  if reasons.kicked_out_at is some(length) {
     text.add(
-      "Rounded up to {metres(rounded)} m, the toe didn't hold, so the pile was made longer.\n"
+      "Rounded up to {metres(length)} m, the toe didn't hold, so the pile was made longer.\n"
     )
   }
 
-  (first, toe) = (analysis.balance_depth(), analysis.length_alone())
-  if wall.embedment_factor > 1
-      and embedment.later_balance(diagrams, analysis.anchor(), first, toe) is some(last) {
-    text.add("The moments balance again at {metres(last)} m, so the margin counts from there.\n")
+  if reasons.later_balance is some(depth) {
+    text.add("The moments balance again at {metres(depth)} m, so the margin counts from there.\n")
   }
 
   text
