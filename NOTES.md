@@ -48,11 +48,9 @@ Each rule holds in every load case. They use these words, and so does the code:
 
 ### The design
 - Water doesn't seep under the wall. Each side is hydrostatic from its own level.
-- A line load that's nearer than 0.4 of the excavation depth acts as if it were that far away.
 - The pile goes down to the balance depth, however deep it is. So a deep weak layer may give a long
   pile to a very low anchor, or to a cut that stands by itself.
 - The anchor force has no safety factor of its own.
-- A level's steel is its pile's length times its section's mass.
 - A tie in steel goes to the smaller anchor force, and then to the level that's listed first. A tie
   in section mass goes to the section that's listed first.
 

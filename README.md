@@ -1,27 +1,55 @@
 # Anchored sheet pile wall
 
-`sheetpile` balances layered earth and water pressures to find how deep a sheet pile wall must go
-and where its anchor belongs. It prints the pile length, the anchor force, the peak bending and the
-lightest adequate section, then each anchor level that it tried, its checks and a pressure table.
+Sheet piles are interlocking steel strips that are driven into the ground to hold back an excavation.
+`sheetpile` is a command that designs such a wall, with one row of anchors. You describe the soil, the
+water, the surface loads and the steel sections that you can get. It balances the earth and water
+pressures, and tells you the pile length, the anchor level, the anchor force, the peak bending and the
+lightest section that's strong enough.
+
+It doesn't make every check that a wall needs, so read [the warnings](#warnings-and-limits) before you
+rely on a design.
+
+## Design a wall
+Build the command, and give it a wall in JSON. This one is a 6 m cut in dry sand, with an anchor 1 m
+below the top:
 
     stet build
-    tmp/main examples/quay.json
+    tmp/main <<'END'
+    {
+      "excavation_depth": 6,
+      "layers": [{"name": "Sand", "bottom": 20, "unit_weight": 18, "friction_angle": 32}],
+      "anchor_depths": [1],
+      "passive_factor": 1.5,
+      "length_increment": 0.5,
+      "sections": [
+        {"name": "S500", "mass": 70, "modulus": 500, "allowable_stress": 180},
+        {"name": "S1200", "mass": 97, "modulus": 1200, "allowable_stress": 180}
+      ]
+    }
+    END
 
-That prints [examples/quay.txt](examples/quay.txt), which begins:
+The report begins with the design:
 
     DESIGN (for each metre of wall)
-    Pile length   11.000 m, of which 4.000 m is below the floor
-    Anchor        1.500 m below the top, 5.500 m above the floor
-    Anchor force  140.2 kN
-    Peak bending  268.5 kNm
-    Section       Heavy, 128 kg/m2, stressed to 149.2 of 160 MPa
+    Pile length   9.000 m, of which 3.000 m is below the floor
+    Anchor        1.000 m below the top, 5.000 m above the floor
+    Anchor force  64.0 kN
+    Peak bending  141.3 kNm
+    Section       S1200, 97 kg/m2, stressed to 117.8 of 180 MPa
 
-With no file, or `-`, it reads standard input. It exits with 0 for a design, 1 for a refused wall,
-2 for input that it can't use, and 3 if the output couldn't be written.
+It goes on to repeat your conditions and soil, so that you can check them. Then it shows each anchor level
+that it tried, the checks on the chosen pile, and a table of the pressures down the wall.
+
+For a wall of your own, start from [examples/quay.json](examples/quay.json), which has three layers,
+water, loads and four anchor levels. `tmp/main examples/quay.json` prints
+[examples/quay.txt](examples/quay.txt). With no file, or with `-`, the command reads standard input.
+
+It exits with 0 for a design, 1 for a wall that it refuses because no anchor level works, 2 for input
+that it can't use, and 3 if the output couldn't be written.
 
 ## The input
-Start from [examples/quay.json](examples/quay.json). Every level is a depth in metres below the top
-of the wall, with at most three decimal places, down to 1000 m. The ground behind is level with the top.
+Every level is a depth in metres below the top of the wall, with at most three decimal places, down to
+1000 m. The ground behind the wall is level with its top.
 
 | Name | Holds |
 |-|-|
@@ -40,12 +68,9 @@ of the wall, with at most three decimal places, down to 1000 m. The ground behin
 
 For undrained clay, give a friction angle of 0 and its shear strength as `cohesion`. Give total
 weights and not buoyant ones, since the command takes off the water's weight itself. A layer that's
-under water, on either side, is refused if its `unit_weight` is under 14 and it has no
-`saturated_unit_weight`. For a soil that's really that light, such as peat, give both.
-
-That limit, and those on a modulus, a stress and the water's weight, are there to catch buoyant weights
-and wrong units. They can't catch every such slip. A buoyant weight that's given as both weights, a
-modulus that's for a pair of piles and not a metre of wall, or a load in tonnes can still be accepted.
+under water, on either side, is refused if it's lighter than the water. It's also refused if its
+`unit_weight` is under 14 and it has no `saturated_unit_weight`. For a soil that's really that light,
+such as peat, give both.
 
 ## Load cases
 Don't run each set of conditions separately and take the worst figures, because the longest pile
@@ -75,10 +100,10 @@ give `excavation_depth`, `layers`, `water`, `loads`, `passive_factor`, `embedmen
 `least_pressure_gradient` and `least_embedment`. What it leaves out is Main's, and what it gives
 replaces Main's whole, except that water with no `unit_weight` keeps Main's. For a dry case of a wet
 wall, put both levels below the soil.
-Cases aren't combined with each other, so a crane at low tide needs a case that has both.
 
 ## The method
-It uses free earth support, with one row of horizontal anchors.
+The command uses free earth support, in which the wall turns about one row of horizontal anchors, and
+the soil in front keeps its toe from kicking out.
 
 1. Each millimetre of wall gets a pushing pressure and a resisting one. Pushing is active earth
    (never negative), plus strip and line loads, plus water behind, less water in front. Resisting is
@@ -96,21 +121,56 @@ It uses free earth support, with one row of horizontal anchors.
    depth at or above the toe. A level whose pile would leave the described soil is rejected.
 4. The anchor force and bending are worked out at the first balance depth and at that length, with the
    resistance scaled down to just balance, and the larger of each is used.
-5. The level that needs the least steel wins. If no level works, the wall is refused.
+5. Each level gets the lightest section that's strong enough, and the level that needs the least steel
+   wins. That's its pile's length times its section's mass. Only each level's shortest pile is compared,
+   even if a longer one would bend less and so weigh less. If no level works, the wall is refused.
 
 With load cases, a level is rejected if any case would reject it alone. The pile is the shortest that's
 as long as each case needs, is within every case's soil, and holds with that case's margin in every
 case. Step 4 then uses each case's own first balance depth and that shared length, and the largest
 force and bending are the level's.
 
-It doesn't check seepage, piping, base heave, overall stability, deflection, corrosion, driving or
-the anchorage itself. A crack in clay gets no water above the level behind, beyond the least
-pressure, and the default gradient is about half that of a flooded crack.
-All of a case's loads act together, and one near the wall can shorten the pile, so add a
-[case](#load-cases) with `"loads": []`. The least pressure above a low anchor can also shorten the pile
-and lower the bending. To design for that too, add a case with `"least_pressure_gradient": 0`.
-The embedment factor adds length, which isn't always strength: a toe that it takes into a weak layer
-may only just hold. "Resistance used" in CHECKS shows what's left.
+## Warnings and limits
+**Some failures aren't checked.**
+
+- The command doesn't check seepage, piping, base heave, overall stability, deflection, corrosion, driving
+  or the anchorage itself.
+- Nothing warns of weak soil below the toe, and the pressure table stops at the toe. Nothing is promised
+  of a pile that's driven deeper than ordered.
+- A crack in clay gets no water above the level behind, beyond the least pressure, and the default
+  gradient is about half that of a flooded crack.
+- The embedment factor adds length, which isn't always strength: a toe that it takes into a weak layer
+  may only just hold. "Resistance used" in CHECKS shows what's left.
+
+**Some entries make the wall lighter than it should be.**
+
+- A pumped pit's water level in front is its floor. A deeper level dries the soil in front, which makes
+  the wall lighter.
+- A case that only deepens the floor keeps Main's water in front, so water stands in the deeper pit. That's
+  right for scour. For a pumped pit that's dug too deep, give the case its own `water` too.
+- A line load that's nearer than 0.4 of the excavation depth is moved back to there, though CONDITIONS
+  gives the distance as you entered it.
+- The limits on weights, moduli and stresses are there to catch buoyant weights and wrong units, but
+  they can't catch every such slip. A buoyant weight that's given as both weights, a modulus that's for a
+  pair of piles and not a metre of wall, or a load in tonnes can still be accepted.
+
+**Only the cases that you list are tried.**
+
+- Cases aren't combined with each other, so a crane at low tide needs a case that has both.
+- All of a case's loads act together, and one near the wall can shorten the pile, so add a case with
+  `"loads": []`.
+- The least pressure above a low anchor can also shorten the pile and lower the bending. To design for
+  that too, add a case with `"least_pressure_gradient": 0`.
+
+**A refusal doesn't always mean that the wall is too weak.**
+
+- A mild case can refuse a wall, since every case has to suit the method. For example, stiff clay that
+  stands by itself with a gradient of 0 is refused for "no net push".
+- When a level "needs soil", a shorter pile without the margin may still hold, and describing deeper soil
+  may not help.
+
+Time and memory grow with the number of cases. slow/largest_cases.sh has 21 cases in 1000 m of soil with
+100 anchor levels, and takes about two minutes and 2 GB, so `stet test` doesn't run it.
 
 ## What's proved, and what's tested
 Two things are proved about the soil, in every load case:
@@ -185,6 +245,3 @@ These are only tested:
   the case at fault, have examples.
 
 The input's ranges, overflow, and that no resistance is negative, are checked at run time.
-
-Time and memory grow with the number of cases. slow/largest_cases.sh, which the gate doesn't run, has 21
-cases in 1000 m of soil with 100 anchor levels, and takes about two minutes and 2 GB.
