@@ -172,76 +172,66 @@ force and bending are the level's.
 Time and memory grow with the number of cases. slow/largest_cases.sh has 21 cases in 1000 m of soil with
 100 anchor levels, and takes about two minutes and 2 GB, so `stet test` doesn't run it.
 
-## What's proved, and what's tested
-Two things are proved about the soil, in every load case:
+## What's proved, and what's only tested
+The command reads your file, works out the pressures, designs the wall from them, and prints a report.
+The design is proved to follow from the pressures, for every wall that gets an answer. The other three
+stages are mostly only tested, so a slip in one of them could still give a wrong design. The proofs and
+the tests both take the method above as given, and nothing has been compared with a published design.
 
-- No layer is accepted with a saturated weight below its unit weight. No layer that's under water is
-  accepted if it's lighter than the water, or has a unit weight under 14 and no saturated weight.
-- The active earth pressure is never negative or below the least pressure, and the least pressure never
-  changes soil with no cohesion. Above the floor, only unbalanced water counts toward it. The stress,
-  Ka and water pressures that go into it are only tested.
+`stet prove` checks the proofs, and `stet test --scripts` runs the tests.
 
-The other proofs start from each case's pushing and resisting pressures (step 1 of the method). Reading
-your file, working out those pressures, and the units of force and moment are only tested, so a slip
-there could still give a wrong design. Given those, this is proved for every wall that gets an answer.
+### What's proved
+**The pile is long enough, and no longer.** In every case, it's a whole number of increments, has the
+least embedment, and stays within the described soil. Its toe holds, which means that the resisting moment
+about the anchor is at least the pushing one, with no resistance counted above the floor. It reaches the
+first depth where the moments balance, and goes below the floor by at least the embedment factor times the
+embedment at each balance depth that it reaches. So the toe would also hold anywhere from its embedment
+divided by the factor down to its full length. No shorter pile with the same anchor does all of that.
 
-**The pile,** in every case:
+**The anchor and the steel are strong enough.** The anchor force and the peak bending are those of a pile
+in equilibrium, rounded up. The design has the largest of each, over every case, at the first balance depth
+and at the ordered length. At both, the anchor never has to push, and the section isn't overstressed in
+bending at any millimetre. No lighter section of yours is strong enough, and a level is only left without
+a section when none is.
 
-- It's a whole number of increments, has the least embedment, and stays within the described soil.
-- It reaches the first depth where the moments balance, which is never missed. It goes below the floor by
-  at least the embedment factor times the embedment at each balance depth that it reaches. So the toe
-  would also hold anywhere from its embedment divided by the factor down to its full length. A factor of
-  1 adds nothing. Nothing is promised of a pile that's driven deeper than ordered.
-- Its toe holds: the resisting moment about the anchor is at least the pushing one. No resistance is
-  counted above the floor.
-- No shorter pile, with the same anchor, does all of that in every case.
+**The best anchor level is chosen.** Every level that you permit is tried, and no other. If the method has
+a design at any of them, the wall isn't refused, and the level with the least steel wins. Ties between
+levels, and between sections, are broken as [NOTES.md](NOTES.md#the-design) says. No listed case is left
+out, and reordering the cases never changes the design, or whether the wall is refused.
 
-**The forces and the section,** in every case, both at the first balance depth and at the ordered length:
+**A level is only rejected for a true reason,** as [NOTES.md](NOTES.md#why-a-level-is-rejected) defines the
+reasons, and the first case that rejects it is the one that's blamed. It only "needs soil" if no pile within
+the described soil meets the rules above. If every pile that could be ordered kicks out in some case, that's
+the reason given, unless an earlier case rejects the level. The water in front is only blamed if, at some
+depth, it outweighs all that pushes from behind.
 
-- The anchor force and peak bending are those of a pile in equilibrium, rounded up. The design has the
-  largest of each, and its anchor never has to push.
-- The section isn't overstressed in bending at any millimetre, and no lighter one would do for all the
-  cases. A level is only left without a section when none is strong enough.
+**Three things are proved about the other stages.**
 
-**The anchor level:**
+- No accepted layer has a saturated weight below its unit weight. No accepted layer that's under water is
+  lighter than the water, or has a unit weight under 14 and no saturated weight.
+- Given the stress, Ka and the water pressures, the active earth pressure is never negative or below the
+  least pressure of step 1. The least pressure never changes soil with no cohesion.
+- The DESIGN block has the design's pile length, anchor depth and section name, and its force, bending and
+  stress rounded up to a tenth. The depths that are chosen for the pressure table include every layer
+  boundary that the pile reaches.
 
-- Every level that you permit is tried, and no other. If the method has a design at any of them, the
-  wall isn't refused, and the one with the least steel wins. Only each level's shortest pile is compared.
-- A level is only rejected for a reason that's true of it, as NOTES.md defines them. If any case rejects
-  it, the first such case is blamed.
-- Ties between levels, and between sections, are broken as NOTES.md says.
-- A level "needs soil" only if no pile within the described soil meets the rules for the pile above. A
-  shorter pile, without the margin, may still hold, and deeper soil may not help.
-- If every pile that could be ordered kicks out in a case, the reason is "needs soil", unless an earlier
-  case rejects the level.
-- The water in front is only blamed if, at some depth, it outweighs all that pushes from behind.
-- No listed case is left out. Reordering them never changes the anchor level, length, force, bending or
-  section, or whether the wall is refused.
+### What's only tested
+**Reading the file** is tested by trying every name misspelled and null, and every named number repeated,
+negative and of the wrong type. Weights on each side of their rules are tried in each layer, wet and dry.
+Each modulus, stress and weight of water is tried in other units, and on both sides of its limit. Examples
+check the limits on cases and on the embedment factor, the naming of the case at fault, and what a case
+takes from Main.
 
-**The report:**
+**The pressures, and the units of force and moment,** are tested against hand calculations and a
+separately written model. The model is compared with 1750 random walls, for the pressures at every
+millimetre, the lengths, the forces and each reason for a rejection. Of those walls, 1200 have one case,
+and 800 of these put boundaries exactly at the floor, the water levels, the anchor and the toe. Another 400
+have up to four listed cases, which also tests what a case takes from Main. The last 150 have weak seams
+that give several balance depths. Each group has walls with an embedment factor.
 
-- The DESIGN block gives the design's pile length, anchor depth and section name. It gives the force,
-  bending and stress rounded up to a tenth. Its two distances from the floor are only tested.
-- The depths that are chosen for the pressure table include every layer boundary that the pile reaches.
+**The rest of the report, and the exit code,** are tested by running 1000 of those walls through the
+command and reading back every printed figure. That covers the choice of the design to print, its two
+distances from the floor, each row of the tables, and the lines after CHECKS. Worked walls are also
+compared with their whole reports, in src/reports/, which checks the wording.
 
-These are only tested:
-
-- **The rest of the pressures, and the units of force and moment.** Hand calculations check them, and 1200 random
-  walls are compared with a separately written model: the diagrams at every millimetre, the lengths,
-  the forces and each reason for a rejection. 800 of those walls draw on the optional inputs, and
-  put boundaries exactly at the floor, the water levels, the anchor and the toe. Half of those have an
-  embedment factor. The model shares the method's assumptions, and nothing has been compared with a
-  published design.
-- **What a case takes from Main,** including its embedment factor. Examples check it, and 200 more
-  random walls, with up to four listed cases each, are compared with the model, with factors and without.
-  So are 150 whose weak seams give several balance depths.
-- **The rest of the report, the wording of the reasons, and that the command prints the chosen design
-  and exits with the right code.** 1000 of those walls go through the command, and every printed
-  figure is read back, including each row of the CASES and pressure tables.
-- **Reading the file.** Every name is tried misspelled and null, and every named number repeated,
-  negative and of the wrong type. Weights on each side of the rules above, and equal ones, are tried
-  in each layer, wet and dry. Each modulus, stress and weight of water is tried in other units, and
-  those limits are tried from both sides. The limits on cases and on the embedment factor, and naming
-  the case at fault, have examples.
-
-The input's ranges, overflow, and that no resistance is negative, are checked at run time.
+The input's ranges, overflow, and that no resistance is negative, are checked each time that the command runs.
