@@ -186,7 +186,8 @@ least embedment, and stays within the described soil. Its toe holds, which means
 about the anchor is at least the pushing one, with no resistance counted above the floor. It reaches the
 first depth where the moments balance, and goes below the floor by at least the embedment factor times the
 embedment at each balance depth that it reaches. So the toe would also hold anywhere from its embedment
-divided by the factor down to its full length. No shorter pile with the same anchor does all of that.
+divided by the factor down to its full length. A factor of 1 adds nothing. No shorter pile with the same
+anchor does all of that in every case.
 
 **The anchor and the steel are strong enough.** The anchor force and the peak bending are those of a pile
 in equilibrium, rounded up. The design has the largest of each, over every case, at the first balance depth
